@@ -1,0 +1,32 @@
+// The team's limits, and how boldly it wants to move.
+import json { Json }
+import ./entry { Signal }
+
+pub type Percent = Decimal(2)
+pub type Limit = Percent where 0.01 <= it <= 100
+pub type RisePercent = Int where 10 <= it <= 100
+pub type CutPercent = Int where 10 <= it <= 90
+pub type JudgedDays = Int where 2 <= it <= 14
+pub type LatePercent = Int where 0 <= it <= 80
+
+pub data Policy {
+  complaint_limit: Limit = 0.10,
+  bounce_limit: Limit = 2.00,
+  delay_limit: Limit = 5.00,
+  rise_percent: RisePercent = 50,
+  cut_percent: CutPercent = 50,
+  // How many of a provider's latest sending days have a say in its next allowance.
+  judged_days: JudgedDays = 5,
+  // The share of a day's complaints that are still to come when it's logged.
+  late_percent: LatePercent = 40,
+}
+
+pub Policy is Json
+
+pub fn Policy.limit(self, signal: Signal) -> Limit {
+  match signal {
+    :complaints => @complaint_limit
+    :bounced => @bounce_limit
+    :delayed => @delay_limit
+  }
+}
