@@ -50,3 +50,33 @@ pub fn Entry.count(self, signal: Signal) -> Count {
 
 // The volume that the day stands for. Sending more than was allowed earns nothing.
 pub fn Entry.level(self) -> Volume { min(@figures.sent, @allowed) }
+
+// The change would leave a day with more complaints than messages.
+pub data TooManyComplaints {}
+
+pub fn Entry.add_late(edit self, report: LateReport) {
+  claim fails == (old @count(:complaints) + report.count > @figures.sent)
+  claim if fails { identical(self, old self) }
+  claim if succeeds {
+    identical(self, Entry { ..old self, late: old @late + [report] })
+  }
+
+  if @count(:complaints) + report.count > @figures.sent { fail TooManyComplaints {} }
+  @late.push(report)
+}
+
+// Replaces the morning's figures. The complaints that came later still count.
+pub fn Entry.correct(edit self, figures: Figures) {
+  claim fails == (figures.complaints + old @late_complaints() > figures.sent)
+  claim identical(self, if fails { old self } else { Entry { ..old self, figures } })
+
+  if figures.complaints + @late_complaints() > figures.sent { fail TooManyComplaints {} }
+  @figures = figures
+}
+
+// The entry as it stood on `date`, without the complaints that arrived afterward.
+pub fn Entry.as_known_on(self, date: Date) -> Entry {
+  claim result.date == @date
+
+  Entry { ..self, late: @late.filter(report => report.arrived <= date) }
+}

@@ -1,0 +1,67 @@
+// All that has been sent to one provider from the new address.
+import json { Json }
+import time { Date }
+import ./entry { Entry, Figures, LateReport, Volume }
+
+// A day on which nothing went to the provider has no entry, since it says nothing about trust.
+pub type History { pub readonly entries: List<Entry> = [] }
+  // The oldest day comes first, and no day is there twice.
+  // allow(slow-guard): a warm-up lasts some weeks, and has one entry a day.
+  claim every later in 0..@entries.size {
+    every earlier in 0..later { @entries[earlier].date < @entries[later].date }
+  }
+
+pub History is Json
+
+pub data NothingSent {}
+
+pub fn History.new() -> History { History {} }
+
+pub fn History.on(self, date: Date) -> Entry? { @entries.first_where(entry => entry.date == date) }
+
+// The last `days` sending days, oldest first.
+pub fn History.latest(self, days: Size) -> [Entry] { @entries[max(0, @entries.size - days)..] }
+
+// Logs a day, or corrects it. A day that's already there keeps the allowance that it had.
+pub fn History.record(edit self, date: Date, allowed: Volume, figures: Figures) {
+  at = @entries.find_where(entry => entry.date >= date) else @entries.size
+  if at < @entries.size and @entries[at].date == date {
+    @entries[at].correct(figures)
+  } else {
+    @entries.insert(at, Entry(date, allowed, figures))
+  }
+}
+
+pub fn History.remove(edit self, date: Date) {
+  at = @entries.find_where(entry => entry.date == date) else return
+  _ = @entries.remove(at)
+}
+
+pub fn History.add_late(edit self, sent_on: Date, report: LateReport) {
+  // The complaints count against the day that their messages were sent, and against no other,
+  // whichever day they arrived on.
+  claim @entries.size == old @entries.size
+  claim every i, before in old @entries {
+    if succeeds and before.date == sent_on {
+      @entries[i].count(:complaints) == before.count(:complaints) + report.count
+        and @entries[i].date == before.date
+        and @entries[i].figures == before.figures
+    } else {
+      identical(@entries[i], before)
+    }
+  }
+
+  // They're refused only if that day has no messages left to complain about.
+  claim succeeds == any before in old @entries {
+    before.date == sent_on and before.count(:complaints) + report.count <= before.figures.sent
+  }
+
+  at = @entries.find_where(entry => entry.date == sent_on) else fail NothingSent {}
+  @entries[at].add_late(report)
+}
+
+// What the team knew when it sent the mail of `date`.
+pub fn History.before(self, date: Date) -> History {
+  end = @entries.find_where(entry => entry.date >= date) else @entries.size
+  History { entries: @entries[..end].map(entry => entry.as_known_on(date)) }
+}
