@@ -25,6 +25,7 @@ pub fn Sample.rate(self) -> Percent {
 // give or take its square root. This asks for twice that margin, and then one message more.
 pub fn Sample.is_clearly_over(self, limit: Limit) -> Bool {
   claim if result { @is_over(limit) and @count >= 2 }
+  claim if (@count - 2) * whole > 2 * @sent * limit.units { result }
 
   expected = @sent * limit.units
   excess = (@count - 1) * whole - expected

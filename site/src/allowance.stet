@@ -1,0 +1,155 @@
+// Decides how much the new address may send to one provider next. It's given that provider's
+// history and no other, so one provider's good days can't excuse another's bad ones.
+import time { Date }
+import ./entry { Entry, Signal, Volume }
+import ./history { History }
+import ./policy { Policy }
+import ./promises
+import ./rates { Sample }
+import ./standing { Standing, sample_of, standing }
+
+// The day and the rate that a decision rests on.
+pub data Finding { entry: Entry, signal: Signal }
+
+pub type Reason =
+  | first_day
+  | clean
+  | small_sample(sent: Int, needed: Int)
+  | unused(most_sent: Int)
+  | whole_list
+  | heading_over(Finding)
+  | maybe_chance(Finding)
+  | clearly_over(Finding)
+  // No day is clearly over by itself, but the judged days are when they're added up.
+  | over_together(Finding, Sample)
+
+pub data Allowance { volume: Volume, reason: Reason }
+
+// `first_volume` is where the warm-up starts, and `daily_total` is where it ends.
+pub fn decide(
+  history: History,
+  first_volume: Volume,
+  daily_total: Volume,
+  policy: Policy,
+) -> Allowance {
+  claim result.volume <= daily_total
+  claim promises.never_rises_when_over(history, policy, result.volume)
+  claim promises.never_leaps(history, policy, result.volume)
+  claim promises.falls_when_far_over(history, policy, result.volume)
+  claim promises.rises_when_spotless(history, policy, daily_total, result.volume)
+
+  judged = history.latest(policy.judged_days)
+  last = judged.last()
+    else return Allowance { volume: min(first_volume, daily_total), reason: :first_day }
+
+  steady = min(last.level(), daily_total)
+  if deepest_cut(judged, policy) is some(cut) {
+    return Allowance { volume: min(steady, cut.volume), reason: cut.reason }
+  }
+
+  if latest_finding(judged, :over, last.date, policy) is some(finding) {
+    return Allowance { volume: steady, reason: :maybe_chance(finding) }
+  }
+
+  if latest_finding(judged, :heading_over, last.date, policy) is some(finding) {
+    return Allowance { volume: steady, reason: :heading_over(finding) }
+  }
+
+  prove every entry in judged { not promises.exceeds(entry, policy, 1, 0) }
+  rise(judged, last.allowed, daily_total, policy)
+}
+
+fn latest_finding(judged: [Entry], wanted: Standing, latest: Date, policy: Policy) -> Finding? {
+  claim (result is none) == every entry in judged {
+    every signal: Signal { standing(entry, signal, latest, policy) != wanted }
+  }
+
+  for entry in reverse judged {
+    for signal in Signal.all {
+      if standing(entry, signal, latest, policy) == wanted { return Finding { entry, signal } }
+    }
+  }
+
+  none
+}
+
+// A cut is measured from the bad day, and not from the latest one. So a bad day is only paid for
+// once, and one that turns bad late takes back the rises that were built on it.
+fn deepest_cut(judged: [Entry], policy: Policy) -> Allowance? {
+  claim every entry in judged {
+    if promises.exceeds(entry, policy, 2, 2) {
+      result is some(cut) and cut.volume <= cut_from(entry, policy)
+    }
+  }
+
+  if smallest_clear_breach(judged, policy) is some(finding) {
+    return Allowance { volume: cut_from(finding.entry, policy), reason: :clearly_over(finding) }
+  }
+
+  for signal in Signal.all {
+    limit = policy.limit(signal)
+    over = judged.filter(entry => sample_of(entry, signal).is_over(limit))
+    entry = over.max_by(entry => entry.level()) else continue
+    together = Sample {
+      count: judged.sum(day => Int(day.count(signal))),
+      sent: judged.sum(day => Int(day.figures.sent)),
+    }
+
+    if together.is_clearly_over(limit) {
+      reason = Reason.over_together(Finding { entry, signal }, together)
+      return Allowance { volume: cut_from(entry, policy), reason }
+    }
+  }
+
+  none
+}
+
+// The lowest volume at which a rate was clearly over its limit.
+fn smallest_clear_breach(judged: [Entry], policy: Policy) -> Finding? {
+  claim every entry in judged {
+    if clear_breach(entry, policy) is not none {
+      result is some(found) and found.entry.level() <= entry.level()
+    }
+  }
+
+  claim if result is not none {
+    any entry in judged { clear_breach(entry, policy) is not none }
+  }
+
+  judged.filter_map(entry => clear_breach(entry, policy)).min_by(finding => finding.entry.level())
+}
+
+fn clear_breach(entry: Entry, policy: Policy) -> Finding? {
+  signal = try Signal.all.first_where(it => sample_of(entry, it).is_clearly_over(policy.limit(it)))
+  Finding { entry, signal }
+}
+
+// At least one message goes, or there would be no way to earn trust back.
+fn cut_from(entry: Entry, policy: Policy) -> Volume {
+  max(1, entry.level() * (100 - policy.cut_percent) / 100)
+}
+
+// A rise builds on what was both allowed and really sent.
+fn rise(judged: [Entry], last_allowed: Volume, daily_total: Volume, policy: Policy) -> Allowance {
+  most_sent = judged.map(entry => entry.figures.sent).max() else panic("a day has been judged")
+  sent = judged.sum(entry => Int(entry.figures.sent))
+  strictest = min(policy.complaint_limit, min(policy.bounce_limit, policy.delay_limit))
+  needed = rates.smallest_fair_sample(strictest)
+
+  percent = if sent < needed { policy.rise_percent / 2 } else { policy.rise_percent }
+  base = min(most_sent, last_allowed)
+  volume = base + (base * percent).ceil_div(100)
+  if volume >= daily_total {
+    return Allowance { volume: daily_total, reason: :whole_list }
+  }
+
+  reason: Reason = if volume <= last_allowed {
+    :unused(most_sent)
+  } else if sent < needed {
+    :small_sample(sent, needed)
+  } else {
+    :clean
+  }
+
+  Allowance { volume, reason }
+}

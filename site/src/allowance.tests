@@ -1,0 +1,95 @@
+import ./entry { Figures, LateReport }
+import ./helpers { history_of, january }
+
+fn after(history: History) -> Allowance { decide(history, 200, 50_000, Policy {}) }
+
+fn clean(sent: Volume) -> Figures { Figures { sent } }
+
+test "the first day has the starting volume, unless the whole list is smaller" {
+  expect after(History()) == Allowance { volume: 200, reason: :first_day }
+  expect decide(History(), 200, 80, Policy {}).volume == 80
+}
+
+test "a clean day earns a full step, rounded up, as far as the whole list" {
+  expect after(history_of([clean(1001)])) == Allowance { volume: 1502, reason: :clean }
+  expect after(history_of([clean(40_000)])) == Allowance { volume: 50_000, reason: :whole_list }
+}
+
+test "too few messages to judge earn half a step" {
+  expect after(history_of([clean(400), clean(599)]))
+    == Allowance { volume: 749, reason: :small_sample(999, 1000) }
+  expect after(history_of([clean(400), clean(600)])).volume == 900
+}
+
+test "one complaint in a small sample holds the volume, and doesn't cut it" {
+  next = after(history_of([Figures { sent: 200, complaints: 1 }]))
+  expect next.volume == 200 and next.reason is :maybe_chance(_)
+}
+
+test "each signal cuts the volume by itself" {
+  for figures in [
+    Figures { sent: 4000, complaints: 10 },
+    Figures { sent: 4000, bounced: 99 },
+    Figures { sent: 4000, delayed: 230 },
+  ] {
+    next = after(history_of([figures]))
+    expect next.volume == 2000 and next.reason is :clearly_over(_)
+  }
+}
+
+test "a bad day is paid for once, and holds the volume until it's no longer judged" {
+  var days: List<Figures> = [Figures { sent: 4000, bounced: 400 }]
+  var volumes = List<Int>()
+  for _ in 0..7 {
+    volume = after(history_of(days)).volume
+    volumes.push(volume)
+    days.push(clean(volume))
+  }
+
+  expect volumes == [2000, 2000, 2000, 2000, 2000, 3000, 4500]
+}
+
+test "of two bad days, the smaller sets the cut" {
+  days = [Figures { sent: 4000, bounced: 400 }, Figures { sent: 2000, bounced: 200 }]
+  expect after(history_of(days)).volume == 1000
+}
+
+test "days that could each be chance are a cut when they add up" {
+  unlucky = Figures { sent: 300, complaints: 1 }
+  expect after(history_of([unlucky, unlucky, unlucky])).volume == 300
+  next = after(history_of([unlucky, unlucky, unlucky, unlucky, unlucky]))
+  expect next.volume == 150 and next.reason is :over_together(_, Sample { count: 5, sent: 1500 })
+}
+
+test "complaints that are heading over hold the volume until enough of them are in" {
+  close = Figures { sent: 10_000, complaints: 8 }
+  next = after(history_of([close]))
+  expect next.volume == 10_000 and next.reason is :heading_over(_)
+  expect after(history_of([close, clean(10_000)])).volume == 15_000
+}
+
+test "late complaints take back the rises that were built on their day" {
+  var history = history_of([clean(2000), clean(3000), clean(4500)])
+  expect after(history).volume == 6750
+  history.add_late(january(1), LateReport { arrived: january(4), count: 6 })
+  expect after(history).volume == 1000
+}
+
+test "sending too much earns nothing, and sending too little earns only what was shown" {
+  for (sent, volume) in [(9000, 4500), (2400, 3600), (100, 3000)] {
+    var history = history_of([clean(2000)])
+    history.record(january(2), 3000, clean(sent))
+    expect after(history).volume == volume
+  }
+}
+
+test "a pause doesn't wash out a bad day" {
+  var history = history_of([Figures { sent: 4000, bounced: 400 }])
+  history.record(january(30), 2000, clean(2000))
+  expect after(history).volume == 2000
+}
+
+test "the volume never falls to nothing, and can climb back from one" {
+  expect after(history_of([Figures { sent: 2, complaints: 2 }])).volume == 1
+  expect after(history_of([clean(1)])).volume == 2
+}

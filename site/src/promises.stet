@@ -1,0 +1,75 @@
+// What every allowance is proved to keep to. These are written from the logged numbers, and share
+// no helper with the code that they judge, so that one slip can't change both.
+import ./entry { Entry }
+import ./history { History }
+import ./policy { Policy }
+
+spec fn is_judged(history: History, policy: Policy, index: Int) -> Bool {
+  index >= history.entries.size - policy.judged_days
+}
+
+spec fn all_complaints(entry: Entry) -> Int {
+  entry.figures.complaints + entry.late.sum(report => report.count)
+}
+
+// Whether some rate is over `times` its limit, even with `excused` messages left out of its count.
+pub spec fn exceeds(entry: Entry, policy: Policy, times: Int, excused: Int) -> Bool {
+  scale = entry.figures.sent * times
+  (all_complaints(entry) - excused) * 10_000 > scale * policy.complaint_limit.units
+    or (entry.figures.bounced - excused) * 10_000 > scale * policy.bounce_limit.units
+    or (entry.figures.delayed - excused) * 10_000 > scale * policy.delay_limit.units
+}
+
+// If any rate of any judged day is over its limit, by however little, the volume is no more than
+// was last sent, and no more than was last allowed.
+pub spec fn never_rises_when_over(history: History, policy: Policy, volume: Int) -> Bool {
+  last = history.entries.last() else return true
+  every i, entry in history.entries {
+    if is_judged(history, policy, i) and exceeds(entry, policy, 1, 0) {
+      volume <= last.figures.sent and volume <= last.allowed
+    }
+  }
+}
+
+spec fn is_within_a_step(volume: Int, from: Int, policy: Policy) -> Bool {
+  (volume - 1) * 100 < from * (100 + policy.rise_percent)
+}
+
+// The volume is at most one step above the last allowance, and at most one step above something
+// that was really sent on a judged day.
+pub spec fn never_leaps(history: History, policy: Policy, volume: Int) -> Bool {
+  last = history.entries.last() else return true
+  is_within_a_step(volume, last.allowed, policy) and any i, entry in history.entries {
+    is_judged(history, policy, i) and is_within_a_step(volume, entry.figures.sent, policy)
+  }
+}
+
+// The allowance for small samples never excuses a day that's two messages past twice its limit.
+pub spec fn falls_when_far_over(history: History, policy: Policy, volume: Int) -> Bool {
+  every i, entry in history.entries {
+    if is_judged(history, policy, i) and exceeds(entry, policy, 2, 2) {
+      volume == 1 or volume * 100 <= entry.figures.sent * (100 - policy.cut_percent)
+    }
+  }
+}
+
+// A team that uses its allowance and has no trouble isn't held back.
+pub spec fn rises_when_spotless(
+  history: History,
+  policy: Policy,
+  daily_total: Int,
+  volume: Int,
+) -> Bool {
+  last = history.entries.last() else return true
+  is_spotless = every i, entry in history.entries {
+    if is_judged(history, policy, i) {
+      all_complaints(entry) == 0 and entry.figures.bounced == 0 and entry.figures.delayed == 0
+    }
+  }
+
+  if is_spotless and last.figures.sent >= last.allowed {
+    volume > last.allowed or volume == daily_total
+  } else {
+    true
+  }
+}

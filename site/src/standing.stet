@@ -1,0 +1,38 @@
+// How one day's rates stand against the team's limits.
+import time
+import ./entry { Entry, Signal }
+import ./policy { Policy }
+import ./rates { Sample }
+
+// From best to worst.
+pub type Standing = within | heading_over | over | clearly_over
+
+pub fn sample_of(entry: Entry, signal: Signal) -> Sample {
+  Sample { count: entry.count(signal), sent: entry.figures.sent }
+}
+
+// The share of a day's complaints that should be in by the time that `latest` is logged.
+pub fn arrived_percent(entry: Entry, latest: time.Date, policy: Policy) -> Int {
+  rates.arrived_percent(policy.late_percent, time.days_between(entry.date, latest))
+}
+
+pub fn standing(entry: Entry, signal: Signal, latest: time.Date, policy: Policy) -> Standing {
+  claim (result is :over | :clearly_over) == sample_of(entry, signal).is_over(policy.limit(signal))
+  claim if entry.count(signal) == 0 { result == :within }
+
+  sample = sample_of(entry, signal)
+  limit = policy.limit(signal)
+  if sample.is_clearly_over(limit) { return :clearly_over }
+  if sample.is_over(limit) { return :over }
+  if signal == :complaints
+      and sample.is_heading_over(limit, arrived_percent(entry, latest, policy)) {
+    return :heading_over
+  }
+
+  :within
+}
+
+pub fn worst_standing(entry: Entry, latest: time.Date, policy: Policy) -> Standing {
+  Signal.all.map(signal => standing(entry, signal, latest, policy)).max_by(it => Int(it))
+    else panic("there are three signals")
+}
