@@ -1,0 +1,31 @@
+// A receiving provider, such as Gmail, and the subscribers who have their mail there.
+import json { Json }
+import ./allowance { Allowance }
+import ./entry { Volume }
+import ./history { History }
+import ./policy { Policy }
+
+// `daily_total` is how many messages it gets on a usual day, from both addresses together.
+pub data Provider { name: Text, daily_total: Volume, first_volume: Volume, history: History }
+
+pub Provider is Json
+
+pub table Verdict | label: Str {
+  start           | "Start"
+  rise            | "Rise"
+  hold            | "Hold"
+  fall            | "Fall"
+  moved           | "Moved"
+}
+
+pub fn Provider.allowance(self, policy: Policy) -> Allowance {
+  allowance.decide(@history, @first_volume, @daily_total, policy)
+}
+
+// What an allowance amounts to, next to the last day that was logged.
+pub fn Provider.verdict(self, next: Allowance) -> Verdict {
+  last = @history.entries.last() else return :start
+  if next.volume > last.allowed { return :rise }
+  if next.reason is :whole_list { return :moved }
+  if next.volume < last.level() { :fall } else { :hold }
+}

@@ -1,0 +1,117 @@
+// Everything that's known about one move from an old address to a new one.
+import json { Json }
+import time { Date }
+import unicode
+import ./entry { Figures, LateReport, Volume }
+import ./history { History }
+import ./policy { Policy }
+import ./provider { Provider }
+
+// A day whose mailing isn't the usual size.
+pub data Mailing { date: Date, total: Volume }
+
+pub data Warmup {
+  new_address: Text,
+  old_address: Text,
+  providers: List<Provider>,
+  policy: Policy = Policy {},
+  mailings: List<Mailing> = [],
+  is_example: Bool = false,
+} where not providers.is_empty()
+
+pub Warmup is Json
+
+// One provider's part of a day's log. `figures` is none if nothing was sent to it.
+pub data Line { provider: Text, figures: Figures? }
+
+pub type Refusal = no_such_provider | name_taken | last_provider
+
+pub fn Warmup.provider(self, name: Str) -> Provider? {
+  @providers.first_where(it => it.name == name)
+}
+
+fn Warmup.position_of(self, name: Str) -> Size {
+  @providers.find_where(it => it.name == name) else fail Refusal.no_such_provider
+}
+
+pub fn Warmup.usual_total(self) -> Int { @providers.sum(it => Int(it.daily_total)) }
+
+pub fn Warmup.total_on(self, date: Date) -> Int {
+  mailing = @mailings.first_where(it => it.date == date) else return @usual_total()
+  mailing.total
+}
+
+// Every day on which something was sent, oldest first.
+pub fn Warmup.logged_dates(self) -> List<Date> {
+  dates = Set.of(@providers.flat_map(it => it.history.entries.map(entry => entry.date)))
+  dates.keys().sorted()
+}
+
+// What a provider was allowed on a day, going by what was known then.
+pub fn Warmup.allowed_on(self, provider: Provider, date: Date) -> Volume {
+  if provider.history.on(date) is some(entry) { return entry.allowed }
+  Provider { ..provider, history: provider.history.before(date) }.allowance(@policy).volume
+}
+
+// Logs a day, or corrects it. If any line is refused, none is kept.
+pub fn Warmup.log_day(edit self, date: Date, lines: [Line]) {
+  claim if fails { identical(self, old self) }
+
+  var providers = @providers
+  for line in lines {
+    edit provider = providers[@position_of(line.provider)]
+    if line.figures is some(figures) {
+      provider.history.record(date, @allowed_on(provider, date), figures)
+    } else {
+      provider.history.remove(date)
+    }
+  }
+
+  @providers = providers
+}
+
+pub fn Warmup.remove_day(edit self, date: Date) {
+  for edit provider in @providers { provider.history.remove(date) }
+}
+
+pub fn Warmup.add_late(edit self, name: Str, sent_on: Date, report: LateReport) {
+  claim @providers.size == old @providers.size
+  claim every i, before in old @providers {
+    before.name == name or identical(@providers[i], before)
+  }
+
+  @providers[@position_of(name)].history.add_late(sent_on, report)
+}
+
+// With a total of none, the day goes back to the usual size.
+pub fn Warmup.set_mailing(edit self, date: Date, total: Volume?) {
+  @mailings.retain(it => it.date != date)
+  if total is some(size) { @mailings.push(Mailing { date, total: size }) }
+}
+
+// Adds a provider, or changes the one that's called `former_name`, which keeps its history.
+pub fn Warmup.put_provider(
+  edit self,
+  former_name: Str?,
+  name: Str,
+  daily_total: Volume,
+  first_volume: Volume,
+) {
+  key = unicode.name_key(name)
+  if @providers.any(it => it.name != former_name and unicode.name_key(it.name) == key) {
+    fail Refusal.name_taken
+  }
+
+  if former_name is some(former) {
+    edit provider = @providers[@position_of(former)]
+    provider = Provider { name, daily_total, first_volume, history: provider.history }
+  } else {
+    @providers.push(Provider { name, daily_total, first_volume, history: History() })
+  }
+}
+
+pub fn Warmup.remove_provider(edit self, name: Str) {
+  position = @position_of(name)
+  if @providers.size == 1 { fail Refusal.last_provider }
+  _ = @providers.remove(position)
+}
