@@ -1,0 +1,7 @@
+import time { Date }
+
+pub fn day_after(date: Date) -> Date { shifted(date, 1) }
+
+pub fn shifted(date: Date, days: Int) -> Date {
+  date.plus_days(days) else panic("a warm-up's dates are near today's")
+}

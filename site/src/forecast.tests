@@ -1,0 +1,67 @@
+import ./entry { LateReport, max_messages }
+import ./helpers { january, provider_of, warmup_of }
+import ./policy { Policy }
+
+fn volumes(forecast: Forecast) -> List<Int> { forecast.days.map(plan => plan.on_new) }
+
+test "the move ends when the slowest provider does" {
+  warmup = warmup_of([provider_of("Gmail", 5000), provider_of("Yahoo", 1500)])
+  forecast = forecast_from(warmup, january(1))
+  expect volumes(forecast) == [2000, 3000, 3750, 4875, 6500]
+  expect forecast.outlooks.map(it => it.finish) == [january(5), january(2)]
+  expect forecast.finish == january(5)
+}
+
+test "a late complaint puts the end off by the cut and the wait" {
+  var warmup =
+    warmup_of([provider_of("Gmail", 3000, [Figures { sent: 1000 }, Figures { sent: 1500 }])])
+  expect forecast_from(warmup, january(3)).finish == january(4)
+
+  warmup.add_late("Gmail", january(2), LateReport { arrived: january(3), count: 9 })
+  forecast = forecast_from(warmup, january(3))
+  expect volumes(forecast) == [750, 750, 750, 750, 750, 1125, 1688, 2532, 3000]
+  expect forecast.outlooks[0]
+    == Outlook { provider: "Gmail", finish: january(11), next_rise: january(8) }
+  expect flawless_finish(warmup) == january(4)
+}
+
+test "a move that's over keeps its date, until a cut opens it again" {
+  var warmup =
+    warmup_of([provider_of("Gmail", 1500, [1000, 1500, 1500].map(n => Figures { sent: n }))])
+  expect forecast_from(warmup, january(20)).finish == january(2)
+  warmup.log_day(january(20), [
+    Line { provider: "Gmail", figures: Figures { sent: 1500, bounced: 200 } },
+  ])
+  expect forecast_from(warmup, january(21)).finish == january(27)
+}
+
+test "the plan is for the day after the log, but never for the past" {
+  warmup = warmup_of([provider_of("Gmail", 3000, [Figures { sent: 1000 }])])
+  expect [1, 2, 9].map(day => next_date(warmup, january(day))) == [2, 2, 9].map(january)
+  expect next_date(warmup_of([provider_of("Gmail", 3000)]), january(4)) == january(4)
+}
+
+test "the slowest possible move still ends" {
+  provider = Provider { ..provider_of("Gmail", max_messages), first_volume: 1 }
+  policy = Policy { rise_percent: 10, complaint_limit: 0.01, judged_days: 2 }
+  expect forecast_from(Warmup { ..warmup_of([provider]), policy }, january(1)).days.size < 250
+}
+
+test "any history leads to an end, which holds if the days are clean" (
+  days: List<Figures>,
+  total: Volume,
+  policy: Policy,
+) {
+  var warmup = Warmup {
+    ..warmup_of([provider_of("Gmail", total, days[..min(days.size, 20)])]),
+    policy,
+  }
+
+  forecast = forecast_from(warmup, january(21))
+  expect forecast.days.last()?.on_old == 0
+
+  if forecast.days.size > 1 {
+    warmup.log_day(january(21), clean_lines(forecast.days[0]))
+    expect forecast_from(warmup, january(22)).finish == forecast.finish
+  }
+}
