@@ -1,0 +1,56 @@
+// A page test begins on Monday, March 1, 2027.
+import json
+import test_tabs { BrowserTab, css, open_tab }
+import time { Date }
+import ./entry { Figures, Volume }
+import ./helpers { warmup_of }
+import ./history { History }
+import ./provider { Provider }
+import ./warmup { Warmup }
+
+pub fn february(day: Int) -> Date { Date.of(2027, 2, day) else panic("February has no such day") }
+
+// A provider whose last day in the log is yesterday.
+pub fn until_yesterday(name: Str, daily_total: Volume, days: [Figures]) -> Provider {
+  var history = History()
+  for i, figures in days {
+    history.record(february(29 - days.size + i), figures.sent, figures) catch _ {
+      panic("the day is new")
+    }
+  }
+
+  Provider { name, daily_total, first_volume: 1000, history }
+}
+
+// Gmail is clean, Yahoo is clearly over the limit for bounces, and iCloud had one unlucky
+// complaint.
+pub fn three_providers() -> Warmup {
+  warmup_of([
+    until_yesterday("Gmail", 10_000, [
+      Figures { sent: 2000, delayed: 20, bounced: 10, complaints: 1 },
+      Figures { sent: 3000, delayed: 60, bounced: 15 },
+      Figures { sent: 4500, delayed: 45, bounced: 9, complaints: 2 },
+    ]),
+    until_yesterday("Yahoo", 4000, [
+      Figures { sent: 1000 },
+      Figures { sent: 1500 },
+      Figures { sent: 2250, bounced: 90 },
+    ]),
+    until_yesterday("iCloud", 1000, [Figures { sent: 200 }, Figures { sent: 250, complaints: 1 }]),
+  ])
+}
+
+pub fn open_with(warmup: Warmup) -> BrowserTab {
+  tab = open_tab("/")
+  tab.store(:unsent, "warm-up", "\{\"warmup\":{json.encode(warmup)}}")
+  tab
+}
+
+// The new address's messages, the old one's and the day's total.
+pub fn split(tab: BrowserTab) -> List<Text> { tab.texts(css(".sum dd")) }
+
+pub fn decisions(tab: BrowserTab) -> List<Text> { tab.texts(css(".allowances .verdict")) }
+
+pub fn allowances(tab: BrowserTab) -> List<Text> { tab.texts(css(".allowances .on-new")) }
+
+pub fn reasons(tab: BrowserTab) -> List<Text> { tab.texts(css(".allowances .why")) }

@@ -1,0 +1,58 @@
+// The two answers that the team comes for: how to split the next mailing, and when it will be over.
+import locale
+import time { Date }
+import ./forecast { flawless_finish }
+import ./state
+import ./wording { days, distance, weekday_date }
+
+pub view Summary() {
+  <div class="summary">
+    <Split/>
+    <Completion/>
+  </div>
+}
+
+view Split() {
+  plan = state.plan
+
+  <section class="panel" aria-label="The next mailing">
+    <h2>"Send {distance(plan.date, state.today)} " <small>{weekday_date(plan.date)}</small></h2>
+    <dl class="sum">
+      <div class="on-new"><dt>"New address"</dt><dd>{plan.on_new.with_commas()}</dd></div>
+      <div class="on-old"><dt>"Old address"</dt><dd>{plan.on_old.with_commas()}</dd></div>
+      <div class="total"><dt>"Day's total"</dt><dd>{plan.total.with_commas()}</dd></div>
+    </dl>
+    <div class="split-bar" aria-hidden="true">
+      <div style.width="{F64(plan.on_new) * 100.0 / F64(plan.total)}%"></div>
+    </div>
+    <p class="moved-share">"{plan.on_new * 100 / plan.total}% goes from the new address."</p>
+  </section>
+}
+
+view Completion() {
+  live flawless = flawless_finish(state.warmup)
+  finish = state.forecast.finish
+  is_over = finish < state.plan.date
+  slowest = state.forecast.outlooks.filter(it => it.finish == finish).map(it => it.provider)
+
+  <section class="panel completion" aria-label="Completion">
+    <h2>
+      if is_over { "Completed" } else { "Expected completion" }
+    </h2>
+    <p class="finish">{weekday_date(finish)}</p>
+    if is_over {
+      <p>"Every list has moved. Keep logging while late complaints can still come."</p>
+    } else {
+      <p>
+        "That's {distance(finish, state.today)}, if every day from here is clean. "
+        "{locale.list(slowest)} will be last."
+      </p>
+    }
+    if @flawless is some(best) { <p class="slip">{slip(finish, best)}</p> }
+  </section>
+}
+
+fn slip(finish: Date, flawless: Date) -> Text {
+  lost = time.days_between(flawless, finish)
+  if lost > 0 { "{days(lost)} behind a flawless run" } else { "No days lost" }
+}

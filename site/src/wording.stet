@@ -1,0 +1,78 @@
+// How dates, rates and decisions are put into words.
+import locale
+import time { Date }
+import ./allowance { Finding, Reason }
+import ./entry { Signal }
+import ./policy { Policy }
+import ./provider { Verdict }
+import ./rates { Sample }
+import ./standing { sample_of }
+
+pub fn short_date(date: Date) -> Text { locale.date(date, :month_and_day) }
+
+pub fn weekday_date(date: Date) -> Text {
+  "{locale.date(date, :short_weekday)}, {short_date(date)}"
+}
+
+pub fn days(count: Int) -> Text { count.with_noun("day", "days") }
+
+// Says how far off a day is, as in "tomorrow" or "in 12 days".
+pub fn distance(date: Date, today: Date) -> Text {
+  gap = time.days_between(today, date)
+  match gap {
+    0 => "today"
+    1 => "tomorrow"
+    -1 => "yesterday"
+    else => if gap > 0 { "in {days(gap)}" } else { "{days(-gap)} ago" }
+  }
+}
+
+pub fn counted(count: Int, signal: Signal) -> Text {
+  "{count.with_commas()} {if count == 1 { signal.one } else { signal.many }}"
+}
+
+pub fn explain(reason: Reason, verdict: Verdict, policy: Policy) -> Text {
+  match reason {
+    :first_day => "Nothing is logged yet, so this is the starting volume."
+    :clean => "Every rate is within its limit."
+    :whole_list => "Every rate is within its limit, and the whole list can go."
+    :small_sample(sent, needed) => {
+      "Clean so far, but it takes {needed.with_commas()} messages to tell and there are only "
+        + "{sent.with_commas()}. So this is half a step."
+    }
+    :unused(most_sent) => {
+      "The last allowance wasn't used. The most sent lately is {most_sent.with_commas()}."
+    }
+    :heading_over(finding) => {
+      "{evidence(finding)}. With more still to come, that's heading over {limit(finding, policy)}."
+    }
+    :maybe_chance(finding) => {
+      "{evidence(finding)}. That's over {limit(finding, policy)}, but could be chance."
+    }
+    :clearly_over(finding) => {
+      "{evidence(finding)}. That's clearly over {limit(finding, policy)}.{cut(finding, verdict, policy)}"
+    }
+    :over_together(finding, sample) => {
+      "The last few days together had {tally(sample, finding.signal)}. That's clearly over "
+        + "{limit(finding, policy)}.{cut(finding, verdict, policy)}"
+    }
+  }
+}
+
+fn evidence(finding: Finding) -> Text {
+  sample = sample_of(finding.entry, finding.signal)
+  late = if finding.signal == :complaints { finding.entry.late_complaints() } else { 0 }
+  aside = if late > 0 { ", counting {late.with_commas()} that came late" } else { "" }
+  "{short_date(finding.entry.date)} had {tally(sample, finding.signal)}{aside}"
+}
+
+fn tally(sample: Sample, signal: Signal) -> Text {
+  "{counted(sample.count, signal)} in {sample.sent.with_commas()} ({sample.rate()}%)"
+}
+
+fn limit(finding: Finding, policy: Policy) -> Text { "the {policy.limit(finding.signal)}% limit" }
+
+fn cut(finding: Finding, verdict: Verdict, policy: Policy) -> Text {
+  if verdict != :fall { return " The volume has already been cut." }
+  " The cut is {policy.cut_percent}% of {finding.entry.level().with_commas()}."
+}
