@@ -31,7 +31,7 @@ h1 { overflow-wrap: anywhere }
 h2 { font-size: 1.15rem }
 
 .panel {
-  --background: var(--card);
+  --row-background: var(--card);
   display: flex;
   flex-direction: column;
   gap: 0.6rem;
@@ -52,3 +52,10 @@ h2 { font-size: 1.15rem }
 .allowances td { padding-block: 0.7rem }
 .allowances .why { color: var(--muted-foreground) }
 .allowances .on-new { color: var(--new-address); font-size: 1.0625rem }
+
+.hint { margin: 0; color: var(--muted-foreground); font-size: 0.875rem }
+
+.form-dialog.is-wide { width: 54rem; max-width: calc(100vw - 1rem) }
+.form-dialog form { max-width: none }
+.form-dialog footer { justify-content: end }
+:root:has(:modal) { overflow: hidden }

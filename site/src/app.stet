@@ -1,23 +1,69 @@
 import icons { Icon }
+import widgets/dialog
+import widgets/toasts
+import widgets/tooltips
+import ./day_form { DayForm }
+import ./dialogs
+import ./notices { Notices }
 import ./plan_table { PlanTable }
 import ./state
 import ./summary { Summary }
 
 view Page() {
   <div class="shell">
-    <header>
-      <span class="brand"><Icon name={icons.mail_check}/>"Sender Warm-Up Log"</span>
-      <div class="row"></div>
-    </header>
+    <TopBar/>
     <main class="flow">
       <header>
         <hgroup>
           <h1>{state.warmup.new_address}</h1>
           <p>"Taking over from {state.warmup.old_address}"</p>
         </hgroup>
+        <button class="primary" on.click={dialogs.open(:log_day)}>
+          <Icon name={icons.plus}/>"Log a day"
+        </button>
       </header>
+      <Notices/>
       <Summary/>
       <div class="panel"><PlanTable/></div>
     </main>
+    <OpenForm/>
+    <dialog.ConfirmDialog/>
+    <toasts.ToastList/>
+    <tooltips.Tooltips delay={100ms}/>
   </div>
+}
+
+view TopBar() {
+  <header>
+    <span class="brand"><Icon name={icons.mail_check}/>"Sender Warm-Up Log"</span>
+    <div class="row">
+      <button
+        class="ghost icon"
+        aria-label="Undo last change"
+        data-tip="Undo"
+        disabled={not state.can_undo}
+        on.click={state.undo_change()}
+      >
+        <Icon name={icons.undo_2}/>
+      </button>
+      <button
+        class="ghost icon"
+        aria-label="Redo"
+        data-tip="Redo"
+        disabled={not state.can_redo}
+        on.click={state.redo_change()}
+      >
+        <Icon name={icons.redo_2}/>
+      </button>
+    </div>
+  </header>
+}
+
+view OpenForm() {
+  form = dialogs.current else return
+
+  match form {
+    :log_day => <DayForm correcting={none}/>
+    :correct_day(date) => <DayForm correcting={date}/>
+  }
 }

@@ -40,6 +40,7 @@ fn build(start: Date) -> Warmup {
   var warmup = Warmup {
     new_address: "news@mail.fernhill.example",
     old_address: "news@fernhill.example",
+    started: start,
     providers: lists.map(((name, daily_total)) => {
       Provider { name, daily_total, first_volume: 400, history: History() }
     }),

@@ -14,10 +14,7 @@ pub data Outlook { provider: Text, finish: Date, next_rise: Date? }
 pub data Forecast { days: List<Plan>, outlooks: List<Outlook>, finish: Date }
 
 // The day to plan for, which is the first that's neither logged nor past.
-pub fn next_date(warmup: Warmup, today: Date) -> Date {
-  last = warmup.logged_dates().last() else return today
-  max(today, day_after(last))
-}
+pub fn next_date(warmup: Warmup, today: Date) -> Date { max(today, warmup.first_unlogged()) }
 
 pub fn forecast_from(warmup: Warmup, start: Date) -> Forecast {
   days = clean_days(warmup, start)

@@ -18,5 +18,10 @@ pub fn provider_of(name: Str, daily_total: Volume, days: [Figures] = []) -> Prov
 }
 
 pub fn warmup_of(providers: List<Provider>) -> Warmup {
-  Warmup { new_address: "news@new.example", old_address: "news@old.example", providers }
+  Warmup {
+    new_address: "news@new.example",
+    old_address: "news@old.example",
+    started: january(1),
+    providers,
+  }
 }

@@ -54,3 +54,22 @@ pub fn decisions(tab: BrowserTab) -> List<Text> { tab.texts(css(".allowances .ve
 pub fn allowances(tab: BrowserTab) -> List<Text> { tab.texts(css(".allowances .on-new")) }
 
 pub fn reasons(tab: BrowserTab) -> List<Text> { tab.texts(css(".allowances .why")) }
+
+// `figures` has sent, delayed, bounced and complaints, with spaces between them.
+pub fn fill_line(tab: BrowserTab, provider: Str, figures: Str) {
+  for i, figure in figures.split(' ').list() {
+    tab.type("{provider} {["Sent", "Delayed", "Bounced", "Complaints"][i]}", figure)
+  }
+}
+
+// Types the next day of `three_providers`, without saving it.
+pub fn fill_day(tab: BrowserTab, gmail: Str = "6750 0 0 0") {
+  tab.click("Log a day")
+  fill_line(tab, "Gmail", gmail)
+  fill_line(tab, "Yahoo", "1125 0 0 0")
+  fill_line(tab, "iCloud", "0")
+}
+
+pub fn is_form_open(tab: BrowserTab) -> Bool { tab.is_visible(css(".form-dialog")) }
+
+pub fn problems(tab: BrowserTab) -> List<Text> { tab.texts(css(".form-dialog [role=alert]")) }

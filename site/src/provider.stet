@@ -1,5 +1,6 @@
 // A receiving provider, such as Gmail, and the subscribers who have their mail there.
 import json { Json }
+import time { Date }
 import ./allowance { Allowance }
 import ./entry { Volume }
 import ./history { History }
@@ -20,6 +21,10 @@ pub table Verdict | label: Str {
 
 pub fn Provider.allowance(self, policy: Policy) -> Allowance {
   allowance.decide(@history, @first_volume, @daily_total, policy)
+}
+
+pub fn Provider.before(self, date: Date) -> Provider {
+  Provider { ..self, history: @history.before(date) }
 }
 
 // What an allowance amounts to, next to the last day that was logged.

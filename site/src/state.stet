@@ -3,21 +3,75 @@ import json { Json }
 import locale
 import storage
 import time { Date }
+import extra/undo
+import widgets/toasts
 import ./example { example }
 import ./forecast { forecast_from, next_date }
 import ./warmup { Warmup }
+import ./wording { weekday_date }
 
 // Until something is saved, the page shows the example.
 data Saved { warmup: Warmup? = none }
 Saved is Json
 
-live store = storage.slot("warm-up", Saved {}, area: :unsent)
+live store = storage.slot("warm-up", Saved {}, area: :unsent, on.outside_change: forget_steps())
+
+var steps = undo.History<Saved>.new(max_steps: 50)
 
 pub var today = local_today()
 
 pub live warmup = @store.value.warmup else example(@today)
 pub live forecast = forecast_from(@warmup, next_date(@warmup, @today))
 pub live plan = @forecast.days[0]
+
+pub live is_unreadable = @store.is_unreadable
+pub live can_undo = @steps.can_undo()
+pub live can_redo = @steps.can_redo()
+
+// Saves a change as one step that can be undone, and announces it with `news`.
+pub fn change<E>(news: Str, make_change: pure fn(edit Warmup) fails E) fails E {
+  (day, finish) = (@today, @forecast.finish)
+  before = @store.change(saved => {
+    var changed = saved.warmup else example(day)
+    make_change(edit changed)
+    replace(edit saved, Saved { warmup: changed })
+  })
+
+  @steps.record(before)
+  has_moved = @forecast.finish != finish
+  announce(
+    if has_moved { "{news} Completion is now {weekday_date(@forecast.finish)}." } else { news }
+  )
+}
+
+// Only the latest change has a toast, so its Undo can't take back some other change.
+action announce(news: Text) {
+  restart if running
+
+  if await toasts.show_with_button(news, "Undo") { take_back() }
+}
+
+fn take_back() {
+  var saved = copy @store.value
+  if @steps.undo(edit saved) { @store.set(saved) }
+}
+
+pub fn undo_change() {
+  announce.stop()
+  take_back()
+}
+
+pub fn redo_change() {
+  announce.stop()
+  var saved = copy @store.value
+  if @steps.redo(edit saved) { @store.set(saved) }
+}
+
+// After another tab has saved, Undo here would erase its work.
+fn forget_steps() {
+  announce.stop()
+  @steps.clear()
+}
 
 fn local_today() -> Date {
   now = Clock.now()

@@ -2,6 +2,7 @@
 import json { Json }
 import time { Date }
 import unicode
+import ./dates { day_after }
 import ./entry { Figures, LateReport, Volume }
 import ./history { History }
 import ./policy { Policy }
@@ -13,6 +14,7 @@ pub data Mailing { date: Date, total: Volume }
 pub data Warmup {
   new_address: Text,
   old_address: Text,
+  started: Date,
   providers: List<Provider>,
   policy: Policy = Policy {},
   mailings: List<Mailing> = [],
@@ -47,10 +49,20 @@ pub fn Warmup.logged_dates(self) -> List<Date> {
   dates.keys().sorted()
 }
 
+// The day that the log is waiting for.
+pub fn Warmup.first_unlogged(self) -> Date {
+  day_after(@logged_dates().last() else return @started)
+}
+
+// The warm-up as the team knew it when it sent the mail of `date`.
+pub fn Warmup.before(self, date: Date) -> Warmup {
+  Warmup { ..self, providers: @providers.map(it => it.before(date)) }
+}
+
 // What a provider was allowed on a day, going by what was known then.
 pub fn Warmup.allowed_on(self, provider: Provider, date: Date) -> Volume {
   if provider.history.on(date) is some(entry) { return entry.allowed }
-  Provider { ..provider, history: provider.history.before(date) }.allowance(@policy).volume
+  provider.before(date).allowance(@policy).volume
 }
 
 // Logs a day, or corrects it. If any line is refused, none is kept.

@@ -7,6 +7,7 @@ import ./policy { Policy }
 import ./provider { Verdict }
 import ./rates { Sample }
 import ./standing { sample_of }
+import ./warmup { Refusal }
 
 pub fn short_date(date: Date) -> Text { locale.date(date, :month_and_day) }
 
@@ -57,6 +58,12 @@ pub fn explain(reason: Reason, verdict: Verdict, policy: Policy) -> Text {
         + "{limit(finding, policy)}.{cut(finding, verdict, policy)}"
     }
   }
+}
+
+pub table refusal_text(refusal: Refusal) -> Str {
+  :no_such_provider => "A provider was renamed or removed meanwhile. Close this and open it again."
+  :name_taken       => "There's already a provider with that name."
+  :last_provider    => "A warm-up needs at least one provider."
 }
 
 fn evidence(finding: Finding) -> Text {
