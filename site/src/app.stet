@@ -4,6 +4,7 @@ import widgets/toasts
 import widgets/tooltips
 import ./day_form { DayForm }
 import ./dialogs
+import ./late_form { LateForm }
 import ./notices { Notices }
 import ./plan_table { PlanTable }
 import ./state
@@ -18,6 +19,9 @@ view Page() {
           <h1>{state.warmup.new_address}</h1>
           <p>"Taking over from {state.warmup.old_address}"</p>
         </hgroup>
+        <button on.click={dialogs.open(:late_complaints)}>
+          <Icon name={icons.mail_warning}/>"Late complaints"
+        </button>
         <button class="primary" on.click={dialogs.open(:log_day)}>
           <Icon name={icons.plus}/>"Log a day"
         </button>
@@ -65,5 +69,6 @@ view OpenForm() {
   match form {
     :log_day => <DayForm correcting={none}/>
     :correct_day(date) => <DayForm correcting={date}/>
+    :late_complaints => <LateForm/>
   }
 }

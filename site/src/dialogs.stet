@@ -2,7 +2,7 @@
 import time { Date }
 import widgets/dialog
 
-pub type Form = log_day | correct_day(Date)
+pub type Form = log_day | correct_day(Date) | late_complaints
 
 pub var current: Form? = none
 

@@ -73,3 +73,11 @@ pub fn fill_day(tab: BrowserTab, gmail: Str = "6750 0 0 0") {
 pub fn is_form_open(tab: BrowserTab) -> Bool { tab.is_visible(css(".form-dialog")) }
 
 pub fn problems(tab: BrowserTab) -> List<Text> { tab.texts(css(".form-dialog [role=alert]")) }
+
+// Types some late complaints, without adding them.
+pub fn fill_late(tab: BrowserTab, provider: Str, day: Str, count: Str) {
+  tab.click("Late complaints")
+  tab.type("Provider", provider)
+  tab.type("Sent on", day)
+  tab.type("New complaints", count)
+}
