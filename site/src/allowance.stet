@@ -19,6 +19,8 @@ pub type Reason =
   | whole_list
   | heading_over(Finding)
   | maybe_chance(Finding)
+  // The day is too old to be judged, but it has just had late complaints.
+  | old_day_over(Finding)
   | clearly_over(Finding)
   // No day is clearly over by itself, but the judged days are when they're added up.
   | over_together(Finding, Sample)
@@ -34,6 +36,7 @@ pub fn decide(
 ) -> Allowance {
   claim result.volume <= daily_total
   claim promises.never_rises_when_over(history, policy, result.volume)
+  claim promises.heeds_every_late_complaint(history, policy, result.volume)
   claim promises.never_leaps(history, policy, result.volume)
   claim promises.falls_when_far_over(history, policy, result.volume)
   claim promises.rises_when_spotless(history, policy, daily_total, result.volume)
@@ -49,6 +52,13 @@ pub fn decide(
 
   if latest_finding(judged, :over, last.date, policy) is some(finding) {
     return Allowance { volume: steady, reason: :maybe_chance(finding) }
+  }
+
+  if history.entries.last_where(entry => has_bad_news(entry, last.date, policy)) is some(entry) {
+    return Allowance {
+      volume: steady,
+      reason: :old_day_over(Finding { entry, signal: :complaints }),
+    }
   }
 
   if latest_finding(judged, :heading_over, last.date, policy) is some(finding) {
@@ -71,6 +81,12 @@ fn latest_finding(judged: [Entry], wanted: Standing, latest: Date, policy: Polic
   }
 
   none
+}
+
+// Whether a day is over the limit for complaints, and has had more since the latest mail went out.
+fn has_bad_news(entry: Entry, latest: Date, policy: Policy) -> Bool {
+  entry.late.any(report => report.arrived >= latest)
+    and sample_of(entry, :complaints).is_over(policy.complaint_limit)
 }
 
 // A cut is measured from the bad day, and not from the latest one. So a bad day is only paid for

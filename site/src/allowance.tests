@@ -75,6 +75,18 @@ test "late complaints take back the rises that were built on their day" {
   expect after(history).volume == 1000
 }
 
+test "late complaints about a day that's no longer judged hold the volume until a later day is logged" {
+  var history = history_of([clean(1000); 6])
+  history.add_late(january(1), LateReport { arrived: january(7), count: 1 })
+  expect after(history).volume == 1500
+  history.add_late(january(1), LateReport { arrived: january(7), count: 40 })
+  expect after(history).volume == 1000 and after(history).reason is :old_day_over(_)
+  history.record(january(7), 1000, clean(1000))
+  expect after(history).volume == 1000
+  history.record(january(8), 1000, clean(1000))
+  expect after(history).volume == 1500
+}
+
 test "sending too much earns nothing, and sending too little earns only what was shown" {
   for (sent, volume) in [(9000, 4500), (2400, 3600), (100, 3000)] {
     var history = history_of([clean(2000)])

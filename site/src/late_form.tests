@@ -1,5 +1,9 @@
 import test_tabs { css, open_tab }
-import ./page_helpers { allowances, fill_late, open_with, problems, reasons, three_providers }
+import ./entry { Figures }
+import ./helpers { warmup_of }
+import ./page_helpers {
+  until_yesterday, allowances, fill_late, open_with, problems, reasons, three_providers,
+}
 
 with test_tabs
 
@@ -23,6 +27,16 @@ test "a late complaint that leaves its day within the limit changes nothing" {
   tab = open_with(three_providers())
   fill_late(tab, "Gmail", "Sat, Feb 27", "1")
   expect tab.texts(css(".effect p"))[2] == "Rise The allowance stays at 6,750."
+}
+
+test "late complaints about an old day hold the volume" {
+  tab = open_with(warmup_of([until_yesterday("Gmail", 9000, [Figures { sent: 1000 }; 7])]))
+  fill_late(tab, "Gmail", "Mon, Feb 22", "9")
+  tab.click("Add complaints")
+  expect allowances(tab) == ["1,000"]
+  expect reasons(tab) == [
+    "Feb 22 had 9 complaints in 1,000 (0.90%), counting 9 that came late. That's an old day, but it's over the 0.10% limit and the news is fresh. It can rise again on Mar 3.",
+  ]
 }
 
 test "late complaints need a day on which that provider had mail, and a count that fits" {

@@ -31,6 +31,19 @@ pub spec fn never_rises_when_over(history: History, policy: Policy, volume: Int)
   }
 }
 
+// The same goes for a day of any age, when a late complaint has just come and leaves it over the
+// limit.
+pub spec fn heeds_every_late_complaint(history: History, policy: Policy, volume: Int) -> Bool {
+  last = history.entries.last() else return true
+  every entry in history.entries {
+    is_news = any report in entry.late { report.arrived >= last.date }
+    if is_news
+        and all_complaints(entry) * 10_000 > entry.figures.sent * policy.complaint_limit.units {
+      volume <= last.figures.sent and volume <= last.allowed
+    }
+  }
+}
+
 spec fn is_within_a_step(volume: Int, from: Int, policy: Policy) -> Bool {
   (volume - 1) * 100 < from * (100 + policy.rise_percent)
 }
@@ -67,7 +80,11 @@ pub spec fn rises_when_spotless(
     }
   }
 
-  if is_spotless and last.figures.sent >= last.allowed {
+  has_no_news = every entry in history.entries {
+    every report in entry.late { report.arrived < last.date }
+  }
+
+  if is_spotless and has_no_news and last.figures.sent >= last.allowed {
     volume > last.allowed or volume == daily_total
   } else {
     true

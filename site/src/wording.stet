@@ -50,6 +50,9 @@ pub fn explain(reason: Reason, verdict: Verdict, policy: Policy) -> Text {
     :maybe_chance(finding) => {
       "{evidence(finding)}. That's over {limit(finding, policy)}, but could be chance."
     }
+    :old_day_over(finding) => {
+      "{evidence(finding)}. That's an old day, but it's over {limit(finding, policy)} and the news is fresh."
+    }
     :clearly_over(finding) => {
       "{evidence(finding)}. That's clearly over {limit(finding, policy)}.{cut(finding, verdict, policy)}"
     }
