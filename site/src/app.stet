@@ -1,5 +1,6 @@
 import icons { Icon }
 import widgets/dialog
+import widgets/tabs
 import widgets/toasts
 import widgets/tooltips
 import ./day_form { DayForm }
@@ -9,6 +10,12 @@ import ./notices { Notices }
 import ./plan_table { PlanTable }
 import ./state
 import ./summary { Summary }
+import ./trends { Trends }
+
+table Section | label: Str {
+  plan        | "Allowances"
+  trends      | "Trends"
+}
 
 view Page() {
   <div class="shell">
@@ -28,13 +35,33 @@ view Page() {
       </header>
       <Notices/>
       <Summary/>
-      <div class="panel"><PlanTable/></div>
+      <Sections/>
     </main>
     <OpenForm/>
     <dialog.ConfirmDialog/>
     <toasts.ToastList/>
     <tooltips.Tooltips delay={100ms}/>
   </div>
+}
+
+view Sections() {
+  var section = Section.plan
+
+  <tabs.Tabs
+    id="sections"
+    aria-label="Sections"
+    items={Section.all}
+    selected={@section}
+    on.select={@section = value}
+  >
+    view label(it) { {it.label} }
+  </tabs.Tabs>
+  <tabs.Panel id="sections" class="stack">
+    match @section {
+      :plan => <div class="panel"><PlanTable/></div>
+      :trends => <Trends/>
+    }
+  </tabs.Panel>
 }
 
 view TopBar() {

@@ -48,8 +48,7 @@ test "the rarer decisions are explained too" {
 test "the completion date names the slowest providers, and the days lost" {
   expect open_with(three_providers()).texts(css(".completion p")) == [
     "Tue, Mar 9",
-    "That's in 8 days, if every day from here is clean. Yahoo and iCloud will be last.",
-    "5 days behind a flawless run",
+    "That's in 8 days, if every day from here is clean. Yahoo and iCloud will be last. 5 days behind a flawless run.",
   ]
 }
 
@@ -57,7 +56,7 @@ test "a move that's over says so" {
   days = [Figures { sent: 1000 }, Figures { sent: 1500 }, Figures { sent: 1500 }]
   tab = open_with(warmup_of([until_yesterday("Gmail", 1500, days)]))
   expect tab.texts(css(".completion :is(h2, .finish, .slip)"))
-    == ["Completed", "Sat, Feb 27", "No days lost"]
+    == ["Completed", "Sat, Feb 27", "No days lost."]
   expect split(tab) == ["1,500", "0", "1,500"]
 }
 

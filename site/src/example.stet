@@ -29,7 +29,11 @@ const late_complaints: List<(Text, Int, Int, Volume)> = [
 table trouble(provider: Str, day: Int) -> (Int, Int, Int) {
   "Microsoft" | 3  => (1400, 70, 0)
   "iCloud"    | 10 => (120, 215, 2)
-  _           | _  => (90 + day * 53 % 140, 40 + day * 37 % 60, 2 + day % 3)
+  _           | _  => usual_trouble(day + Int(provider[0]))
+}
+
+fn usual_trouble(seed: Int) -> (Int, Int, Int) {
+  (90 + seed * 53 % 140, 40 + seed * 37 % 60, 2 + seed % 3)
 }
 
 pub fn example(today: Date) -> Warmup {

@@ -1,9 +1,9 @@
-.summary { display: grid; grid-template-columns: 2fr 1fr; gap: 1rem }
+.summary { display: grid; grid-template-columns: repeat(2, minmax(0, 1fr)); gap: 1rem }
 
 h2 small { margin-inline-start: 0.35rem; font: 400 0.9rem var(--font-sans); color: var(--muted-foreground) }
 p, dt { margin: 0; color: var(--muted-foreground); font-size: 0.875rem }
 
-.sum { display: flex; flex-wrap: wrap; gap: 0.25rem 1.25rem; margin: 0 }
+.sum { display: flex; flex-wrap: wrap; gap: 0.25rem 1.25rem; margin: auto 0 }
 .sum dd, .finish { margin: 0; font: 600 2.25rem/1.15 var(--font-heading); color: var(--foreground) }
 .sum .on-new dd { color: var(--new-address) }
 
@@ -13,13 +13,16 @@ p, dt { margin: 0; color: var(--muted-foreground); font-size: 0.875rem }
 .on-old::before { content: "+" }
 .total::before { content: "=" }
 
-.split-bar { height: 0.8rem; margin-top: auto; border-radius: 1rem; background: var(--old-address); overflow: hidden }
+.split-bar { height: 0.8rem; border-radius: 1rem; background: var(--old-address); overflow: hidden }
 .split-bar div { height: 100%; background: var(--new-address); transition: width 0.4s }
 
-.slip { margin-top: auto; font-weight: 600 }
+.completion { --chart-height: 5rem }
+.completion header { display: flex; flex-wrap: wrap; align-items: baseline; justify-content: space-between; column-gap: 1rem }
+.slip { white-space: nowrap }
+.completion .finish { font-size: 1.6rem; line-height: 1 }
 
 @media (max-width: 52rem) {
-  .summary { grid-template-columns: 1fr }
+  .summary { grid-template-columns: minmax(0, 1fr) }
 }
 
 @media (max-width: 34rem) {

@@ -2,6 +2,8 @@
 import locale
 import time { Date }
 import ./forecast { flawless_finish }
+import ./chart { Chart }
+import ./series { overall_volume }
 import ./state
 import ./wording { days, distance, weekday_date }
 
@@ -14,6 +16,7 @@ pub view Summary() {
 
 view Split() {
   plan = state.plan
+  percent = plan.on_new * 100 / plan.total
 
   <section class="panel" aria-label="The next mailing">
     <h2>"Send {distance(plan.date, state.today)} " <small>{weekday_date(plan.date)}</small></h2>
@@ -23,9 +26,9 @@ view Split() {
       <div class="total"><dt>"Day's total"</dt><dd>{plan.total.with_commas()}</dd></div>
     </dl>
     <div class="split-bar" aria-hidden="true">
-      <div style.width="{F64(plan.on_new) * 100.0 / F64(plan.total)}%"></div>
+      <div style.width="{percent}%"></div>
     </div>
-    <p class="moved-share">"{plan.on_new * 100 / plan.total}% goes from the new address."</p>
+    <p class="moved-share">"{percent}% goes from the new address."</p>
   </section>
 }
 
@@ -36,23 +39,29 @@ view Completion() {
   slowest = state.forecast.outlooks.filter(it => it.finish == finish).map(it => it.provider)
 
   <section class="panel completion" aria-label="Completion">
-    <h2>
-      if is_over { "Completed" } else { "Expected completion" }
-    </h2>
-    <p class="finish">{weekday_date(finish)}</p>
-    if is_over {
-      <p>"Every list has moved. Keep logging while late complaints can still come."</p>
-    } else {
-      <p>
+    <header>
+      <h2>
+        if is_over { "Completed" } else { "Expected completion" }
+      </h2>
+      <p class="finish">{weekday_date(finish)}</p>
+    </header>
+    <Chart
+      series={overall_volume(state.warmup, state.forecast)}
+      label="Volume from the new address"
+    />
+    <p>
+      if is_over {
+        "Every list has moved. Keep logging while late complaints can still come. "
+      } else {
         "That's {distance(finish, state.today)}, if every day from here is clean. "
-        "{locale.list(slowest)} will be last."
-      </p>
-    }
-    if @flawless is some(best) { <p class="slip">{slip(finish, best)}</p> }
+        "{locale.list(slowest)} will be last. "
+      }
+      if @flawless is some(best) { <strong class="slip">{slip(finish, best)}</strong> }
+    </p>
   </section>
 }
 
 fn slip(finish: Date, flawless: Date) -> Text {
   lost = time.days_between(flawless, finish)
-  if lost > 0 { "{days(lost)} behind a flawless run" } else { "No days lost" }
+  if lost > 0 { "{days(lost)} behind a flawless run." } else { "No days lost." }
 }

@@ -6,7 +6,7 @@ import ./entry { Signal }
 import ./policy { Policy }
 import ./provider { Verdict }
 import ./rates { Sample }
-import ./standing { sample_of }
+import ./standing { Standing, sample_of }
 import ./warmup { Refusal }
 
 pub fn short_date(date: Date) -> Text { locale.date(date, :month_and_day) }
@@ -63,6 +63,13 @@ pub fn explain(reason: Reason, verdict: Verdict, policy: Policy) -> Text {
   }
 }
 
+pub table standing_text(standing: Standing) -> Str {
+  :within       => "Within limits"
+  :heading_over => "Heading over"
+  :over         => "Just over"
+  :clearly_over => "Clearly over"
+}
+
 pub table refusal_text(refusal: Refusal) -> Str {
   :no_such_provider => "A provider was renamed or removed meanwhile. Close this and open it again."
   :name_taken       => "There's already a provider with that name."
@@ -76,7 +83,7 @@ fn evidence(finding: Finding) -> Text {
   "{short_date(finding.entry.date)} had {tally(sample, finding.signal)}{aside}"
 }
 
-fn tally(sample: Sample, signal: Signal) -> Text {
+pub fn tally(sample: Sample, signal: Signal) -> Text {
   "{counted(sample.count, signal)} in {sample.sent.with_commas()} ({sample.rate()}%)"
 }
 
