@@ -6,6 +6,8 @@ import widgets/tooltips
 import ./day_form { DayForm }
 import ./dialogs
 import ./late_form { LateForm }
+import ./late_list { LateList }
+import ./log_table { LogTable }
 import ./notices { Notices }
 import ./plan_table { PlanTable }
 import ./state
@@ -15,6 +17,7 @@ import ./trends { Trends }
 table Section | label: Str {
   plan        | "Allowances"
   trends      | "Trends"
+  log         | "Log"
 }
 
 view Page() {
@@ -60,6 +63,10 @@ view Sections() {
     match @section {
       :plan => <div class="panel"><PlanTable/></div>
       :trends => <Trends/>
+      :log => {
+        <LogTable/>
+        <LateList/>
+      }
     }
   </tabs.Panel>
 }

@@ -65,6 +65,13 @@ pub fn Entry.add_late(edit self, report: LateReport) {
   @late.push(report)
 }
 
+// Takes back one report that was entered by mistake, and leaves any other that's just like it.
+pub fn Entry.remove_late(edit self, report: LateReport) {
+  claim identical(self, Entry { ..old self, late: @late })
+
+  _ = @late.remove(@late.find(report) else return)
+}
+
 // Replaces the morning's figures. The complaints that came later still count.
 pub fn Entry.correct(edit self, figures: Figures) {
   claim fails == (figures.complaints + old @late_complaints() > figures.sent)

@@ -60,6 +60,11 @@ pub fn History.add_late(edit self, sent_on: Date, report: LateReport) {
   @entries[at].add_late(report)
 }
 
+pub fn History.remove_late(edit self, sent_on: Date, report: LateReport) {
+  at = @entries.find_where(entry => entry.date == sent_on) else return
+  @entries[at].remove_late(report)
+}
+
 // What the team knew when it sent the mail of `date`.
 pub fn History.before(self, date: Date) -> History {
   end = @entries.find_where(entry => entry.date >= date) else @entries.size

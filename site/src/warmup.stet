@@ -95,6 +95,11 @@ pub fn Warmup.add_late(edit self, name: Str, sent_on: Date, report: LateReport) 
   @providers[@position_of(name)].history.add_late(sent_on, report)
 }
 
+pub fn Warmup.remove_late(edit self, name: Str, sent_on: Date, report: LateReport) {
+  position = @providers.find_where(it => it.name == name) else return
+  @providers[position].history.remove_late(sent_on, report)
+}
+
 // With a total of none, the day goes back to the usual size.
 pub fn Warmup.set_mailing(edit self, date: Date, total: Volume?) {
   @mailings.retain(it => it.date != date)
