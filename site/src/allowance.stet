@@ -149,8 +149,7 @@ fn cut_from(entry: Entry, policy: Policy) -> Volume {
 fn rise(judged: [Entry], last_allowed: Volume, daily_total: Volume, policy: Policy) -> Allowance {
   most_sent = judged.map(entry => entry.figures.sent).max() else panic("a day has been judged")
   sent = judged.sum(entry => Int(entry.figures.sent))
-  strictest = min(policy.complaint_limit, min(policy.bounce_limit, policy.delay_limit))
-  needed = rates.smallest_fair_sample(strictest)
+  needed = rates.smallest_fair_sample(policy)
 
   percent = if sent < needed { policy.rise_percent / 2 } else { policy.rise_percent }
   base = min(most_sent, last_allowed)

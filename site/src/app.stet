@@ -10,6 +10,8 @@ import ./late_list { LateList }
 import ./log_table { LogTable }
 import ./notices { Notices }
 import ./plan_table { PlanTable }
+import ./policy_form { PolicyForm }
+import ./rules_panel { RulesPanel }
 import ./state
 import ./summary { Summary }
 import ./trends { Trends }
@@ -18,6 +20,7 @@ table Section | label: Str {
   plan        | "Allowances"
   trends      | "Trends"
   log         | "Log"
+  settings    | "Settings"
 }
 
 view Page() {
@@ -67,6 +70,7 @@ view Sections() {
         <LogTable/>
         <LateList/>
       }
+      :settings => <RulesPanel/>
     }
   </tabs.Panel>
 }
@@ -104,5 +108,6 @@ view OpenForm() {
     :log_day => <DayForm correcting={none}/>
     :correct_day(date) => <DayForm correcting={date}/>
     :late_complaints => <LateForm/>
+    :policy => <PolicyForm/>
   }
 }

@@ -2,7 +2,7 @@
 import time { Date }
 import widgets/dialog
 
-pub type Form = log_day | correct_day(Date) | late_complaints
+pub type Form = log_day | correct_day(Date) | late_complaints | policy
 
 pub var current: Form? = none
 

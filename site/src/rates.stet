@@ -1,6 +1,6 @@
 // Judges a rate against its limit. It's all in whole numbers, so that no rounding can tip a
 // verdict.
-import ./policy { LatePercent, Limit, Percent }
+import ./policy { LatePercent, Limit, Percent, Policy }
 
 // A Percent's units are hundredths of a percent, and this many of them make the whole.
 const whole = 10_000
@@ -39,8 +39,11 @@ pub fn Sample.is_heading_over(self, limit: Limit, arrived_percent: Int) -> Bool 
   @count * whole * 100 > @sent * limit.units * arrived_percent
 }
 
-// The fewest messages among which a single one going wrong is still within the limit.
-pub fn smallest_fair_sample(limit: Limit) -> Int { whole.ceil_div(limit.units) }
+// The fewest messages among which a single one going wrong is still within every limit.
+pub fn smallest_fair_sample(policy: Policy) -> Int {
+  strictest = min(policy.complaint_limit, min(policy.bounce_limit, policy.delay_limit))
+  whole.ceil_div(strictest.units)
+}
 
 // The percentage of a day's complaints that are in, `age` days after it was logged. Each day,
 // what's outstanding shrinks by the same factor, as in 40%, 16% and 6%.

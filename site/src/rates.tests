@@ -45,5 +45,5 @@ test "seven complaints in 10,000 are heading over 0.1% if only 60% are in, and s
   expect not Sample { count: 6, sent: 10_000 }.is_heading_over(0.10, 60)
 }
 
-expect smallest_fair_sample(0.10) == 1000
-expect smallest_fair_sample(0.30) == 334
+expect smallest_fair_sample(Policy {}) == 1000
+expect smallest_fair_sample(Policy { complaint_limit: 1.00, delay_limit: 0.30 }) == 334

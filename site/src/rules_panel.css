@@ -1,0 +1,3 @@
+p { margin: 0 }
+.verdicts { display: grid; grid-template-columns: auto 1fr; align-items: start; gap: 0.9rem 1rem; margin: 0.4rem 0 0 }
+.verdicts dd { margin: 0; color: var(--muted-foreground) }
