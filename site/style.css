@@ -63,3 +63,5 @@ h2 { font-size: 1.15rem }
 .panel-head { display: flex; flex-wrap: wrap; align-items: center; justify-content: space-between; gap: 0.5rem }
 .field-pairs { display: grid; grid-template-columns: repeat(2, minmax(0, 1fr)); align-items: end; gap: 0.75rem }
 .field-pairs input { width: 100%; min-width: 0 }
+
+.settings { --gap: 1rem; --column-width: 22rem; align-items: start; overflow-wrap: anywhere }

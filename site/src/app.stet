@@ -3,6 +3,7 @@ import widgets/dialog
 import widgets/tabs
 import widgets/toasts
 import widgets/tooltips
+import ./address_form { AddressForm }
 import ./day_form { DayForm }
 import ./dialogs
 import ./late_form { LateForm }
@@ -11,7 +12,8 @@ import ./log_table { LogTable }
 import ./notices { Notices }
 import ./plan_table { PlanTable }
 import ./policy_form { PolicyForm }
-import ./rules_panel { RulesPanel }
+import ./provider_form { ProviderForm }
+import ./settings { Settings }
 import ./state
 import ./summary { Summary }
 import ./trends { Trends }
@@ -70,7 +72,7 @@ view Sections() {
         <LogTable/>
         <LateList/>
       }
-      :settings => <RulesPanel/>
+      :settings => <Settings/>
     }
   </tabs.Panel>
 }
@@ -109,5 +111,7 @@ view OpenForm() {
     :correct_day(date) => <DayForm correcting={date}/>
     :late_complaints => <LateForm/>
     :policy => <PolicyForm/>
+    :provider(name) => <ProviderForm editing={name}/>
+    :addresses => <AddressForm/>
   }
 }

@@ -2,7 +2,7 @@
 import time { Date }
 import widgets/dialog
 
-pub type Form = log_day | correct_day(Date) | late_complaints | policy
+pub type Form = log_day | correct_day(Date) | late_complaints | policy | provider(Text?) | addresses
 
 pub var current: Form? = none
 

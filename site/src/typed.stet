@@ -1,4 +1,5 @@
-// Reads numbers as people type them.
+// Reads numbers and addresses as people type them.
+import email { Email }
 import unicode
 import ./entry { Count, Volume }
 
@@ -20,3 +21,8 @@ expect count("1,200") == 1200
 expect ["", "-1", "1.5", "1,5", ",100", "1 2", "1e3", "100000001"].all(text => count(text) is none)
 expect count("9".repeat(40)) is none
 expect volume("0") is none
+
+pub fn address(typed: Str) -> Text? { "{try Email.read(unicode.trim(typed))}" }
+
+expect address(" news@fernhill.example ") == "news@fernhill.example"
+expect address("fernhill") is none

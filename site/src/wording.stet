@@ -2,7 +2,7 @@
 import locale
 import time { Date }
 import ./allowance { Finding, Reason }
-import ./entry { Signal }
+import ./entry { Signal, max_messages }
 import ./policy { Policy }
 import ./provider { Verdict }
 import ./rates { Sample }
@@ -68,6 +68,10 @@ pub table standing_text(standing: Standing) -> Str {
   :heading_over => "Heading over"
   :over         => "Just over"
   :clearly_over => "Clearly over"
+}
+
+pub fn not_a_volume(label: Str) -> Text {
+  "{label} has to be a whole number from 1 to {max_messages.with_commas()}."
 }
 
 pub table refusal_text(refusal: Refusal) -> Str {
