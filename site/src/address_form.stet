@@ -18,6 +18,7 @@ pub view AddressForm() {
 
     state.change("Saved the addresses.", warmup => {
       (warmup.new_address, warmup.old_address) = (addresses.new_address, addresses.old_address)
+      warmup.is_example = false
     })
 
     dialogs.close()

@@ -1,5 +1,6 @@
 import icons { Icon }
 import widgets/dialog
+import widgets/menus
 import widgets/tabs
 import widgets/toasts
 import widgets/tooltips
@@ -14,6 +15,7 @@ import ./plan_table { PlanTable }
 import ./policy_form { PolicyForm }
 import ./provider_form { ProviderForm }
 import ./settings { Settings }
+import ./setup_form { SetupForm }
 import ./state
 import ./summary { Summary }
 import ./trends { Trends }
@@ -99,6 +101,10 @@ view TopBar() {
       >
         <Icon name={icons.redo_2}/>
       </button>
+      <menus.Menu class="ghost icon" aria-label="More">
+        view label() { <Icon name={icons.ellipsis_vertical}/> }
+        <menus.MenuItem on.click={dialogs.open(:setup)}>"Start a new warm-up"</menus.MenuItem>
+      </menus.Menu>
     </div>
   </header>
 }
@@ -113,5 +119,6 @@ view OpenForm() {
     :policy => <PolicyForm/>
     :provider(name) => <ProviderForm editing={name}/>
     :addresses => <AddressForm/>
+    :setup => <SetupForm/>
   }
 }

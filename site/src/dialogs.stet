@@ -2,7 +2,14 @@
 import time { Date }
 import widgets/dialog
 
-pub type Form = log_day | correct_day(Date) | late_complaints | policy | provider(Text?) | addresses
+pub type Form =
+  | log_day
+  | correct_day(Date)
+  | late_complaints
+  | policy
+  | provider(Text?)
+  | addresses
+  | setup
 
 pub var current: Form? = none
 

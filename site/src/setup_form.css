@@ -1,0 +1,1 @@
+.lists { grid-template-columns: repeat(3, minmax(0, 1fr)) }
