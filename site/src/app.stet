@@ -10,6 +10,7 @@ import ./dialogs
 import ./late_form { LateForm }
 import ./late_list { LateList }
 import ./log_table { LogTable }
+import ./mailing_form { MailingForm }
 import ./notices { Notices }
 import ./plan_table { PlanTable }
 import ./policy_form { PolicyForm }
@@ -120,5 +121,6 @@ view OpenForm() {
     :provider(name) => <ProviderForm editing={name}/>
     :addresses => <AddressForm/>
     :setup => <SetupForm/>
+    :mailing(date) => <MailingForm date={date}/>
   }
 }

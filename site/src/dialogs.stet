@@ -10,6 +10,7 @@ pub type Form =
   | provider(Text?)
   | addresses
   | setup
+  | mailing(Date)
 
 pub var current: Form? = none
 

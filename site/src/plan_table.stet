@@ -40,6 +40,10 @@ fn row_for(provider: Provider, share: Share, outlook: Outlook) -> Row {
     why += " It can rise again on {short_date(date)}."
   }
 
+  if share.on_new < share.allowance.volume {
+    why += " The allowance is {share.allowance.volume.with_commas()}, but this mailing is smaller."
+  }
+
   Row {
     provider: share.provider,
     verdict: share.verdict,

@@ -16,6 +16,9 @@ p, dt { margin: 0; color: var(--muted-foreground); font-size: 0.875rem }
 .split-bar { height: 0.8rem; border-radius: 1rem; background: var(--old-address); overflow: hidden }
 .split-bar div { height: 100%; background: var(--new-address); transition: width 0.4s }
 
+footer { display: flex; flex-wrap: wrap; align-items: center; gap: 0.25rem }
+footer p { margin-inline-end: auto }
+
 .completion { --chart-height: 5rem }
 .completion header { display: flex; flex-wrap: wrap; align-items: baseline; justify-content: space-between; column-gap: 1rem }
 .slip { white-space: nowrap }

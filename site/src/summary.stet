@@ -1,11 +1,14 @@
 // The two answers that the team comes for: how to split the next mailing, and when it will be over.
+import icons { Icon }
 import locale
 import time { Date }
+import widgets/toasts
 import ./forecast { flawless_finish }
 import ./chart { Chart }
 import ./series { overall_volume }
+import ./dialogs
 import ./state
-import ./wording { days, distance, weekday_date }
+import ./wording { days, distance, plan_text, weekday_date }
 
 pub view Summary() {
   <div class="summary">
@@ -23,13 +26,36 @@ view Split() {
     <dl class="sum">
       <div class="on-new"><dt>"New address"</dt><dd>{plan.on_new.with_commas()}</dd></div>
       <div class="on-old"><dt>"Old address"</dt><dd>{plan.on_old.with_commas()}</dd></div>
-      <div class="total"><dt>"Day's total"</dt><dd>{plan.total.with_commas()}</dd></div>
+      <div class="total">
+        <dt>
+          if plan.total == state.warmup.usual_total() { "Day's total" } else { "This day only" }
+        </dt>
+        <dd>{plan.total.with_commas()}</dd>
+      </div>
     </dl>
     <div class="split-bar" aria-hidden="true">
       <div style.width="{percent}%"></div>
     </div>
-    <p class="moved-share">"{percent}% goes from the new address."</p>
+    <footer>
+      <p>"{percent}% goes from the new address."</p>
+      <button class="ghost small" on.click={dialogs.open(:mailing(plan.date))}>
+        <Icon name={icons.pencil}/>"Change total"
+      </button>
+      <button class="ghost small" on.click={copy_plan()}>
+        <Icon name={icons.clipboard}/>"Copy plan"
+      </button>
+    </footer>
   </section>
+}
+
+action copy_plan() {
+  skip if running
+
+  if await Clipboard.write(plan_text(state.plan, state.warmup)) {
+    toasts.show("Copied the plan.", kind: :success)
+  } else {
+    toasts.show("This browser wouldn't copy it.", kind: :error)
+  }
 }
 
 view Completion() {

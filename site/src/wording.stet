@@ -3,11 +3,12 @@ import locale
 import time { Date }
 import ./allowance { Finding, Reason }
 import ./entry { Signal, max_messages }
+import ./plan { Plan }
 import ./policy { Policy }
 import ./provider { Verdict }
 import ./rates { Sample }
 import ./standing { Standing, sample_of }
-import ./warmup { Refusal }
+import ./warmup { Refusal, Warmup }
 
 pub fn short_date(date: Date) -> Text { locale.date(date, :month_and_day) }
 
@@ -78,6 +79,18 @@ pub table refusal_text(refusal: Refusal) -> Str {
   :no_such_provider => "A provider was renamed or removed meanwhile. Close this and open it again."
   :name_taken       => "There's already a provider with that name."
   :last_provider    => "A warm-up needs at least one provider."
+}
+
+// The plan as a message to whoever sends the mail.
+pub fn plan_text(plan: Plan, warmup: Warmup) -> Text {
+  var text = "{weekday_date(plan.date)}: {plan.on_new.with_commas()} from {warmup.new_address}, "
+    + "{plan.on_old.with_commas()} from {warmup.old_address}\n"
+  for share in plan.shares {
+    text += "{share.provider} ({share.verdict.name}): "
+    text += "{share.on_new.with_commas()} new, {share.on_old.with_commas()} old\n"
+  }
+
+  text
 }
 
 fn evidence(finding: Finding) -> Text {
