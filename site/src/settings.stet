@@ -1,11 +1,15 @@
 import icons { Icon }
 import ./dialogs
+import ./files_panel { FilesPanel }
 import ./rules_panel { RulesPanel }
 import ./state
 
 pub view Settings() {
   <div class="columns settings">
-    <RulesPanel/>
+    <div class="stack">
+      <RulesPanel/>
+      <FilesPanel/>
+    </div>
     <div class="stack">
       <Providers/>
       <Addresses/>

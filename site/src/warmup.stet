@@ -19,9 +19,14 @@ pub data Warmup {
   policy: Policy = Policy {},
   mailings: List<Mailing> = [],
   is_example: Bool = false,
-} where not providers.is_empty()
+} where not providers.is_empty() and have_own_names(providers)
 
 pub Warmup is Json
+
+// A provider is known by its name.
+fn have_own_names(providers: [Provider]) -> Bool {
+  Set.of(providers.map(it => it.name)).size == providers.size
+}
 
 // One provider's part of a day's log. `figures` is none if nothing was sent to it.
 pub data Line { provider: Text, figures: Figures? }

@@ -1,0 +1,36 @@
+// The warm-up as files: a backup that can be restored, and the log for a spreadsheet.
+import csv
+import json
+import time { Date }
+import ./dates { day_after }
+import ./log_rows { log_rows }
+import ./warmup { Warmup }
+
+pub fn write(warmup: Warmup) -> Text { json.pretty(json.encode(warmup)) }
+
+// A backup may come from a time zone that's a day ahead, but a later day than that can't be real.
+pub fn read(text: Str, today: Date) -> Warmup? {
+  warmup = try json.try_decode<Warmup>(text)
+  if warmup.logged_dates().any(date => date > day_after(today)) { return none }
+  if time.days_between(today, warmup.started) > 367 { return none }
+  warmup
+}
+
+pub fn log_as_csv(warmup: Warmup) -> Text {
+  var writer = csv.Writer.for_people(',')
+  writer.write_row([
+    "Sent on", "Provider", "Allowed", "Sent", "Delayed", "Bounced", "Complaints", "Of which late",
+    "Standing",
+  ])
+  for row in log_rows(warmup) {
+    counts = [row.allowed, row.sent, row.delayed, row.bounced, row.complaints, row.late]
+    writer.write_cell("{row.date}")
+    writer.write_cell(row.provider)
+    for count in counts { writer.write_cell("{count}") }
+    writer.write_cell(row.standing)
+    writer.end_row()
+  }
+
+  // Excel needs this mark to read the file as UTF-8.
+  "\u{feff}{writer.take_text()}"
+}
