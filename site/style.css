@@ -48,10 +48,13 @@ h2 { font-size: 1.15rem }
 .verdict[data-verdict=fall] { background: var(--destructive-soft); color: var(--destructive) }
 .verdict { font-size: 0.875rem; font-weight: 600; padding: 0.2em 0.65em }
 
-.allowances tbody tr:last-child > * { border-bottom: 0 }
-.allowances td { padding-block: 0.7rem }
+.allowances tbody tr:last-child, .allowances tbody tr:last-child > * { border-bottom: 0 }
 .allowances .why { color: var(--muted-foreground) }
 .allowances .on-new { color: var(--new-address); font-size: 1.0625rem }
+
+@media (min-width: 48rem) {
+  .allowances td { padding-block: 0.6rem }
+}
 
 .hint { margin: 0; color: var(--muted-foreground); font-size: 0.875rem }
 

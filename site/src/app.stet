@@ -1,6 +1,5 @@
 import icons { Icon }
 import widgets/dialog
-import widgets/menus
 import widgets/tabs
 import widgets/toasts
 import widgets/tooltips
@@ -102,10 +101,9 @@ view TopBar() {
       >
         <Icon name={icons.redo_2}/>
       </button>
-      <menus.Menu class="ghost icon" aria-label="More">
-        view label() { <Icon name={icons.ellipsis_vertical}/> }
-        <menus.MenuItem on.click={dialogs.open(:setup)}>"Start a new warm-up"</menus.MenuItem>
-      </menus.Menu>
+      <button class="ghost" aria-label="New warm-up" on.click={dialogs.open(:setup)}>
+        <Icon name={icons.mail_plus}/><span class="wide-only">"New warm-up"</span>
+      </button>
     </div>
   </header>
 }

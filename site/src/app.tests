@@ -67,3 +67,21 @@ test "a page that's left open moves on to the next day, but no volume rises by w
   expect split(tab) == ["8,125", "6,875", "15,000"]
   expect tab.texts(css(".finish")) == ["Wed, Mar 10"]
 }
+
+test "a tiny share isn't shown as nothing" {
+  tab = open_with(warmup_of([provider_of("Gmail", 500_000)]))
+  expect tab.is_visible("Under 1% goes from the new address.")
+}
+
+test "every section, and the day's form, fits a phone" {
+  set_time_limit(2m)
+  tab = open_tab("/")
+  tab.resize(360, 740)
+  for section in ["Allowances", "Trends", "Log", "Settings"] {
+    tab.click(section)
+    expect not tab.overflows_horizontally(css("html"))
+  }
+
+  tab.click("Log a day")
+  expect not tab.overflows_horizontally(css(".form-dialog"))
+}

@@ -13,6 +13,7 @@
 .faded { opacity: 0.35 }
 .late { display: block; height: 100%; background: repeating-linear-gradient(-45deg, var(--card) 0 1.5px, transparent 1.5px 5px) }
 
+.nothing { margin: auto auto 1rem; color: var(--muted-foreground); font-size: 0.8125rem }
 .line { position: absolute; inset-inline: 0; border-top: 1px dashed var(--muted-foreground); pointer-events: none }
 
 figcaption { display: flex; justify-content: space-between; gap: 0.5rem; margin-top: 0.3rem; color: var(--muted-foreground); font-size: 0.75rem; white-space: nowrap }

@@ -16,6 +16,7 @@ pub view Chart(series: Series, label: Str) {
           </div>
         </div>
       }
+      if series.bars.is_empty() { <p class="nothing">"Nothing logged yet"</p> }
       <div class="line" style.bottom="{series.percent(series.line)}%"></div>
     </div>
     <figcaption>

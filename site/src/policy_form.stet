@@ -42,7 +42,7 @@ pub view PolicyForm() {
               autocomplete="off"
               value={edit @draft[Int(setting)]}
             />
-            {setting.unit}
+            <span>{setting.unit}</span>
           </span>
         </label>
       }

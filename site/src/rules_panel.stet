@@ -13,9 +13,9 @@ pub view RulesPanel() {
       <button on.click={dialogs.open(:policy)}>"Change limits"</button>
     </header>
     <dl class="stats">
-      <div><dt>"Complaints"</dt><dd>"{policy.complaint_limit}%"</dd></div>
-      <div><dt>"Bounced"</dt><dd>"{policy.bounce_limit}%"</dd></div>
-      <div><dt>"Delayed"</dt><dd>"{policy.delay_limit}%"</dd></div>
+      <div><dt>"Complaint limit"</dt><dd>"{policy.complaint_limit}%"</dd></div>
+      <div><dt>"Bounce limit"</dt><dd>"{policy.bounce_limit}%"</dd></div>
+      <div><dt>"Delay limit"</dt><dd>"{policy.delay_limit}%"</dd></div>
     </dl>
     <p>
       "Each provider is judged by itself, on its last {policy.judged_days} sending days. Each day's "
@@ -32,7 +32,7 @@ pub view RulesPanel() {
       <dd>
         "A rate is over its limit by no more than chance could explain. Or complaints are heading "
         "over, given that {policy.late_percent}% of them come late. Or late complaints have just "
-        "put an older day over."
+        "put an older day over. Or the last allowance wasn't used."
       </dd>
       <dt><VerdictBadge verdict={:fall}/></dt>
       <dd>

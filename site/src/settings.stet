@@ -8,11 +8,11 @@ pub view Settings() {
   <div class="columns settings">
     <div class="stack">
       <RulesPanel/>
-      <FilesPanel/>
+      <Addresses/>
     </div>
     <div class="stack">
       <Providers/>
-      <Addresses/>
+      <FilesPanel/>
     </div>
   </div>
 }

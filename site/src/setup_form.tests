@@ -67,8 +67,7 @@ test "a warm-up needs a provider, and a first day that's near" {
 
 test "a real log is only replaced after a question" {
   tab = open_with(three_providers())
-  tab.click("More")
-  tab.click("Start a new warm-up")
+  tab.click("New warm-up")
   fill_setup(tab)
   tab.click("Begin")
   expect tab.is_visible("It has 3 days. To keep them, cancel and save a backup first.")

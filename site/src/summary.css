@@ -14,9 +14,9 @@ p, dt { margin: 0; color: var(--muted-foreground); font-size: 0.875rem }
 .total::before { content: "=" }
 
 .split-bar { height: 0.8rem; border-radius: 1rem; background: var(--old-address); overflow: hidden }
-.split-bar div { height: 100%; background: var(--new-address); transition: width 0.4s }
+.split-bar div { height: 100%; min-width: 4px; background: var(--new-address); transition: width 0.4s }
 
-footer { display: flex; flex-wrap: wrap; align-items: center; gap: 0.25rem }
+footer { margin: 0; display: flex; flex-wrap: wrap; align-items: center; gap: 0.25rem }
 footer p { margin-inline-end: auto }
 
 .completion { --chart-height: 5rem }
@@ -29,6 +29,7 @@ footer p { margin-inline-end: auto }
 }
 
 @media (max-width: 34rem) {
+  footer p { flex-basis: 100% }
   .sum { column-gap: 0.5rem }
   .sum dd { font-size: 1.4rem }
   .sum > div + div { padding-inline-start: 1.2rem }

@@ -37,7 +37,9 @@ view Split() {
       <div style.width="{percent}%"></div>
     </div>
     <footer>
-      <p>"{percent}% goes from the new address."</p>
+      <p>
+        "{if percent == 0 and plan.on_new > 0 { "Under 1" } else { "{percent}" }}% goes from the new address."
+      </p>
       <button class="ghost small" on.click={dialogs.open(:mailing(plan.date))}>
         <Icon name={icons.pencil}/>"Change total"
       </button>
