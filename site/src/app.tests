@@ -20,7 +20,7 @@ test "the plan has each provider's decision, and the parts add up" {
     == ["4,500 6,750 3,250 10,000", "2,250 1,125 2,875 4,000", "250 250 750 1,000"]
   expect reasons(tab) == [
     "Every rate is within its limit.",
-    "Feb 28 had 90 bounces in 2,250 (4.00%). That's clearly over the 2.00% limit. The cut is 50% of 2,250. It can rise again on Mar 6.",
+    "Feb 28 had 90 bounces in 2,250 (4.00%). That's clearly over the 2.00% limit. The volume drops to 50% of 2,250. It can rise again on Mar 6.",
     "Feb 28 had 1 complaint in 250 (0.40%). That's over the 0.10% limit, but could be chance. It can rise again on Mar 6.",
   ]
 }
@@ -41,7 +41,7 @@ test "the rarer decisions are explained too" {
     "Clean so far, but it takes 1,000 messages to tell and there are only 400. So this is half a step.",
     "Feb 28 had 8 complaints in 10,000 (0.08%). With more still to come, that's heading over the 0.10% limit. It can rise again on Mar 2.",
     "Feb 27 had 900 delays in 2,000 (45.00%). That's clearly over the 5.00% limit. The volume has already been cut. It can rise again on Mar 5.",
-    "The last few days together had 5 complaints in 1,500 (0.34%). That's clearly over the 0.10% limit. The cut is 50% of 300. It can rise again on Mar 6.",
+    "The last few days together had 5 complaints in 1,500 (0.34%). That's clearly over the 0.10% limit. The volume drops to 50% of 300. It can rise again on Mar 6.",
   ]
 }
 

@@ -18,6 +18,7 @@ pub view DayForm(correcting: Date?) {
   var was_submitted = false
   var problem: Text? = none
 
+  live is_changed = @lines != @first_lines
   live is_taken = correcting is none and @date is some(day) and state.warmup.logged_dates().has(day)
 
   fn submit() {
@@ -77,7 +78,7 @@ pub view DayForm(correcting: Date?) {
   <FormDialog
     title={if correcting is some(day) { "Correct {weekday_date(day)}" } else { "Log a day" }}
     submit="Save day"
-    is_changed={@lines != @first_lines}
+    is_changed={@is_changed}
     problem={@problem}
     is_wide
     on.submit={submit()}
@@ -93,7 +94,11 @@ pub view DayForm(correcting: Date?) {
     if @is_taken and @date is some(day) {
       <p class="alert warning" role="alert">
         <span>"{weekday_date(day)} is already logged."</span>
-        <button type="button" class="link" on.click={dialogs.open(:correct_day(day))}>
+        <button
+          type="button"
+          class="link"
+          on.click={dialogs.leave_for(:correct_day(day), @is_changed)}
+        >
           "Correct that day"
         </button>
       </p>

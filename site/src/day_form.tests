@@ -78,6 +78,7 @@ test "a day can't be logged twice, but it can be corrected" {
   expect problems(tab) == ["Sun, Feb 28 is already logged. Correct that day"]
 
   tab.click("Correct that day")
+  tab.click("Discard")
   expect tab.value("Yahoo Bounced") == "90"
   tab.type("Yahoo Bounced", "9")
   tab.click("Save day")
@@ -130,6 +131,7 @@ test "of two tabs that log the same day, the second is stopped, and can't undo t
   expect problems(first) == ["Mon, Mar 1 is already logged. Correct that day"]
 
   first.click("Correct that day")
+  first.click("Discard")
   first.type("Gmail Bounced", "9")
   first.click("Save day")
   expect allowances(second)[0] == "10,000"

@@ -18,6 +18,18 @@ pub fn open(form: Form) { @current = form }
 
 pub fn close() { @current = none }
 
+// Goes on to another form, or to none, but asks first if there's typing to lose.
+pub action leave_for(next: Form?, is_changed: Bool) {
+  skip if running
+
+  if is_changed {
+    question = "Discard what you've typed?"
+    if not await dialog.confirm(question, accept: "Discard", decline: "Keep editing") { return }
+  }
+
+  @current = next
+}
+
 // A click outside does nothing, and Escape asks first if there's typing to lose.
 pub view FormDialog(
   title: Str,
@@ -28,22 +40,11 @@ pub view FormDialog(
   children: view(),
   is_wide: Bool = false,
 ) {
-  action leave() {
-    skip if running
-
-    if is_changed {
-      question = "Discard what you've typed?"
-      if not await dialog.confirm(question, accept: "Discard", decline: "Keep editing") { return }
-    }
-
-    close()
-  }
-
   <dialog.AlertDialog
     aria-labelledby="form-title"
     class="form-dialog"
     class.is-wide={is_wide}
-    on.close={leave()}
+    on.close={leave_for(none, is_changed)}
   >
     <form novalidate on.submit={on.submit()}>
       <h2 id="form-title">{title}</h2>

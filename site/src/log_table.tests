@@ -1,6 +1,6 @@
 import test_tabs { BrowserTab, css }
 import ./helpers { provider_of, warmup_of }
-import ./page_helpers { fill_day, fill_late, open_with, split, three_providers }
+import ./page_helpers { fill_day, fill_late, open_with, reasons, split, three_providers }
 
 with test_tabs
 
@@ -30,6 +30,9 @@ test "a day that went past its allowance is marked" {
   tab.click("Save day")
   expect rows(tab)[0]
     == "Mon, Mar 1 Gmail Within limits 6,750 7,000 too many 0 0.00% 0 0.00% 0 0.00%"
+  tab.click("Allowances")
+  expect reasons(tab)[0]
+    .ends_with("Only 6,750 were allowed on Mar 1, and sending more earns nothing.")
 }
 
 test "a day can be deleted, and brought back" {

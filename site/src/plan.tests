@@ -50,8 +50,9 @@ test "a provider that has its whole list has moved, unless it's in trouble" {
       provider_of("Arrived", 5000, [Figures { sent: 5000 }]),
       provider_of("Unlucky", 5000, [Figures { sent: 5000, complaints: 6 }]),
       provider_of("Blocked", 5000, [Figures { sent: 5000, delayed: 4000 }]),
+      provider_of("Shrunk", 4000, [Figures { sent: 5000, complaints: 6 }]),
     ]),
     january(2),
   )
-  expect plan.shares.map(it => it.verdict) == [Verdict.start, :rise, :moved, :hold, :fall]
+  expect plan.shares.map(it => it.verdict) == [Verdict.start, :rise, :moved, :hold, :fall, :hold]
 }

@@ -40,6 +40,10 @@ fn row_for(provider: Provider, share: Share, outlook: Outlook) -> Row {
     why += " It can rise again on {short_date(date)}."
   }
 
+  if provider.history.entries.last() is some(last) and last.figures.sent > last.allowed {
+    why += " Only {last.allowed.with_commas()} were allowed on {short_date(last.date)}, and sending more earns nothing."
+  }
+
   if share.on_new < share.allowance.volume {
     why += " The allowance is {share.allowance.volume.with_commas()}, but this mailing is smaller."
   }

@@ -1,5 +1,5 @@
 import test_tabs { BrowserTab, css }
-import ./page_helpers { allowances, is_form_open, open_with, problems, three_providers }
+import ./page_helpers { allowances, is_form_open, open_with, problems, reasons, three_providers }
 
 with test_tabs
 
@@ -31,6 +31,7 @@ test "new limits judge the log again, and the rules say what they are" {
   // iCloud's 0.40% is now within the limit, but is heading over it.
   tab.click("Allowances")
   expect allowances(tab) == ["5,400", "450", "250"]
+  expect reasons(tab)[1].contains("The volume drops to 20% of 2,250.")
 }
 
 test "a setting that's out of range is refused, with its range" {

@@ -32,5 +32,5 @@ pub fn Provider.verdict(self, next: Allowance) -> Verdict {
   last = @history.entries.last() else return :start
   if next.volume > last.allowed { return :rise }
   if next.reason is :whole_list { return :moved }
-  if next.volume < last.level() { :fall } else { :hold }
+  if next.volume < min(last.level(), @daily_total) { :fall } else { :hold }
 }

@@ -108,5 +108,5 @@ fn limit(finding: Finding, policy: Policy) -> Text { "the {policy.limit(finding.
 
 fn cut(finding: Finding, verdict: Verdict, policy: Policy) -> Text {
   if verdict != :fall { return " The volume has already been cut." }
-  " The cut is {policy.cut_percent}% of {finding.entry.level().with_commas()}."
+  " The volume drops to {100 - policy.cut_percent}% of {finding.entry.level().with_commas()}."
 }
