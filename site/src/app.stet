@@ -3,22 +3,22 @@ import widgets/dialog
 import widgets/tabs
 import widgets/toasts
 import widgets/tooltips
-import ./address_form { AddressForm }
-import ./day_form { DayForm }
-import ./dialogs
-import ./late_form { LateForm }
-import ./late_list { LateList }
-import ./log_table { LogTable }
-import ./mailing_form { MailingForm }
-import ./notices { Notices }
-import ./plan_table { PlanTable }
-import ./policy_form { PolicyForm }
-import ./provider_form { ProviderForm }
-import ./settings { Settings }
-import ./setup_form { SetupForm }
+import ./forms/address_form { AddressForm }
+import ./forms/day_form { DayForm }
+import ./forms/dialogs
+import ./forms/late_form { LateForm }
+import ./views/late_list { LateList }
+import ./views/log_table { LogTable }
+import ./forms/mailing_form { MailingForm }
+import ./views/notices { Notices }
+import ./views/plan_table { PlanTable }
+import ./forms/policy_form { PolicyForm }
+import ./forms/provider_form { ProviderForm }
+import ./views/settings { Settings }
+import ./forms/setup_form { SetupForm }
 import ./state
-import ./summary { Summary }
-import ./trends { Trends }
+import ./views/summary { Summary }
+import ./views/trends { Trends }
 
 table Section | label: Str {
   plan        | "Allowances"

@@ -1,6 +1,6 @@
 import test_tabs { css, open_tab, wait }
-import ./entry { Figures }
-import ./helpers { provider_of, warmup_of }
+import ./rules/entry { Figures }
+import ./rules/helpers { provider_of, warmup_of }
 import ./page_helpers {
   allowances, decisions, open_with, reasons, split, three_providers, until_yesterday,
 }

@@ -2,9 +2,9 @@
 import csv
 import json
 import time { Date }
-import ./dates { day_after }
+import ./rules/dates { day_after }
 import ./log_rows { log_rows }
-import ./warmup { Warmup }
+import ./rules/warmup { Warmup }
 
 pub fn write(warmup: Warmup) -> Text { json.pretty(json.encode(warmup)) }
 

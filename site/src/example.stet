@@ -1,12 +1,12 @@
 // The warm-up that a first visit shows. It's made by following the real plan each day, with a
 // little trouble along the way, and it always ends yesterday.
 import time { Date }
-import ./dates { shifted }
-import ./entry { Figures, LateReport, Volume }
-import ./history { History }
-import ./plan { Share, plan_for }
-import ./provider { Provider }
-import ./warmup { Line, Warmup }
+import ./rules/dates { shifted }
+import ./rules/entry { Figures, LateReport, Volume }
+import ./rules/history { History }
+import ./rules/plan { Share, plan_for }
+import ./rules/provider { Provider }
+import ./rules/warmup { Line, Warmup }
 
 const days_logged = 11
 

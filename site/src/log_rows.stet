@@ -1,10 +1,10 @@
 // The log as one flat list, with a row for each provider on each day.
 import fields
 import time { Date }
-import ./entry { Entry, LateReport }
-import ./policy { Policy }
-import ./standing { worst_standing }
-import ./warmup { Warmup }
+import ./rules/entry { Entry, LateReport }
+import ./rules/policy { Policy }
+import ./rules/standing { worst_standing }
+import ./rules/warmup { Warmup }
 import ./wording { standing_text }
 
 // `complaints` includes the `late` ones.

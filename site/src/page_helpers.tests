@@ -2,11 +2,11 @@
 import json
 import test_tabs { BrowserTab, css, open_tab }
 import time { Date }
-import ./entry { Figures, Volume }
-import ./helpers { warmup_of }
-import ./history { History }
-import ./provider { Provider }
-import ./warmup { Warmup }
+import ./rules/entry { Figures, Volume }
+import ./rules/helpers { warmup_of }
+import ./rules/history { History }
+import ./rules/provider { Provider }
+import ./rules/warmup { Warmup }
 
 pub fn february(day: Int) -> Date { Date.of(2027, 2, day) else panic("February has no such day") }
 

@@ -6,8 +6,8 @@ import time { Date }
 import extra/undo
 import widgets/toasts
 import ./example { example }
-import ./forecast { forecast_from, next_date }
-import ./warmup { Warmup }
+import ./rules/forecast { forecast_from, next_date }
+import ./rules/warmup { Warmup }
 import ./wording { weekday_date }
 
 // Until something is saved, the page shows the example.

@@ -1,14 +1,14 @@
 // How dates, rates and decisions are put into words.
 import locale
 import time { Date }
-import ./allowance { Finding, Reason }
-import ./entry { Signal, max_messages }
-import ./plan { Plan }
-import ./policy { Policy }
-import ./provider { Verdict }
-import ./rates { Sample }
-import ./standing { Standing, sample_of }
-import ./warmup { Refusal, Warmup }
+import ./rules/allowance { Finding, Reason }
+import ./rules/entry { Signal, max_messages }
+import ./rules/plan { Plan }
+import ./rules/policy { Policy }
+import ./rules/provider { Verdict }
+import ./rules/rates { Sample }
+import ./rules/standing { Standing, sample_of }
+import ./rules/warmup { Refusal, Warmup }
 
 pub fn short_date(date: Date) -> Text { locale.date(date, :month_and_day) }
 

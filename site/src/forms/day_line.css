@@ -1,0 +1,28 @@
+.line {
+  display: grid;
+  grid-template-columns: 8.5rem repeat(4, minmax(0, 1fr)) 10rem;
+  align-items: end;
+  gap: 0.25rem 0.5rem;
+}
+
+.line input { width: 100%; min-width: 0; text-align: end; font-variant-numeric: tabular-nums }
+.who { display: grid; line-height: 1.25; overflow-wrap: anywhere }
+.who small { color: var(--muted-foreground) }
+.preview { display: flex; align-items: center; justify-content: space-between; min-height: 2.25rem; padding-inline-start: 0.5rem; font-weight: 600 }
+.mistake { grid-column: 2 / -1; margin: 0; color: var(--destructive); font-size: 0.875rem }
+
+@media (min-width: 46.01rem) {
+  /* The first line's labels serve as the headings of the columns. */
+  .line + .line label span { display: none }
+  .line label span { text-align: end }
+  .line:first-child .preview { position: relative }
+  .line:first-child .preview::before { content: "Next allowance"; position: absolute; inset: auto 0 calc(100% + 0.35rem) auto; font-weight: 500 }
+}
+
+@media (max-width: 46rem) {
+  .line { grid-template-columns: repeat(4, minmax(0, 1fr)); padding-top: 0.5rem; border-top: 1px solid var(--border) }
+  .line label span { font-size: 0.75rem }
+  .who { grid-area: 1 / 1 / 2 / 3 }
+  .preview { grid-area: 1 / 3 / 2 / 5 }
+  .mistake { grid-column: 1 / -1 }
+}

@@ -1,0 +1,56 @@
+// One provider's fields in the day's form, and the decision that they lead to.
+import time { Date }
+import ../views/badges { VerdictBadge }
+import ./day_draft { Column, DraftLine }
+import ../rules/plan { Share, plan_for }
+import ../state
+
+pub fn cell_id(row: Size, column: Column) -> HtmlName { "cell-{row}-{column.name}" }
+
+pub view LineFields(
+  edit line: DraftLine,
+  row: Size,
+  date: Date?,
+  shows_mistake: Bool,
+  on.paste: (Column, TextEvent),
+) {
+  live mistake = if shows_mistake { @line.mistake() } else { none }
+
+  <div class="line" role="group" aria-label={@line.provider}>
+    <div class="who">
+      <strong>{@line.provider}</strong>
+      if date is some(day) and state.warmup.provider(@line.provider) is some(provider) {
+        <small>"{state.warmup.allowed_on(provider, day).with_commas()} allowed"</small>
+      }
+    </div>
+    for column in Column.all {
+      <label>
+        <span>{column.label}</span>
+        <input
+          id={cell_id(row, column)}
+          inputmode="numeric"
+          autocomplete="off"
+          autofocus={row == 0 and column == :sent}
+          aria-label="{@line.provider} {column.label}"
+          aria-invalid={@mistake?.column == column}
+          value={edit @line.cells[Int(column)]}
+          on.paste={on.paste((column, event))}
+        />
+      </label>
+    }
+    <div class="preview">
+      if date is some(day) and preview(@line, day) is some(share) {
+        <VerdictBadge verdict={share.verdict}/>
+        <span>" {share.allowance.volume.with_commas()}"</span>
+      }
+    </div>
+    if @mistake is some(it) { <p class="mistake" role="alert">{it.message}</p> }
+  </div>
+}
+
+// What the provider's next allowance would be if the line were saved as it stands.
+fn preview(line: DraftLine, date: Date) -> Share? {
+  var warmup = copy state.warmup
+  warmup.log_day(date, [line.read()]) catch _ { return none }
+  plan_for(warmup, date).shares.first_where(share => share.provider == line.provider)
+}

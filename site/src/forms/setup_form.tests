@@ -1,0 +1,80 @@
+import test_tabs { BrowserTab, css, open_tab }
+import ../page_helpers {
+  allowances, decisions, fill_line, open_with, problems, split, three_providers,
+}
+
+with test_tabs
+
+fn fill_setup(tab: BrowserTab) {
+  tab.type("New address", "hello@new.example")
+  tab.type("Old address", "hello@old.example")
+  tab.type("Starting volume", "800")
+  tab.type("Gmail", "2,000")
+  tab.type("Others", "500")
+}
+
+test "a whole warm-up, from the example to the last day" {
+  tab = open_tab("/")
+  tab.click("Start your own")
+  fill_setup(tab)
+  tab.type("First day", "2027-02-26")
+  tab.click("Begin")
+  expect not tab.is_visible("Start your own")
+  expect decisions(tab) == ["Start", "Start"] and split(tab) == ["1,300", "1,200", "2,500"]
+  expect tab.has_text(css(".notice"), "Nothing is logged from Fri, Feb 26 on.")
+
+  for sent in [800, 1000, 1500, 2000] {
+    expect allowances(tab) == [sent.with_commas(), "500"]
+    tab.click("Log a day")
+    fill_line(tab, "Gmail", "{sent} 0 0 0")
+    fill_line(tab, "Others", "500 0 0 0")
+    tab.click("Save day")
+  }
+
+  expect decisions(tab) == ["Moved", "Moved"] and split(tab) == ["2,500", "0", "2,500"]
+  expect tab.texts(css(".completion header")) == ["Completed Mon, Mar 1"]
+}
+
+test "a warm-up that begins later is planned from its first day" {
+  tab = open_tab("/")
+  tab.click("Start your own")
+  fill_setup(tab)
+  tab.type("First day", "2027-03-08")
+  tab.click("Begin")
+  expect tab.texts(css(".summary h2"))[0] == "Send in 7 days Mon, Mar 8"
+  expect tab.texts(css(".finish")) == ["Thu, Mar 11"]
+}
+
+test "a warm-up needs a provider, and a first day that's near" {
+  tab = open_tab("/")
+  tab.click("Start your own")
+  fill_setup(tab)
+  for (label, text, problem) in [
+    ("Gmail", "lots", "Gmail has to be a whole number from 1 to 100,000,000."),
+    ("First day", "9999-12-31", "The first day has to be within a year of today."),
+  ] {
+    tab.type(label, text)
+    tab.click("Begin")
+    expect problems(tab) == [problem]
+  }
+
+  tab.type("First day", "2027-03-01")
+  tab.type("Gmail", "0")
+  tab.type("Others", "")
+  tab.click("Begin")
+  expect problems(tab) == ["Give at least one provider's messages a day."]
+}
+
+test "a real log is only replaced after a question" {
+  tab = open_with(three_providers())
+  tab.click("New warm-up")
+  fill_setup(tab)
+  tab.click("Begin")
+  expect tab.is_visible("It has 3 days. To keep them, cancel and save a backup first.")
+  tab.press("escape")
+  expect decisions(tab) == ["Rise", "Fall", "Hold"] and tab.value("Gmail") == "2,000"
+
+  tab.click("Begin")
+  tab.click("Replace")
+  expect decisions(tab) == ["Start", "Start"]
+}

@@ -1,0 +1,35 @@
+// What someone should know before they trust the plan.
+import ../rules/dates { shifted }
+import ../forms/dialogs
+import ../state
+import ../wording { weekday_date }
+
+pub view Notices() {
+  missing = state.warmup.first_unlogged()
+  yesterday = shifted(state.today, -1)
+
+  if state.is_unreadable {
+    <p class="alert danger notice" role="alert">
+      "The log that's saved in this browser can't be read, so this is the example."
+    </p>
+  }
+  if state.warmup.is_example {
+    <p class="alert primary example">
+      <span>
+        <strong>"This is an example. "</strong>
+        "Log each day's mail from a new address, and see how much each provider should get next."
+      </span>
+      <button on.click={dialogs.open(:setup)}>"Start your own"</button>
+    </p>
+  }
+  if missing <= yesterday {
+    <p class="alert warning notice">
+      if missing == yesterday {
+        "Yesterday isn't logged. "
+      } else {
+        "Nothing is logged from {weekday_date(missing)} on. "
+      }
+      "If mail went out, log it before you use these allowances."
+    </p>
+  }
+}
