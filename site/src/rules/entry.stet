@@ -41,6 +41,8 @@ pub fn Entry.new(date: Date, allowed: Volume, figures: Figures) -> Entry {
 pub fn Entry.late_complaints(self) -> Int { @late.sum(report => report.count) }
 
 pub fn Entry.count(self, signal: Signal) -> Count {
+  claim if signal == :complaints { result == @figures.complaints + @late.sum(it => it.count) }
+
   match signal {
     :complaints => @figures.complaints + @late_complaints()
     :bounced => @figures.bounced

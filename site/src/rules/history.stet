@@ -43,7 +43,8 @@ pub fn History.add_late(edit self, sent_on: Date, report: LateReport) {
   claim @entries.size == old @entries.size
   claim every i, before in old @entries {
     if succeeds and before.date == sent_on {
-      @entries[i].count(:complaints) == before.count(:complaints) + report.count
+      @entries[i].late == before.late + [report]
+        and @entries[i].count(:complaints) == before.count(:complaints) + report.count
         and @entries[i].date == before.date
         and @entries[i].figures == before.figures
     } else {

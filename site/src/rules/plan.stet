@@ -33,7 +33,11 @@ pub fn plan_for(warmup: Warmup, date: Date) -> Plan {
   claim every i, provider in warmup.providers {
     share = result.shares[i]
     share.provider == provider.name
-      and share.on_new == min(share.total, provider.allowance(warmup.policy).volume)
+      and share.on_new == min(share.total, share.allowance.volume)
+      and share.allowance == provider.allowance(warmup.policy)
+      and promises.keeps_all(
+        provider.history, warmup.policy, provider.daily_total, share.allowance.volume,
+      )
       and promises.never_rises_when_over(provider.history, warmup.policy, share.on_new)
   }
 

@@ -90,3 +90,11 @@ pub spec fn rises_when_spotless(
     true
   }
 }
+
+pub spec fn keeps_all(history: History, policy: Policy, daily_total: Int, volume: Int) -> Bool {
+  never_rises_when_over(history, policy, volume)
+    and heeds_every_late_complaint(history, policy, volume)
+    and never_leaps(history, policy, volume)
+    and falls_when_far_over(history, policy, volume)
+    and rises_when_spotless(history, policy, daily_total, volume)
+}

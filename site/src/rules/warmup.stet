@@ -97,6 +97,14 @@ pub fn Warmup.add_late(edit self, name: Str, sent_on: Date, report: LateReport) 
     before.name == name or identical(@providers[i], before)
   }
 
+  claim if succeeds {
+    any provider in @providers {
+      provider.name == name and any entry in provider.history.entries {
+        entry.date == sent_on and entry.late.last() == report
+      }
+    }
+  }
+
   @providers[@position_of(name)].history.add_late(sent_on, report)
 }
 
