@@ -1,8 +1,10 @@
-import test_tabs { css, open_tab, wait }
+import test_tabs { BrowserTab, css, open_blank_tab, open_tab, wait }
+import ./rules/dates { shifted }
 import ./rules/entry { Figures }
 import ./rules/helpers { provider_of, warmup_of }
 import ./page_helpers {
-  allowances, decisions, open_with, reasons, split, three_providers, until_yesterday,
+  allowances, decisions, february, fill_day, fill_late, open_with, reasons, split, three_providers,
+  until_yesterday,
 }
 
 with test_tabs
@@ -84,4 +86,60 @@ test "every section, and the day's form, fits a phone" {
 
   tab.click("Log a day")
   expect not tab.overflows_horizontally(css(".form-dialog"))
+}
+
+test "today is the person's own day" {
+  tab = open_blank_tab()
+  tab.set_time_zone("Pacific/Pago_Pago")
+  tab.visit("/")
+  expect tab.texts(css(".summary h2"))[0] == "Send today Sun, Feb 28"
+}
+
+test "a saved log that can't be read is reported" {
+  tab = open_tab("/")
+  notice = "The log that's saved in this browser can't be read, so this is the example."
+  expect not tab.is_visible(notice)
+  tab.store(:unsent, "warm-up", `{"warmup":{"providers":[]}}`)
+  expect tab.is_visible(notice)
+}
+
+test "a day that the browser can't save is reported" {
+  tab = open_with(three_providers())
+  tab.set_storage_full(true)
+  fill_day(tab)
+  tab.click("Save day")
+  expect tab.has_text(css("body"), "Your changes couldn't be saved on this device.")
+}
+
+test "a year's log for eight providers still works" {
+  set_time_limit(2m)
+  var warmup = warmup_of(List.filled_by(8, i => provider_of("Provider {i}", 1000)))
+  for day in shifted(february(28), -364).through(february(28)) {
+    for edit provider in warmup.providers {
+      provider.history.record(day, 1000, Figures { sent: 1000 })
+    }
+  }
+
+  tab = open_with(warmup)
+  fill_late(tab, "Provider 7", "Sat, Feb 27", "9")
+  tab.click("Add complaints")
+  expect split(tab) == ["7,500", "500", "8,000"]
+  tab.click("Log")
+  expect tab.has_text(css("main"), "of 2,920")
+}
+
+fn adds_up(tab: BrowserTab) -> Bool {
+  [on_new, on_old, total] =
+    split(tab).map(text => text.replace(",", "").to_int() else -1) else return false
+  on_new + on_old == total
+}
+
+test "whatever is clicked and typed, the page keeps going and the day adds up" {
+  set_time_limit(3m)
+  tab = open_with(three_providers())
+  for _ in 0..3 {
+    tab.run_random_steps(30)
+    tab.reload()
+    expect adds_up(tab)
+  }
 }
