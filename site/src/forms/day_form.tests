@@ -1,6 +1,6 @@
 import test_tabs { css, open_tab, wait }
 import ../page_helpers {
-  allowances, decisions, fill_day, fill_line, is_form_open, open_with, problems, split,
+  allowances, decisions, fill_day, fill_late, fill_line, is_form_open, open_with, problems, split,
   three_providers,
 }
 
@@ -148,4 +148,14 @@ test "the next morning, the page asks for yesterday" {
   expect tab.value("Sent on") == "2027-03-01"
   tab.click("Save day")
   expect tab.texts(css(".notice")) == []
+}
+
+test "yesterday is filled in as it was planned, and not as this morning's complaints would have it" {
+  tab = open_with(three_providers())
+  wait(24h + 1m)
+  fill_late(tab, "Gmail", "Fri, Feb 26", "9")
+  tab.click("Add complaints")
+  tab.click("Log a day")
+  tab.click("Fill in Sent as planned")
+  expect allowances(tab)[0] == "1,000" and tab.value("Gmail Sent") == "6750"
 }

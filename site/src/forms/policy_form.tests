@@ -24,6 +24,7 @@ test "new limits judge the log again, and the rules say what they are" {
     "last 3 sending days",
     "up by 20%. While those days have fewer than 200 messages in all, it goes up by 10%",
     "drops to 20% of",
+    "40% of them come late",
   ] {
     expect tab.has_text(css(".rules"), words)
   }

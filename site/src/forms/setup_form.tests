@@ -78,3 +78,24 @@ test "a real log is only replaced after a question" {
   tab.click("Replace")
   expect decisions(tab) == ["Start", "Start"]
 }
+
+test "the team's limits go on to its next warm-up, once the example has become its own" {
+  for (takes_it_over, limit) in [(false, "2.00%"), (true, "3.00%")] {
+    tab = open_tab("/", browser: limit)
+    tab.click("Settings")
+    tab.click("Change limits")
+    tab.type("Bounce limit", "3")
+    tab.click("Save limits")
+    if takes_it_over {
+      tab.click("Change addresses")
+      tab.type("New address", "ours@new.example")
+      tab.click("Save addresses")
+    }
+
+    tab.click("New warm-up")
+    fill_setup(tab)
+    tab.click("Begin")
+    if takes_it_over { tab.click("Replace") }
+    expect tab.texts(css(".rules .stats dd"))[1] == limit
+  }
+}

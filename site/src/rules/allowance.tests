@@ -105,3 +105,9 @@ test "the volume never falls to nothing, and can climb back from one" {
   expect after(history_of([Figures { sent: 2, complaints: 2 }])).volume == 1
   expect after(history_of([clean(1)])).volume == 2
 }
+
+test "days that add up are cut from the largest that was over" {
+  days = [400, 500, 400, 400, 400].map(sent => Figures { sent, complaints: 2 })
+  next = after(history_of(days))
+  expect next.volume == 250 and next.reason is :over_together(_, _)
+}

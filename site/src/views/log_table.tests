@@ -1,4 +1,4 @@
-import test_tabs { BrowserTab, css }
+import test_tabs { BrowserTab, css, wait }
 import ../rules/helpers { provider_of, warmup_of }
 import ../page_helpers { fill_day, fill_late, open_with, reasons, split, three_providers }
 
@@ -76,4 +76,18 @@ test "an empty log says what to do" {
   tab.click("Log")
   expect tab.is_visible("Nothing is logged yet. Once the first mail has gone, choose Log a day.")
   expect tab.is_visible("None has come late so far.")
+}
+
+test "late complaints are listed with the latest to arrive first" {
+  tab = open_log()
+  for provider in ["Gmail", "Yahoo"] {
+    fill_late(tab, provider, "Fri, Feb 26", "1")
+    tab.click("Add complaints")
+    wait(24h + 1m)
+  }
+
+  expect tab.texts(css(".late-list li > div")) == [
+    "1 complaint against Yahoo on Feb 26 Arrived Mar 2",
+    "1 complaint against Gmail on Feb 26 Arrived Mar 1",
+  ]
 }

@@ -82,3 +82,12 @@ test "days that are no longer judged are faded, and a provider with no days has 
     == [true, true, false, false, false, false, false]
   expect heights(tab, "New bounced") == []
 }
+
+test "a provider that has moved says since when, and each chart says what its line is" {
+  tab = open_with(warmup_of([until_yesterday("Gmail", 1000, [Figures { sent: 1000 }; 2])]))
+  tab.click("Trends")
+  expect tab.texts(css(".trend header")) == ["Gmail Moved Whole list since Feb 27"]
+  expect tab.texts(css(".trend .line-key"))
+    == ["Whole list 1,000", "Limit 5.00%", "Limit 2.00%", "Limit 0.10%"]
+  expect tab.texts(css(".completion figcaption span")) == ["Feb 27", "Whole list 1,000", "Feb 28"]
+}
