@@ -65,6 +65,7 @@ pub fn decide(
     return Allowance { volume: steady, reason: :heading_over(finding) }
   }
 
+  // No judged day is over a limit, or one of the returns above would have been taken.
   prove every entry in judged { not promises.exceeds(entry, policy, 1, 0) }
   rise(judged, last.allowed, daily_total, policy)
 }
@@ -136,6 +137,8 @@ fn smallest_clear_breach(judged: [Entry], policy: Policy) -> Finding? {
 }
 
 fn clear_breach(entry: Entry, policy: Policy) -> Finding? {
+  claim if promises.exceeds(entry, policy, 2, 2) { result is not none }
+
   signal = try Signal.all.first_where(it => sample_of(entry, it).is_clearly_over(policy.limit(it)))
   Finding { entry, signal }
 }
