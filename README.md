@@ -68,7 +68,8 @@ These are proved for every log and every setting, in site/src/rules, for calls t
   only tested.
 - After the first day, an allowance is at most one step, rounded up, above the last allowance and above
   something that was really sent on a judged day.
-- A judged day that's more than two messages past twice its limit always brings the full cut.
+- A judged day that's more than two messages past twice its limit always brings the full cut, or a
+  fall to one message.
 - A provider that used its allowance, and has had no trouble on its judged days and no fresh late
   complaint, does rise, until it has its whole list.
 - Rates are rounded up, so one that's over a limit never looks equal to it.
