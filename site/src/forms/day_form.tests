@@ -138,6 +138,22 @@ test "of two tabs that log the same day, the second is stopped, and can't undo t
   expect second.is_disabled("Undo last change") and not second.is_visible("Undo")
 }
 
+test "a correction to nothing sent can't erase complaints that another tab has just added" {
+  first = open_with(three_providers())
+  second = open_tab("/")
+  first.click("Log")
+  first.click("Change Feb 26 for Gmail")
+  first.click("Correct this day")
+  fill_line(first, "Gmail", "0 0 0 0")
+  fill_late(second, "Gmail", "Fri, Feb 26", "5")
+  second.click("Add complaints")
+
+  first.click("Save day")
+  expect problems(first)
+    == ["With its late complaints, this day has more complaints than messages."]
+  expect allowances(second)[0] == "1,000"
+}
+
 test "the next morning, the page asks for yesterday" {
   tab = open_with(three_providers())
   expect tab.texts(css(".notice")) == []

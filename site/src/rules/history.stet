@@ -1,7 +1,7 @@
 // All that has been sent to one provider from the new address.
 import json { Json }
 import time { Date }
-import ./entry { Entry, Figures, LateReport, Volume }
+import ./entry { Entry, Figures, LateReport, TooManyComplaints, Volume }
 
 // A day on which nothing went to the provider has no entry, since it says nothing about trust.
 pub type History { pub readonly entries: List<Entry> = [] }
@@ -30,6 +30,13 @@ pub fn History.record(edit self, date: Date, allowed: Volume, figures: Figures) 
   } else {
     @entries.insert(at, Entry(date, allowed, figures))
   }
+}
+
+// Logs that nothing was sent on a day. Like any correction, it can't lose the day's late
+// complaints.
+pub fn History.record_nothing(edit self, date: Date) {
+  if @on(date) is some(entry) and not entry.late.is_empty() { fail TooManyComplaints {} }
+  @remove(date)
 }
 
 pub fn History.remove(edit self, date: Date) {

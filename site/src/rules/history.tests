@@ -1,5 +1,4 @@
 import json
-import ./entry { TooManyComplaints }
 import ./helpers { history_of, january }
 
 fn complaints(history: History) -> List<Int> {

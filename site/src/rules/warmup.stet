@@ -80,7 +80,7 @@ pub fn Warmup.log_day(edit self, date: Date, lines: [Line]) {
     if line.figures is some(figures) {
       provider.history.record(date, @allowed_on(provider, date), figures)
     } else {
-      provider.history.remove(date)
+      provider.history.record_nothing(date)
     }
   }
 

@@ -42,6 +42,16 @@ test "a day is logged whole or not at all" {
   expect warmup == before
 }
 
+test "a day can be corrected to nothing sent, unless it has late complaints" {
+  nothing = Line { provider: "Gmail", figures: none }
+  var warmup = two_providers()
+  warmup.log_day(january(2), [sent("Gmail", 3000)])
+  warmup.add_late("Gmail", january(1), LateReport { arrived: january(3), count: 20 })
+  expect warmup.log_day(january(1), [nothing]) fails TooManyComplaints {}
+  warmup.log_day(january(2), [nothing])
+  expect warmup.logged_dates() == [january(1)]
+}
+
 test "a renamed provider keeps its history, and no two share a name" {
   var warmup = two_providers()
   warmup.put_provider("Gmail", "GMAIL", 8000, 100)
