@@ -3,7 +3,7 @@ import csv
 import json
 import time { Date }
 import ./rules/dates { day_after }
-import ./log_rows { log_rows }
+import ./log_rows { late_rows, log_rows }
 import ./rules/warmup { Warmup }
 
 pub fn write(warmup: Warmup) -> Text { json.pretty(json.encode(warmup)) }
@@ -12,6 +12,7 @@ pub fn write(warmup: Warmup) -> Text { json.pretty(json.encode(warmup)) }
 pub fn read(text: Str, today: Date) -> Warmup? {
   warmup = try json.try_decode<Warmup>(text)
   if warmup.logged_dates().any(date => date > day_after(today)) { return none }
+  if late_rows(warmup).any(row => row.report.arrived > day_after(today)) { return none }
   if time.days_between(today, warmup.started) > 367 { return none }
   warmup
 }
