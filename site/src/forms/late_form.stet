@@ -2,7 +2,7 @@
 import time { Date }
 import ../views/badges { VerdictBadge }
 import ./dialogs { FormDialog }
-import ../rules/entry { Entry, LateReport, Volume }
+import ../rules/entry { Entry, Volume }
 import ../rules/provider { Provider }
 import ../rules/standing { sample_of }
 import ../state
@@ -22,9 +22,10 @@ pub view LateForm() {
   live entry = @entries.first_where(it => it.date == @sent_on)
 
   fn submit() {
-    date = @entry?.date else return refuse("Choose the day that the messages were sent.")
+    (some(history), some(date)) = (@provider?.history, @entry?.date)
+      else return refuse("Choose the day that the messages were sent.")
     number = typed.volume(@count) else return refuse("Give the number of complaints, from 1 up.")
-    (target, report) = (@name, LateReport { arrived: state.today, count: number })
+    (target, report) = (@name, history.fresh_report(number, state.today))
     news = "Counted {counted(number, :complaints)} against {target} on {short_date(date)}."
     state.change(news, warmup => warmup.add_late(target, date, report)) catch _ {
       return refuse("That day would have more complaints than messages.")
@@ -97,10 +98,8 @@ view Effect(provider: Provider, entry: Entry, count: Volume?) {
 }
 
 fn with_complaints(provider: Provider, date: Date, count: Volume?) -> Provider? {
+  report = provider.history.fresh_report(try count, state.today)
   var changed = provider
-  changed.history.add_late(date, LateReport { arrived: state.today, count: try count }) catch _ {
-    return none
-  }
-
+  changed.history.add_late(date, report) catch _ { return none }
   changed
 }

@@ -1,8 +1,9 @@
 import test_tabs { css, open_tab }
+import ../rules/dates { shifted }
 import ../rules/entry { Figures }
 import ../rules/helpers { warmup_of }
 import ../page_helpers {
-  until_yesterday, allowances, fill_late, open_with, problems, reasons, three_providers,
+  until_yesterday, allowances, february, fill_late, open_with, problems, reasons, three_providers,
 }
 
 with test_tabs
@@ -37,6 +38,16 @@ test "late complaints about an old day hold the volume" {
   expect reasons(tab) == [
     "Feb 22 had 9 complaints in 1,000 (0.90%), counting 9 that came late. That's an old day, but it's over the 0.10% limit and the news is fresh. It can rise again on Mar 3.",
   ]
+}
+
+test "late complaints are news even if a teammate who's a day ahead has logged tomorrow" {
+  var gmail = until_yesterday("Gmail", 9000, [Figures { sent: 1000 }; 7])
+  gmail.history.record(shifted(february(28), 2), 1000, Figures { sent: 1000 })
+  tab = open_with(warmup_of([gmail]))
+  fill_late(tab, "Gmail", "Mon, Feb 22", "9")
+  expect tab.texts(css(".effect p"))[2] == "Hold The allowance goes from 1,500 to 1,000."
+  tab.click("Add complaints")
+  expect allowances(tab) == ["1,000"]
 }
 
 test "late complaints need a day on which that provider had mail, and a count that fits" {

@@ -44,6 +44,16 @@ pub fn History.remove(edit self, date: Date) {
   _ = @entries.remove(at)
 }
 
+// Complaints that have just come. A backup from a time zone that's ahead may have tomorrow logged,
+// and complaints that were dated before that day would pass for old news.
+pub fn History.fresh_report(self, count: Volume, today: Date) -> LateReport {
+  claim result.count == count and result.arrived >= today
+  claim every entry in @entries { result.arrived >= entry.date }
+  claim result.arrived == today or result.arrived == @entries.last()?.date
+
+  LateReport { arrived: max(today, @entries.last()?.date else today), count }
+}
+
 pub fn History.add_late(edit self, sent_on: Date, report: LateReport) {
   // The complaints count against the day that their messages were sent, and against no other,
   // whichever day they arrived on.
