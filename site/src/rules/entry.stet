@@ -1,6 +1,7 @@
 // One day of mail from the new address to one provider.
 import json { Json }
 import time { Date }
+import ./bookkeeping
 
 // The most messages that one provider can be sent in a day.
 pub const max_messages = 100_000_000
@@ -70,6 +71,7 @@ pub fn Entry.add_late(edit self, report: LateReport) {
 // Takes back one report that was entered by mistake, and leaves any other that's just like it.
 pub fn Entry.remove_late(edit self, report: LateReport) {
   claim identical(self, Entry { ..old self, late: @late })
+  claim bookkeeping.is_one_fewer(old @late, @late, report)
 
   _ = @late.remove(@late.find(report) else return)
 }

@@ -1,6 +1,7 @@
 // All that has been sent to one provider from the new address.
 import json { Json }
 import time { Date }
+import ./bookkeeping
 import ./entry { Entry, Figures, LateReport, TooManyComplaints, Volume }
 
 // A day on which nothing went to the provider has no entry, since it says nothing about trust.
@@ -57,28 +58,26 @@ pub fn History.fresh_report(self, count: Volume, today: Date) -> LateReport {
 pub fn History.add_late(edit self, sent_on: Date, report: LateReport) {
   // The complaints count against the day that their messages were sent, and against no other,
   // whichever day they arrived on.
-  claim @entries.size == old @entries.size
+  claim if succeeds { bookkeeping.adds_late(old self, self, sent_on, report) }
   claim every i, before in old @entries {
     if succeeds and before.date == sent_on {
-      @entries[i].late == before.late + [report]
-        and @entries[i].count(:complaints) == before.count(:complaints) + report.count
-        and @entries[i].date == before.date
-        and @entries[i].figures == before.figures
+      @entries[i].count(:complaints) == before.count(:complaints) + report.count
     } else {
       identical(@entries[i], before)
     }
   }
 
   // They're refused only if that day has no messages left to complain about.
-  claim succeeds == any before in old @entries {
-    before.date == sent_on and before.count(:complaints) + report.count <= before.figures.sent
-  }
+  claim succeeds == bookkeeping.has_room_for(old self, sent_on, report)
+  claim if fails { identical(self, old self) }
 
   at = @entries.find_where(entry => entry.date == sent_on) else fail NothingSent {}
   @entries[at].add_late(report)
 }
 
 pub fn History.remove_late(edit self, sent_on: Date, report: LateReport) {
+  claim bookkeeping.removes_late(old self, self, sent_on, report)
+
   at = @entries.find_where(entry => entry.date == sent_on) else return
   @entries[at].remove_late(report)
 }

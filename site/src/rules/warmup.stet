@@ -2,6 +2,7 @@
 import json { Json }
 import time { Date }
 import unicode
+import ./bookkeeping
 import ./dates { day_after }
 import ./entry { Figures, LateReport, Volume }
 import ./history { History }
@@ -26,6 +27,15 @@ pub Warmup is Json
 // A provider is known by its name.
 fn have_own_names(providers: [Provider]) -> Bool {
   Set.of(providers.map(it => it.name)).size == providers.size
+}
+
+// The settings are the same, and so are the providers, apart from what's logged for them.
+pub spec fn differ_only_in_histories(before: Warmup, after: Warmup) -> Bool {
+  identical(after, Warmup { ..before, providers: after.providers })
+    and after.providers.size == before.providers.size
+    and every i, was in before.providers {
+      identical(after.providers[i], Provider { ..was, history: after.providers[i].history })
+    }
 }
 
 // One provider's part of a day's log. `figures` is none if nothing was sent to it.
@@ -92,16 +102,16 @@ pub fn Warmup.remove_day(edit self, date: Date) {
 }
 
 pub fn Warmup.add_late(edit self, name: Str, sent_on: Date, report: LateReport) {
-  claim @providers.size == old @providers.size
-  claim every i, before in old @providers {
-    before.name == name or identical(@providers[i], before)
+  claim succeeds == any provider in old @providers {
+    provider.name == name and bookkeeping.has_room_for(provider.history, sent_on, report)
   }
 
-  claim if succeeds {
-    any provider in @providers {
-      provider.name == name and any entry in provider.history.entries {
-        entry.date == sent_on and entry.late.last() == report
-      }
+  claim differ_only_in_histories(old self, self)
+  claim every i, before in old @providers {
+    if succeeds and before.name == name {
+      bookkeeping.adds_late(before.history, @providers[i].history, sent_on, report)
+    } else {
+      identical(@providers[i], before)
     }
   }
 
@@ -109,6 +119,15 @@ pub fn Warmup.add_late(edit self, name: Str, sent_on: Date, report: LateReport) 
 }
 
 pub fn Warmup.remove_late(edit self, name: Str, sent_on: Date, report: LateReport) {
+  claim differ_only_in_histories(old self, self)
+  claim every i, before in old @providers {
+    if before.name == name {
+      bookkeeping.removes_late(before.history, @providers[i].history, sent_on, report)
+    } else {
+      identical(@providers[i], before)
+    }
+  }
+
   position = @providers.find_where(it => it.name == name) else return
   @providers[position].history.remove_late(sent_on, report)
 }
