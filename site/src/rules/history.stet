@@ -25,6 +25,10 @@ pub fn History.latest(self, days: Size) -> [Entry] { @entries[max(0, @entries.si
 
 // Logs a day, or corrects it. A day that's already there keeps the allowance that it had.
 pub fn History.record(edit self, date: Date, allowed: Volume, figures: Figures) {
+  claim succeeds == bookkeeping.can_record(old self, date, figures)
+  claim if succeeds { bookkeeping.records(old self, self, date, allowed, figures) }
+  claim if fails { identical(self, old self) }
+
   at = @entries.find_where(entry => entry.date >= date) else @entries.size
   if at < @entries.size and @entries[at].date == date {
     @entries[at].correct(figures)
@@ -36,11 +40,17 @@ pub fn History.record(edit self, date: Date, allowed: Volume, figures: Figures) 
 // Logs that nothing was sent on a day. Like any correction, it can't lose the day's late
 // complaints.
 pub fn History.record_nothing(edit self, date: Date) {
+  claim succeeds == bookkeeping.can_record(old self, date, none)
+  claim if succeeds { bookkeeping.removes_day(old self, self, date) }
+  claim if fails { identical(self, old self) }
+
   if @on(date) is some(entry) and not entry.late.is_empty() { fail TooManyComplaints {} }
   @remove(date)
 }
 
 pub fn History.remove(edit self, date: Date) {
+  claim bookkeeping.removes_day(old self, self, date)
+
   at = @entries.find_where(entry => entry.date == date) else return
   _ = @entries.remove(at)
 }
@@ -84,6 +94,9 @@ pub fn History.remove_late(edit self, sent_on: Date, report: LateReport) {
 
 // What the team knew when it sent the mail of `date`.
 pub fn History.before(self, date: Date) -> History {
+  claim bookkeeping.looks_back(self, result, date)
+  claim if bookkeeping.is_all_before(self, date) { identical(result, self) }
+
   end = @entries.find_where(entry => entry.date >= date) else @entries.size
   History { entries: @entries[..end].map(entry => entry.as_known_on(date)) }
 }

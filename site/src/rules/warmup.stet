@@ -98,6 +98,11 @@ pub fn Warmup.log_day(edit self, date: Date, lines: [Line]) {
 }
 
 pub fn Warmup.remove_day(edit self, date: Date) {
+  claim differ_only_in_histories(old self, self)
+  claim every i, before in old @providers {
+    bookkeeping.removes_day(before.history, @providers[i].history, date)
+  }
+
   for edit provider in @providers { provider.history.remove(date) }
 }
 
