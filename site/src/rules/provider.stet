@@ -2,6 +2,7 @@
 import json { Json }
 import time { Date }
 import ./allowance { Allowance }
+import ./bookkeeping
 import ./entry { Volume }
 import ./history { History }
 import ./policy { Policy }
@@ -24,6 +25,9 @@ pub fn Provider.allowance(self, policy: Policy) -> Allowance {
 }
 
 pub fn Provider.before(self, date: Date) -> Provider {
+  claim identical(result, Provider { ..self, history: result.history })
+  claim bookkeeping.looks_back(@history, result.history, date)
+
   Provider { ..self, history: @history.before(date) }
 }
 

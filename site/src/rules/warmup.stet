@@ -71,21 +71,88 @@ pub fn Warmup.first_unlogged(self) -> Date {
 
 // The warm-up as the team knew it when it sent the mail of `date`.
 pub fn Warmup.before(self, date: Date) -> Warmup {
+  claim differ_only_in_histories(self, result)
+  claim every i, provider in @providers {
+    bookkeeping.looks_back(provider.history, result.providers[i].history, date)
+  }
+
   Warmup { ..self, providers: @providers.map(it => it.before(date)) }
 }
 
 // What a provider was allowed on a day, going by what was known then.
 pub fn Warmup.allowed_on(self, provider: Provider, date: Date) -> Volume {
+  claim every entry in provider.history.entries {
+    if entry.date == date { result == entry.allowed }
+  }
+
+  claim if every entry in provider.history.entries { entry.date != date } {
+    result == provider.before(date).allowance(@policy).volume
+  }
+
+  // If nothing has happened since, it's the allowance that the plan shows.
+  claim if bookkeeping.is_all_before(provider.history, date) {
+    result == provider.allowance(@policy).volume
+  }
+
   if provider.history.on(date) is some(entry) { return entry.allowed }
   provider.before(date).allowance(@policy).volume
+}
+
+pub spec fn are_for_different_providers(lines: [Line]) -> Bool {
+  every later in 0..lines.size {
+    every earlier in 0..later { lines[earlier].provider != lines[later].provider }
+  }
+}
+
+pub spec fn can_log(warmup: Warmup, date: Date, line: Line) -> Bool {
+  any provider in warmup.providers {
+    provider.name == line.provider and bookkeeping.can_record(provider.history, date, line.figures)
+  }
+}
+
+// A provider's day is what its own line says. A provider that has no line is left alone.
+pub spec fn logs(
+  warmup: Warmup,
+  before: Provider,
+  after: Provider,
+  date: Date,
+  lines: [Line],
+) -> Bool {
+  if every line in lines { line.provider != before.name } { return identical(after, before) }
+  every line in lines {
+    if line.provider == before.name {
+      if line.figures is some(figures) {
+        allowed = warmup.allowed_on(before, date)
+        bookkeeping.records(before.history, after.history, date, allowed, figures)
+      } else {
+        bookkeeping.removes_day(before.history, after.history, date)
+      }
+    }
+  }
 }
 
 // Logs a day, or corrects it. If any line is refused, none is kept.
 pub fn Warmup.log_day(edit self, date: Date, lines: [Line]) {
   claim if fails { identical(self, old self) }
+  claim differ_only_in_histories(old self, self)
+  claim if are_for_different_providers(lines) {
+    succeeds == every line in lines { can_log(old self, date, line) }
+  }
+
+  claim if succeeds and are_for_different_providers(lines) {
+    every i, before in old @providers { logs(old self, before, @providers[i], date, lines) }
+  }
 
   var providers = @providers
-  for line in lines {
+  for at, line in lines {
+    invariant if are_for_different_providers(lines) {
+      every done in lines[..at] { can_log(self, date, done) }
+    }
+
+    invariant if are_for_different_providers(lines) {
+      every i, before in @providers { logs(self, before, providers[i], date, lines[..at]) }
+    }
+
     edit provider = providers[@position_of(line.provider)]
     if line.figures is some(figures) {
       provider.history.record(date, @allowed_on(provider, date), figures)
