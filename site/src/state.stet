@@ -7,6 +7,7 @@ import extra/undo
 import widgets/toasts
 import ./example { example }
 import ./rules/forecast { forecast_from, next_date }
+import ./rules/plan { plan_for }
 import ./rules/warmup { Warmup }
 import ./wording { weekday_date }
 
@@ -23,6 +24,9 @@ pub var today = local_today()
 pub live warmup = @store.value.warmup else example(@today)
 pub live forecast = forecast_from(@warmup, next_date(@warmup, @today))
 pub live plan = @forecast.days[0]
+
+// What the page shows is the plan for the log as it stands.
+tested claim @plan == plan_for(@warmup, next_date(@warmup, @today))
 
 pub live is_unreadable = @store.is_unreadable
 pub live can_undo = @steps.can_undo()

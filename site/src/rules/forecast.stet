@@ -5,7 +5,7 @@ import ./entry { Figures, Volume }
 import ./history { History }
 import ./plan { Plan, plan_for }
 import ./provider { Provider }
-import ./warmup { Line, Warmup }
+import ./warmup { Line, Warmup, is_after_the_log }
 
 // `finish` is the day from which a provider's whole list is allowed on the new address.
 pub data Outlook { provider: Text, finish: Date, next_rise: Date? }
@@ -14,9 +14,17 @@ pub data Outlook { provider: Text, finish: Date, next_rise: Date? }
 pub data Forecast { days: List<Plan>, outlooks: List<Outlook>, finish: Date }
 
 // The day to plan for, which is the first that's neither logged nor past.
-pub fn next_date(warmup: Warmup, today: Date) -> Date { max(today, warmup.first_unlogged()) }
+pub fn next_date(warmup: Warmup, today: Date) -> Date {
+  claim result >= today and is_after_the_log(warmup, result)
+  claim result == today or result == warmup.first_unlogged()
+
+  max(today, warmup.first_unlogged())
+}
 
 pub fn forecast_from(warmup: Warmup, start: Date) -> Forecast {
+  // This is the plan that the page shows, so all that's proved of `plan_for` holds for it.
+  claim result.days.first() == plan_for(warmup, start)
+
   days = clean_days(warmup, start)
   outlooks = List.filled_by(warmup.providers.size, i => outlook(warmup.providers[i], i, days))
   finish = outlooks.map(it => it.finish).max() else panic("a warm-up has a provider")
@@ -32,6 +40,8 @@ pub fn flawless_finish(warmup: Warmup) -> Date? {
 
 // This ends because clean days push the bad ones out of those that are judged, and then each rises.
 fn clean_days(warmup: Warmup, start: Date) -> List<Plan> {
+  claim result.first() == plan_for(warmup, start)
+
   var imagined = copy warmup, date = start, days = List<Plan>()
   loop {
     plan = plan_for(imagined, date)

@@ -58,14 +58,41 @@ pub fn Warmup.total_on(self, date: Date) -> Int {
   mailing.total
 }
 
+pub spec fn is_logged(warmup: Warmup, date: Date) -> Bool {
+  any provider in warmup.providers {
+    any entry in provider.history.entries { entry.date == date }
+  }
+}
+
+pub spec fn is_after_the_log(warmup: Warmup, date: Date) -> Bool {
+  every provider in warmup.providers {
+    every entry in provider.history.entries { entry.date < date }
+  }
+}
+
 // Every day on which something was sent, oldest first.
 pub fn Warmup.logged_dates(self) -> List<Date> {
-  dates = Set.of(@providers.flat_map(it => it.history.entries.map(entry => entry.date)))
-  dates.keys().sorted()
+  claim every date: Date { result.has(date) == is_logged(self, date) }
+  claim every later in 0..result.size {
+    every earlier in 0..later { result[earlier] < result[later] }
+  }
+
+  dates = @providers.flat_map(it => it.history.entries.map(entry => entry.date))
+  prove every date in dates { is_logged(self, date) }
+  Set.of(dates).keys().sorted()
 }
 
 // The day that the log is waiting for.
 pub fn Warmup.first_unlogged(self) -> Date {
+  claim is_after_the_log(self, result)
+  claim if every provider in @providers { provider.history.entries.is_empty() } {
+    result == @started
+  } else {
+    any date: Date {
+      is_logged(self, date) and time.days_between(date, result) == 1
+    }
+  }
+
   day_after(@logged_dates().last() else return @started)
 }
 
