@@ -5,7 +5,7 @@ import ./entry { Figures, Volume }
 import ./history { History }
 import ./plan { Plan, plan_for }
 import ./provider { Provider }
-import ./warmup { Line, Warmup, is_after_the_log }
+import ./warmup { Line, Warmup, differ_only_in_histories, is_after_the_log }
 
 // `finish` is the day from which a provider's whole list is allowed on the new address.
 pub data Outlook { provider: Text, finish: Date, next_rise: Date? }
@@ -21,13 +21,44 @@ pub fn next_date(warmup: Warmup, today: Date) -> Date {
   max(today, warmup.first_unlogged())
 }
 
+spec fn allows_every_list(warmup: Warmup, plan: Plan) -> Bool {
+  plan.shares.size == warmup.providers.size and every i, provider in warmup.providers {
+    plan.shares[i].allowance.volume >= provider.daily_total
+  }
+}
+
+// There's a plan for each day from `start`, and only the last allows every whole list.
+pub spec fn runs_to_the_end(warmup: Warmup, start: Date, days: [Plan]) -> Bool {
+  not days.is_empty() and every i, plan in days {
+    time.days_between(start, plan.date) == i
+      and plan.shares.size == warmup.providers.size
+      and allows_every_list(warmup, plan) == (i == days.size - 1)
+  }
+}
+
 pub fn forecast_from(warmup: Warmup, start: Date) -> Forecast {
   // This is the plan that the page shows, so all that's proved of `plan_for` holds for it.
   claim result.days.first() == plan_for(warmup, start)
+  claim runs_to_the_end(warmup, start, result.days)
+
+  // A move that isn't over yet is complete on the forecast's last day.
+  claim if result.days.size > 1 and is_after_the_log(warmup, start) {
+    result.days.last()?.date == result.finish
+  }
 
   days = clean_days(warmup, start)
   outlooks = List.filled_by(warmup.providers.size, i => outlook(warmup.providers[i], i, days))
   finish = outlooks.map(it => it.finish).max() else panic("a warm-up has a provider")
+  proof if days.size > 1 and is_after_the_log(warmup, start) {
+    (eve, last) = (days[days.size - 2], days[days.size - 1])
+    prove every plan in days { start <= plan.date <= last.date }
+    prove every it in outlooks { it.finish <= last.date }
+    prove not allows_every_list(warmup, eve) and allows_every_list(warmup, last)
+    prove every i, provider in warmup.providers {
+      if eve.shares[i].allowance.volume < provider.daily_total { outlooks[i].finish == last.date }
+    }
+  }
+
   Forecast { days, outlooks, finish }
 }
 
@@ -41,9 +72,18 @@ pub fn flawless_finish(warmup: Warmup) -> Date? {
 // This ends because clean days push the bad ones out of those that are judged, and then each rises.
 fn clean_days(warmup: Warmup, start: Date) -> List<Plan> {
   claim result.first() == plan_for(warmup, start)
+  claim runs_to_the_end(warmup, start, result)
 
   var imagined = copy warmup, date = start, days = List<Plan>()
   loop {
+    invariant differ_only_in_histories(warmup, imagined)
+    invariant time.days_between(start, date) == days.size
+    invariant every i, earlier in days {
+      time.days_between(start, earlier.date) == i
+        and earlier.shares.size == warmup.providers.size
+        and not allows_every_list(warmup, earlier)
+    }
+
     plan = plan_for(imagined, date)
     days.push(plan)
     if allows_everything(plan, warmup) { return days }
@@ -71,6 +111,18 @@ fn clean_lines(plan: Plan) -> List<Line> {
 }
 
 fn outlook(provider: Provider, position: Size, days: [Plan]) -> Outlook {
+  proved require every plan in days { position < plan.shares.size }
+  claim (any entry in provider.history.entries { entry.date == result.finish })
+    or (any plan in days { plan.date == result.finish })
+  claim every i in 1..days.size {
+    is_last_short = days[i - 1].shares[position].allowance.volume < provider.daily_total
+      and every later in days[i..] {
+        later.shares[position].allowance.volume >= provider.daily_total
+      }
+
+    if is_last_short { result.finish == days[i].date }
+  }
+
   past = provider.history.entries.map(entry => (entry.date, entry.allowed))
   future = days.map(plan => (plan.date, plan.shares[position].allowance.volume))
   timeline = past + future

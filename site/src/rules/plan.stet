@@ -20,7 +20,7 @@ pub data Plan { date: Date, total: Int, on_new: Int, on_old: Int, shares: List<S
 
 pub fn plan_for(warmup: Warmup, date: Date) -> Plan {
   // Every message goes from exactly one address, for the day and for each provider.
-  claim result.total == warmup.total_on(date)
+  claim result.date == date and result.total == warmup.total_on(date)
   claim result.on_new + result.on_old == result.total
   claim result.on_new == result.shares.sum(share => share.on_new)
   claim result.on_old == result.shares.sum(share => share.on_old)
