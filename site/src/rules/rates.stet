@@ -1,5 +1,6 @@
 // Judges a rate against its limit. It's all in whole numbers, so that no rounding can tip a
 // verdict.
+import ./decision_table { is_beyond_chance, still_to_come }
 import ./policy { LatePercent, Limit, Percent, Policy }
 
 // A Percent's units are hundredths of a percent, and this many of them make the whole.
@@ -24,6 +25,7 @@ pub fn Sample.rate(self) -> Percent {
 // Whether bad luck is too weak an excuse. A sender who's right at the limit expects some count,
 // give or take its square root. This asks for twice that margin, and then one message more.
 pub fn Sample.is_clearly_over(self, limit: Limit) -> Bool {
+  claim result == is_beyond_chance(@count, @sent, limit.units)
   claim if result { @is_over(limit) and @count >= 2 }
   claim if (@count - 2) * whole > 2 * @sent * limit.units { result }
 
@@ -48,8 +50,12 @@ pub fn smallest_fair_sample(policy: Policy) -> Int {
 // The percentage of a day's complaints that are in, `age` days after it was logged. Each day,
 // what's outstanding shrinks by the same factor, as in 40%, 16% and 6%.
 pub fn arrived_percent(late_percent: LatePercent, age: Int) -> Int {
+  claim result == 100 - still_to_come(late_percent, age)
+
   var outstanding: Int = late_percent
-  for _ in 0..age {
+  for day in 0..age {
+    invariant outstanding == still_to_come(late_percent, day)
+
     if outstanding == 0 { break }
     outstanding = outstanding * late_percent / 100
   }

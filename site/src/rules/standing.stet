@@ -1,5 +1,6 @@
 // How one day's rates stand against the team's limits.
 import time
+import ./decision_table { is_clearly_over, is_heading_over, is_over }
 import ./entry { Entry, Signal }
 import ./policy { Policy }
 import ./rates { Sample }
@@ -19,6 +20,11 @@ pub fn arrived_percent(entry: Entry, latest: time.Date, policy: Policy) -> Int {
 pub fn standing(entry: Entry, signal: Signal, latest: time.Date, policy: Policy) -> Standing {
   claim (result is :over | :clearly_over) == sample_of(entry, signal).is_over(policy.limit(signal))
   claim if entry.count(signal) == 0 { result == :within }
+  claim (result == :clearly_over) == is_clearly_over(entry, signal, policy)
+  claim (result is :over | :clearly_over) == is_over(entry, signal, policy)
+  claim if not is_over(entry, signal, policy) {
+    (result == :heading_over) == (signal == :complaints and is_heading_over(entry, latest, policy))
+  }
 
   sample = sample_of(entry, signal)
   limit = policy.limit(signal)
