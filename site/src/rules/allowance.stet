@@ -1,6 +1,10 @@
 // Decides how much the new address may send to one provider next. It's given that provider's
 // history and no other, so one provider's good days can't excuse another's bad ones.
 import time { Date }
+import ./decision_table {
+  are_clearly_over_together, calls_for_a_cut, count_of, cut_of, is_a_clear_day, is_day_to_cut_from,
+  is_largest_over, within_together,
+}
 import ./entry { Entry, Signal, Volume }
 import ./history { History }
 import ./policy { Policy }
@@ -35,10 +39,13 @@ pub fn decide(
   policy: Policy,
 ) -> Allowance {
   claim result.volume <= daily_total
+  claim decision_table.is_followed(history, policy, daily_total, result.volume)
   claim promises.never_rises_when_over(history, policy, result.volume)
   claim promises.heeds_every_late_complaint(history, policy, result.volume)
   claim promises.never_leaps(history, policy, result.volume)
   claim promises.falls_when_far_over(history, policy, result.volume)
+  claim promises.never_falls_when_within(history, policy, daily_total, result.volume)
+  claim promises.never_collapses(history, policy, daily_total, result.volume)
   claim promises.rises_when_spotless(history, policy, daily_total, result.volume)
 
   judged = history.latest(policy.judged_days)
@@ -93,6 +100,13 @@ fn has_bad_news(entry: Entry, latest: Date, policy: Policy) -> Bool {
 // A cut is measured from the bad day, and not from the latest one. So a bad day is only paid for
 // once, and one that turns bad late takes back the rises that were built on it.
 fn deepest_cut(judged: [Entry], policy: Policy) -> Allowance? {
+  claim (result is not none) == calls_for_a_cut(judged, policy)
+  claim if result is some(cut) {
+    any day in judged {
+      is_day_to_cut_from(day, judged, policy) and cut.volume == cut_of(day, policy)
+    }
+  }
+
   claim every entry in judged {
     if promises.exceeds(entry, policy, 2, 2) {
       result is some(cut) and cut.volume <= cut_from(entry, policy)
@@ -104,21 +118,36 @@ fn deepest_cut(judged: [Entry], policy: Policy) -> Allowance? {
   }
 
   for signal in Signal.all {
-    limit = policy.limit(signal)
-    over = judged.filter(entry => sample_of(entry, signal).is_over(limit))
-    entry = over.max_by(entry => entry.level()) else continue
-    together = Sample {
-      count: judged.sum(day => Int(day.count(signal))),
-      sent: judged.sum(day => Int(day.figures.sent)),
-    }
-
-    if together.is_clearly_over(limit) {
-      reason = Reason.over_together(Finding { entry, signal }, together)
-      return Allowance { volume: cut_from(entry, policy), reason }
-    }
+    if cut_together(judged, signal, policy) is some(cut) { return cut }
   }
 
   none
+}
+
+// The cut for a rate that's clearly over its limit when the days are added up.
+fn cut_together(judged: [Entry], signal: Signal, policy: Policy) -> Allowance? {
+  claim (result is not none) == are_clearly_over_together(judged, signal, policy)
+  claim if result is some(cut) {
+    any day in judged {
+      is_largest_over(day, judged, signal, policy) and cut.volume == cut_of(day, policy)
+    }
+  }
+
+  proof within_together(judged, signal, policy)
+  limit = policy.limit(signal)
+  over = judged.filter(entry => sample_of(entry, signal).is_over(limit))
+  entry = try over.max_by(entry => entry.level())
+  prove judged.has(entry) and is_largest_over(entry, judged, signal, policy)
+  together = Sample {
+    count: judged.sum(day => Int(day.count(signal))),
+    sent: judged.sum(day => Int(day.figures.sent)),
+  }
+
+  // Saying this first makes the proof much quicker.
+  prove together.count == judged.sum(day => count_of(day, signal))
+  if not together.is_clearly_over(limit) { return none }
+  reason = Reason.over_together(Finding { entry, signal }, together)
+  Allowance { volume: cut_from(entry, policy), reason }
 }
 
 // The lowest volume at which a rate was clearly over its limit.
@@ -129,8 +158,8 @@ fn smallest_clear_breach(judged: [Entry], policy: Policy) -> Finding? {
     }
   }
 
-  claim if result is not none {
-    any entry in judged { clear_breach(entry, policy) is not none }
+  claim if result is some(found) {
+    judged.has(found.entry) and is_a_clear_day(found.entry, policy)
   }
 
   judged.filter_map(entry => clear_breach(entry, policy)).min_by(finding => finding.entry.level())
@@ -138,6 +167,8 @@ fn smallest_clear_breach(judged: [Entry], policy: Policy) -> Finding? {
 
 fn clear_breach(entry: Entry, policy: Policy) -> Finding? {
   claim if promises.exceeds(entry, policy, 2, 2) { result is not none }
+  claim (result is not none) == is_a_clear_day(entry, policy)
+  claim if result is some(found) { found.entry == entry }
 
   signal = try Signal.all.first_where(it => sample_of(entry, it).is_clearly_over(policy.limit(it)))
   Finding { entry, signal }
@@ -145,6 +176,8 @@ fn clear_breach(entry: Entry, policy: Policy) -> Finding? {
 
 // At least one message goes, or there would be no way to earn trust back.
 fn cut_from(entry: Entry, policy: Policy) -> Volume {
+  claim result == cut_of(entry, policy)
+
   max(1, entry.level() * (100 - policy.cut_percent) / 100)
 }
 

@@ -2,6 +2,7 @@
 // above. It's written from the logged numbers, and shares no helper with the code that it judges.
 import time { Date }
 import ./entry { Entry, Signal }
+import ./history { History }
 import ./policy { Policy }
 
 pub spec fn count_of(entry: Entry, signal: Signal) -> Int {
@@ -47,4 +48,86 @@ pub spec fn is_heading_over(entry: Entry, latest: Date, policy: Policy) -> Bool 
   arrived = 100 - still_to_come(policy.late_percent, time.days_between(entry.date, latest))
   count_of(entry, :complaints) * 10_000 * 100
     > entry.figures.sent * limit_of(policy, :complaints) * arrived
+}
+
+pub spec fn judged_days(history: History, policy: Policy) -> [Entry] {
+  history.entries[max(0, history.entries.size - policy.judged_days)..]
+}
+
+// A day's volume is what was both sent and allowed.
+pub spec fn volume_of(entry: Entry) -> Int { min(entry.figures.sent, entry.allowed) }
+
+pub spec fn cut_of(entry: Entry, policy: Policy) -> Int {
+  max(1, volume_of(entry) * (100 - policy.cut_percent) / 100)
+}
+
+pub spec fn is_a_clear_day(entry: Entry, policy: Policy) -> Bool {
+  any signal: Signal { is_clearly_over(entry, signal, policy) }
+}
+
+pub spec fn are_clearly_over_together(judged: [Entry], signal: Signal, policy: Policy) -> Bool {
+  count = judged.sum(entry => count_of(entry, signal))
+  is_beyond_chance(count, judged.sum(entry => Int(entry.figures.sent)), limit_of(policy, signal))
+}
+
+// Days that are each within a limit are within it together, so a cut always has a day to go by.
+pub proof fn within_together(judged: [Entry], signal: Signal, policy: Policy) {
+  claim if every entry in judged { not is_over(entry, signal, policy) } {
+    judged.sum(entry => count_of(entry, signal)) * 10_000
+      <= judged.sum(entry => Int(entry.figures.sent)) * limit_of(policy, signal)
+  }
+
+  if judged.size > 0 { within_together(judged[..judged.size - 1], signal, policy) }
+}
+
+pub spec fn is_largest_over(day: Entry, judged: [Entry], signal: Signal, policy: Policy) -> Bool {
+  is_over(day, signal, policy) and every entry in judged {
+    if is_over(entry, signal, policy) { volume_of(entry) <= volume_of(day) }
+  }
+}
+
+// Whether one of the table's first two rows fits.
+pub spec fn calls_for_a_cut(judged: [Entry], policy: Policy) -> Bool {
+  (any entry in judged { is_a_clear_day(entry, policy) })
+    or (any signal: Signal { are_clearly_over_together(judged, signal, policy) })
+}
+
+// Whether a cut is measured from this day. That's the smallest that's clearly over, or else the
+// largest that's over on a rate which is clearly over when the days are added up.
+pub spec fn is_day_to_cut_from(day: Entry, judged: [Entry], policy: Policy) -> Bool {
+  if any entry in judged { is_a_clear_day(entry, policy) } {
+    return is_a_clear_day(day, policy) and every entry in judged {
+      if is_a_clear_day(entry, policy) { volume_of(day) <= volume_of(entry) }
+    }
+  }
+
+  any signal: Signal {
+    are_clearly_over_together(judged, signal, policy)
+      and is_largest_over(day, judged, signal, policy)
+  }
+}
+
+// Whether one of the table's next three rows fits.
+pub spec fn calls_for_a_hold(history: History, latest: Date, policy: Policy) -> Bool {
+  judged = judged_days(history, policy)
+  (any entry in judged {
+    any signal: Signal { is_over(entry, signal, policy) }
+  })
+    or (any entry in history.entries {
+      is_over(entry, :complaints, policy) and any report in entry.late { report.arrived >= latest }
+    })
+    or (any entry in judged { is_heading_over(entry, latest, policy) })
+}
+
+pub spec fn is_followed(history: History, policy: Policy, daily_total: Int, volume: Int) -> Bool {
+  last = history.entries.last() else return true
+  judged = judged_days(history, policy)
+  held = min(volume_of(last), daily_total)
+  if calls_for_a_cut(judged, policy) {
+    return any day in judged {
+      is_day_to_cut_from(day, judged, policy) and volume == min(held, cut_of(day, policy))
+    }
+  }
+
+  if calls_for_a_hold(history, last.date, policy) { volume == held } else { true }
 }

@@ -66,6 +66,33 @@ pub spec fn falls_when_far_over(history: History, policy: Policy, volume: Int) -
   }
 }
 
+// While every judged rate is within its limit, nothing that was both sent and allowed is taken
+// away.
+pub spec fn never_falls_when_within(
+  history: History,
+  policy: Policy,
+  daily_total: Int,
+  volume: Int,
+) -> Bool {
+  last = history.entries.last() else return true
+  (any i, entry in history.entries {
+    is_judged(history, policy, i) and exceeds(entry, policy, 1, 0)
+  }) or volume >= min(daily_total, min(last.figures.sent, last.allowed))
+}
+
+// However bad the days were, and however many, the volume is within one cut of one of them.
+pub spec fn never_collapses(
+  history: History,
+  policy: Policy,
+  daily_total: Int,
+  volume: Int,
+) -> Bool {
+  history.entries.is_empty() or volume == daily_total or any i, entry in history.entries {
+    is_judged(history, policy, i)
+      and (volume + 1) * 100 > min(entry.figures.sent, entry.allowed) * (100 - policy.cut_percent)
+  }
+}
+
 // A team that uses its allowance and has no trouble isn't held back.
 pub spec fn rises_when_spotless(
   history: History,
@@ -96,5 +123,7 @@ pub spec fn keeps_all(history: History, policy: Policy, daily_total: Int, volume
     and heeds_every_late_complaint(history, policy, volume)
     and never_leaps(history, policy, volume)
     and falls_when_far_over(history, policy, volume)
+    and never_falls_when_within(history, policy, daily_total, volume)
+    and never_collapses(history, policy, daily_total, volume)
     and rises_when_spotless(history, policy, daily_total, volume)
 }
