@@ -3,7 +3,7 @@
 import time { Date }
 import ./decision_table {
   are_clearly_over_together, calls_for_a_cut, count_of, cut_of, is_a_clear_day, is_day_to_cut_from,
-  is_largest_over, within_together,
+  is_largest_over, risen, within_together,
 }
 import ./entry { Entry, Signal, Volume }
 import ./history { History }
@@ -39,14 +39,14 @@ pub fn decide(
   policy: Policy,
 ) -> Allowance {
   claim result.volume <= daily_total
-  claim decision_table.is_followed(history, policy, daily_total, result.volume)
+  claim decision_table.is_followed(history, first_volume, daily_total, policy, result.volume)
   claim promises.never_rises_when_over(history, policy, result.volume)
   claim promises.heeds_every_late_complaint(history, policy, result.volume)
   claim promises.never_leaps(history, policy, result.volume)
   claim promises.falls_when_far_over(history, policy, result.volume)
   claim promises.never_falls_when_within(history, policy, daily_total, result.volume)
   claim promises.never_collapses(history, policy, daily_total, result.volume)
-  claim promises.rises_when_spotless(history, policy, daily_total, result.volume)
+  claim promises.rises_when_within(history, policy, daily_total, result.volume)
 
   judged = history.latest(policy.judged_days)
   last = judged.last()
@@ -183,6 +183,8 @@ fn cut_from(entry: Entry, policy: Policy) -> Volume {
 
 // A rise builds on what was both allowed and really sent.
 fn rise(judged: [Entry], last_allowed: Volume, daily_total: Volume, policy: Policy) -> Allowance {
+  claim result.volume == min(risen(judged, last_allowed, policy), daily_total)
+
   most_sent = judged.map(entry => entry.figures.sent).max() else panic("a day has been judged")
   sent = judged.sum(entry => Int(entry.figures.sent))
   needed = rates.smallest_fair_sample(policy)

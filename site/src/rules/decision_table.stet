@@ -119,8 +119,29 @@ pub spec fn calls_for_a_hold(history: History, latest: Date, policy: Policy) -> 
     or (any entry in judged { is_heading_over(entry, latest, policy) })
 }
 
-pub spec fn is_followed(history: History, policy: Policy, daily_total: Int, volume: Int) -> Bool {
-  last = history.entries.last() else return true
+// The step that the table's last two rows give. A sample is too small if one bad message in it
+// would be over some limit.
+pub spec fn step_percent(judged: [Entry], policy: Policy) -> Int {
+  sent = judged.sum(entry => Int(entry.figures.sent))
+  is_small = any signal: Signal { 10_000 > sent * limit_of(policy, signal) }
+  if is_small { policy.rise_percent / 2 } else { policy.rise_percent }
+}
+
+// A rise builds on the last allowance, or on the most that was sent on a judged day if that's less.
+pub spec fn risen(judged: [Entry], last_allowed: Int, policy: Policy) -> Int {
+  base = min(last_allowed, judged.map(entry => entry.figures.sent).max() else 0)
+  (base * (100 + step_percent(judged, policy))).ceil_div(100)
+}
+
+// The first row that fits decides.
+pub spec fn is_followed(
+  history: History,
+  first_volume: Int,
+  daily_total: Int,
+  policy: Policy,
+  volume: Int,
+) -> Bool {
+  last = history.entries.last() else return volume == min(first_volume, daily_total)
   judged = judged_days(history, policy)
   held = min(volume_of(last), daily_total)
   if calls_for_a_cut(judged, policy) {
@@ -129,5 +150,6 @@ pub spec fn is_followed(history: History, policy: Policy, daily_total: Int, volu
     }
   }
 
-  if calls_for_a_hold(history, last.date, policy) { volume == held } else { true }
+  if calls_for_a_hold(history, last.date, policy) { return volume == held }
+  volume == min(risen(judged, last.allowed, policy), daily_total)
 }

@@ -1,6 +1,7 @@
 // Divides one day's mail between the new address and the old one.
 import time { Date }
 import ./allowance { Allowance }
+import ./decision_table
 import ./policy { Policy }
 import ./promises
 import ./provider { Provider, Verdict }
@@ -35,6 +36,10 @@ pub fn plan_for(warmup: Warmup, date: Date) -> Plan {
     share.provider == provider.name
       and share.on_new == min(share.total, share.allowance.volume)
       and share.allowance == provider.allowance(warmup.policy)
+      and decision_table.is_followed(
+        provider.history, provider.first_volume, provider.daily_total, warmup.policy,
+        share.allowance.volume,
+      )
       and promises.keeps_all(
         provider.history, warmup.policy, provider.daily_total, share.allowance.volume,
       )

@@ -36,12 +36,13 @@ pub spec fn never_rises_when_over(history: History, policy: Policy, volume: Int)
 pub spec fn heeds_every_late_complaint(history: History, policy: Policy, volume: Int) -> Bool {
   last = history.entries.last() else return true
   every entry in history.entries {
-    is_news = any report in entry.late { report.arrived >= last.date }
-    if is_news
-        and all_complaints(entry) * 10_000 > entry.figures.sent * policy.complaint_limit.units {
-      volume <= last.figures.sent and volume <= last.allowed
-    }
+    if is_bad_news(entry, last, policy) { volume <= last.figures.sent and volume <= last.allowed }
   }
+}
+
+spec fn is_bad_news(entry: Entry, last: Entry, policy: Policy) -> Bool {
+  (any report in entry.late { report.arrived >= last.date })
+    and all_complaints(entry) * 10_000 > entry.figures.sent * policy.complaint_limit.units
 }
 
 spec fn is_within_a_step(volume: Int, from: Int, policy: Policy) -> Bool {
@@ -93,25 +94,25 @@ pub spec fn never_collapses(
   }
 }
 
-// A team that uses its allowance and has no trouble isn't held back.
-pub spec fn rises_when_spotless(
+// A team that uses its allowance isn't held back by trouble that's within the limits. Complaints
+// have to leave room for the share that comes late.
+pub spec fn rises_when_within(
   history: History,
   policy: Policy,
   daily_total: Int,
   volume: Int,
 ) -> Bool {
   last = history.entries.last() else return true
-  is_spotless = every i, entry in history.entries {
+  is_within = every i, entry in history.entries {
+    room = entry.figures.sent * policy.complaint_limit.units * (100 - policy.late_percent)
     if is_judged(history, policy, i) {
-      all_complaints(entry) == 0 and entry.figures.bounced == 0 and entry.figures.delayed == 0
+      not exceeds(entry, policy, 1, 0) and all_complaints(entry) * 10_000 * 100 <= room
+    } else {
+      not is_bad_news(entry, last, policy)
     }
   }
 
-  has_no_news = every entry in history.entries {
-    every report in entry.late { report.arrived < last.date }
-  }
-
-  if is_spotless and has_no_news and last.figures.sent >= last.allowed {
+  if is_within and last.figures.sent >= last.allowed {
     volume > last.allowed or volume == daily_total
   } else {
     true
@@ -125,5 +126,5 @@ pub spec fn keeps_all(history: History, policy: Policy, daily_total: Int, volume
     and falls_when_far_over(history, policy, volume)
     and never_falls_when_within(history, policy, daily_total, volume)
     and never_collapses(history, policy, daily_total, volume)
-    and rises_when_spotless(history, policy, daily_total, volume)
+    and rises_when_within(history, policy, daily_total, volume)
 }
