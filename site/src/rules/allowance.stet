@@ -2,8 +2,8 @@
 // history and no other, so one provider's good days can't excuse another's bad ones.
 import time { Date }
 import ./decision_table {
-  are_clearly_over_together, calls_for_a_cut, count_of, cut_of, is_a_clear_day, is_day_to_cut_from,
-  is_largest_over, risen, within_together,
+  are_clearly_over_together, calls_for_a_cut, count_of, cut_of, is_a_clear_day, is_all_well,
+  is_day_to_cut_from, is_largest_over, risen, within_together,
 }
 import ./entry { Entry, Signal, Volume }
 import ./history { History }
@@ -29,6 +29,11 @@ pub type Reason =
   // No day is clearly over by itself, but the judged days are when they're added up.
   | over_together(Finding, Sample)
 
+// The page words these as "Every rate is within its limit", or the like.
+pub spec fn Reason.says_all_is_well(self) -> Bool {
+  self is :clean | :small_sample(_, _) | :unused(_) | :whole_list
+}
+
 pub data Allowance { volume: Volume, reason: Reason }
 
 // `first_volume` is where the warm-up starts, and `daily_total` is where it ends.
@@ -40,6 +45,9 @@ pub fn decide(
 ) -> Allowance {
   claim result.volume <= daily_total
   claim decision_table.is_followed(history, first_volume, daily_total, policy, result.volume)
+  claim result.reason.says_all_is_well() == is_all_well(history, policy)
+  claim (result.reason is :whole_list)
+    == (is_all_well(history, policy) and result.volume == daily_total)
   claim promises.never_rises_when_over(history, policy, result.volume)
   claim promises.heeds_every_late_complaint(history, policy, result.volume)
   claim promises.never_leaps(history, policy, result.volume)
@@ -74,6 +82,10 @@ pub fn decide(
 
   // No judged day is over a limit, or one of the returns above would have been taken.
   prove every entry in judged { not promises.exceeds(entry, policy, 1, 0) }
+  prove judged == decision_table.judged_days(history, policy)
+  prove every entry in judged { not decision_table.is_heading_over(entry, last.date, policy) }
+  prove not decision_table.calls_for_a_hold(history, last.date, policy)
+  prove is_all_well(history, policy)
   rise(judged, last.allowed, daily_total, policy)
 }
 
@@ -101,6 +113,7 @@ fn has_bad_news(entry: Entry, latest: Date, policy: Policy) -> Bool {
 // once, and one that turns bad late takes back the rises that were built on it.
 fn deepest_cut(judged: [Entry], policy: Policy) -> Allowance? {
   claim (result is not none) == calls_for_a_cut(judged, policy)
+  claim if result is some(cut) { not cut.reason.says_all_is_well() }
   claim if result is some(cut) {
     any day in judged {
       is_day_to_cut_from(day, judged, policy) and cut.volume == cut_of(day, policy)
@@ -127,6 +140,7 @@ fn deepest_cut(judged: [Entry], policy: Policy) -> Allowance? {
 // The cut for a rate that's clearly over its limit when the days are added up.
 fn cut_together(judged: [Entry], signal: Signal, policy: Policy) -> Allowance? {
   claim (result is not none) == are_clearly_over_together(judged, signal, policy)
+  claim if result is some(cut) { cut.reason is :over_together(_, _) }
   claim if result is some(cut) {
     any day in judged {
       is_largest_over(day, judged, signal, policy) and cut.volume == cut_of(day, policy)
@@ -184,6 +198,8 @@ fn cut_from(entry: Entry, policy: Policy) -> Volume {
 // A rise builds on what was both allowed and really sent.
 fn rise(judged: [Entry], last_allowed: Volume, daily_total: Volume, policy: Policy) -> Allowance {
   claim result.volume == min(risen(judged, last_allowed, policy), daily_total)
+  claim result.reason.says_all_is_well()
+  claim (result.reason is :whole_list) == (result.volume == daily_total)
 
   most_sent = judged.map(entry => entry.figures.sent).max() else panic("a day has been judged")
   sent = judged.sum(entry => Int(entry.figures.sent))

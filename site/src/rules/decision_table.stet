@@ -4,6 +4,7 @@ import time { Date }
 import ./entry { Entry, Signal }
 import ./history { History }
 import ./policy { Policy }
+import ./provider { Verdict }
 
 pub spec fn count_of(entry: Entry, signal: Signal) -> Int {
   match signal {
@@ -152,4 +153,19 @@ pub spec fn is_followed(
 
   if calls_for_a_hold(history, last.date, policy) { return volume == held }
   volume == min(risen(judged, last.allowed, policy), daily_total)
+}
+
+// Whether one of the table's last two rows fits.
+pub spec fn is_all_well(history: History, policy: Policy) -> Bool {
+  last = history.entries.last() else return false
+  not calls_for_a_cut(judged_days(history, policy), policy)
+    and not calls_for_a_hold(history, last.date, policy)
+}
+
+// The label compares the allowance with the last day. A provider has only moved if all is well.
+pub spec fn label_for(history: History, daily_total: Int, policy: Policy, volume: Int) -> Verdict {
+  last = history.entries.last() else return :start
+  if volume > last.allowed { return :rise }
+  if volume < min(volume_of(last), daily_total) { return :fall }
+  if volume == daily_total and is_all_well(history, policy) { :moved } else { :hold }
 }

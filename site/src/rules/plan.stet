@@ -46,6 +46,12 @@ pub fn plan_for(warmup: Warmup, date: Date) -> Plan {
       and promises.never_rises_when_over(provider.history, warmup.policy, share.on_new)
   }
 
+  claim every i, it in warmup.providers {
+    share = result.shares[i]
+    share.verdict
+      == decision_table.label_for(it.history, it.daily_total, warmup.policy, share.allowance.volume)
+  }
+
   claim if result.total == warmup.usual_total() {
     every i, provider in warmup.providers { result.shares[i].total == provider.daily_total }
   }
