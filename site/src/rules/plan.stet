@@ -52,7 +52,15 @@ pub fn plan_for(warmup: Warmup, date: Date) -> Plan {
       == decision_table.label_for(it.history, it.daily_total, warmup.policy, share.allowance.volume)
   }
 
-  claim if result.total == warmup.usual_total() {
+  // A provider's part of the day is within one message of its usual proportion.
+  spec usual_total = warmup.providers.sum(it => Int(it.daily_total))
+  claim every i, provider in warmup.providers {
+    -usual_total
+      < result.shares[i].total * usual_total - result.total * provider.daily_total
+      < usual_total
+  }
+
+  claim if result.total == usual_total {
     every i, provider in warmup.providers { result.shares[i].total == provider.daily_total }
   }
 
@@ -82,6 +90,10 @@ fn apportion(total: Int, providers: [Provider]) -> List<Int> {
   spec usual_total = providers.sum(it => Int(it.daily_total))
   claim result.size == providers.size and result.sum() == total
   claim every share in result { share >= 0 }
+  claim every i, it in providers {
+    -usual_total < result[i] * usual_total - total * it.daily_total < usual_total
+  }
+
   claim if total == usual_total {
     every i, it in providers { result[i] == it.daily_total }
   }

@@ -54,6 +54,12 @@ fn Warmup.position_of(self, name: Str) -> Size {
 pub fn Warmup.usual_total(self) -> Int { @providers.sum(it => Int(it.daily_total)) }
 
 pub fn Warmup.total_on(self, date: Date) -> Int {
+  claim if every mailing in @mailings { mailing.date != date } {
+    result == @providers.sum(it => Int(it.daily_total))
+  } else {
+    any mailing in @mailings { mailing.date == date and mailing.total == result }
+  }
+
   mailing = @mailings.first_where(it => it.date == date) else return @usual_total()
   mailing.total
 }
@@ -233,6 +239,10 @@ pub fn Warmup.remove_late(edit self, name: Str, sent_on: Date, report: LateRepor
 
 // With a total of none, the day goes back to the usual size.
 pub fn Warmup.set_mailing(edit self, date: Date, total: Volume?) {
+  claim identical(self, Warmup { ..old self, mailings: @mailings })
+  claim @total_on(date) == if total is some(size) { Int(size) } else { @usual_total() }
+  claim @mailings.filter(it => it.date != date) == (old @mailings).filter(it => it.date != date)
+
   @mailings.retain(it => it.date != date)
   if total is some(size) { @mailings.push(Mailing { date, total: size }) }
 }
@@ -245,6 +255,21 @@ pub fn Warmup.put_provider(
   daily_total: Volume,
   first_volume: Volume,
 ) {
+  claim if fails { identical(self, old self) }
+  claim identical(self, Warmup { ..old self, providers: @providers })
+  claim if succeeds and former_name is none {
+    @providers
+      == old @providers + [Provider { name, daily_total, first_volume, history: History() }]
+  }
+
+  // A new name or size doesn't wipe out a provider's bad days.
+  claim if succeeds and former_name is some(former) {
+    @providers.size == old @providers.size and every i, before in old @providers {
+      changed = Provider { name, daily_total, first_volume, history: before.history }
+      @providers[i] == if before.name == former { changed } else { before }
+    }
+  }
+
   key = unicode.name_key(name)
   if @providers.any(it => it.name != former_name and unicode.name_key(it.name) == key) {
     fail Refusal.name_taken
@@ -259,6 +284,10 @@ pub fn Warmup.put_provider(
 }
 
 pub fn Warmup.remove_provider(edit self, name: Str) {
+  claim if fails { identical(self, old self) }
+  claim identical(self, Warmup { ..old self, providers: @providers })
+  claim if succeeds { @providers == (old @providers).filter(it => it.name != name) }
+
   position = @position_of(name)
   if @providers.size == 1 { fail Refusal.last_provider }
   _ = @providers.remove(position)
