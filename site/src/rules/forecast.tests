@@ -65,3 +65,47 @@ test "any history leads to an end, which holds if the days are clean" (
     expect forecast_from(warmup, january(22)).finish == forecast.finish
   }
 }
+
+type Bounces = Int where 0 <= it <= 60
+type FewDays = List<Bounces> where it.size <= 8
+
+// The days here are logged without `clean_lines`, so a slip there can't hide.
+test "a team that follows the plan and stays clean gets just the days that were forecast" (
+  gmail: FewDays,
+  yahoo: FewDays,
+  late: u8,
+  mailing: (Bounces, Volume),
+) {
+  var warmup = warmup_of([
+    provider_of(
+      "Gmail",
+      9000,
+      [Figures { sent: 1000 }] + gmail.map(bounced => Figures { sent: 1000, bounced }),
+    ),
+    provider_of("Yahoo", 2000, yahoo.map(bounced => Figures { sent: 1500, bounced })),
+  ])
+
+  if late > 0 {
+    warmup.add_late("Gmail", january(1), LateReport { arrived: january(10), count: late })
+  }
+
+  warmup.set_mailing(january(10 + mailing.0 % 5), mailing.1)
+  forecast = forecast_from(warmup, january(10))
+
+  var first_rises: List<Date?> = [none, none]
+  for expected in forecast.days {
+    plan = plan_for(warmup, expected.date)
+    expect plan == expected
+
+    var lines = List<Line>()
+    for i, share in plan.shares {
+      if share.verdict == :rise and first_rises[i] is none { first_rises[i] = plan.date }
+      if share.on_new == 0 { continue }
+      lines.push(Line { provider: share.provider, figures: Figures { sent: share.on_new } })
+    }
+
+    warmup.log_day(plan.date, lines)
+  }
+
+  expect forecast.outlooks.map(it => it.next_rise) == first_rises
+}
