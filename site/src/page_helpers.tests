@@ -40,9 +40,11 @@ pub fn three_providers() -> Warmup {
   ])
 }
 
+pub fn saved_text(warmup: Warmup) -> Text { "\{\"warmup\":{json.encode(warmup)}}" }
+
 pub fn open_with(warmup: Warmup) -> BrowserTab {
   tab = open_tab("/")
-  tab.store(:unsent, "warm-up", "\{\"warmup\":{json.encode(warmup)}}")
+  tab.store(:unsent, "warm-up", saved_text(warmup))
   tab
 }
 
