@@ -121,6 +121,21 @@ test "a day can be undone and redone" {
   expect allowances(tab)[0] == "10,000"
 }
 
+test "the top bar undoes one change at a time, with the latest first" {
+  tab = open_with(three_providers())
+  fill_day(tab)
+  tab.click("Save day")
+  fill_late(tab, "Gmail", "Fri, Feb 26", "5")
+  tab.click("Add complaints")
+  expect allowances(tab)[0] == "1,000" and tab.is_visible("Undo")
+
+  tab.click("Undo last change")
+  expect allowances(tab)[0] == "10,000" and not tab.is_visible("Undo")
+  tab.click("Undo last change")
+  tab.reload()
+  expect allowances(tab)[0] == "6,750"
+}
+
 test "of two tabs that log the same day, the second is stopped, and can't undo the first" {
   first = open_with(three_providers())
   second = open_tab("/")
