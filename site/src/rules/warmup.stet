@@ -179,10 +179,6 @@ pub fn Warmup.log_day(edit self, date: Date, lines: [Line]) {
   var providers = @providers
   for at, line in lines {
     invariant if are_for_different_providers(lines) {
-      every done in lines[..at] { can_log(self, date, done) }
-    }
-
-    invariant if are_for_different_providers(lines) {
       every i, before in @providers { logs(self, before, providers[i], date, lines[..at]) }
     }
 
