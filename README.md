@@ -45,6 +45,10 @@ first row that fits decides.
 
 - *Clearly over* means more than e + 2√e + 1, where e is the count that a sender right at the limit
   would expect. A small sample can turn a cut into a hold, but never into a rise.
+- A day's volume is what was both sent and allowed. Of several that are clearly over, the smallest
+  sets the cut.
+- A late complaint is dated today, or on the provider's last logged day if that's later, as it can be
+  after a backup from another time zone.
 - The share of complaints that's still to come shrinks each day, as in 40%, 16% and 6%.
 - 1,000 is the smallest sample in which one bad message is within the strictest limit.
 - A hold or a cut is never more than was last sent or last allowed. A rise builds on the last
@@ -56,33 +60,73 @@ first row that fits decides.
 
 ## The rules that it keeps
 
-These are proved for every log and every setting, in site/src/rules, for calls that return.
+These are proved for every log and every setting, for calls that return.
+
+**The plan.** It's the first day of the forecast, and is worked out from the whole log as it stands.
+Its day is today or the day after the last one logged, whichever is later. With nothing logged, the
+warm-up's first day takes the place of the latter.
 
 - **Volume never rises for a provider that's over a limit.** If any rate on any of its judged days is
   over, by however little, it gets no more than it was last sent or last allowed, whatever the other
   providers did. So does one with an older day that's over on complaints and has just had more.
-- **A late complaint counts against the day its message was sent.** It's added to that day of that
-  provider, and no other day or provider changes. A day never has more complaints than messages.
 - **The old and new addresses add up exactly to the day's total,** overall and for each provider, and
-  neither is negative. Looking up the day's total, and sharing an unusual one in fair proportions, are
-  only tested.
-- After the first day, an allowance is at most one step, rounded up, above the last allowance and above
-  something that was really sent on a judged day.
-- A judged day that's more than two messages past twice its limit always brings the full cut, or a
-  fall to one message.
-- A provider that used its allowance, and has had no trouble on its judged days and no fresh late
-  complaint, does rise, until it has its whole list.
+  neither is negative. The total is the one set for that day, or else the usual one, and each
+  provider's part is within one message of its usual proportion.
+- Each allowance is just what the table above gives, including the line between chance and a cut, the
+  complaints still to come and the size of a rise. If two rates are only clearly over when added up,
+  the cut is proved to come from one of them, but not which.
+- Apart from the table, after the first day, and with the whole list as a ceiling throughout:
+  - An allowance is at most one step, rounded up, above the last allowance and above something that
+    was really sent on a judged day.
+  - A judged day that's more than two messages past twice its limit always brings the full cut, or a
+    fall to one message.
+  - An allowance is never more than one cut below the smallest judged day. While every judged rate is
+    within its limit, it's no less than what was last both sent and allowed.
+  - A provider that used its allowance does rise if every judged rate is within its limit, its
+    complaints leave room for the share that comes late, and no older day that's over has just had more.
+- Rise means more than was last allowed, and Fall less than was last both sent and allowed, unless
+  the list has shrunk to that. Moved, or a reason that says all is well, is never given when the table
+  calls for a hold or a cut.
+- If the plan doesn't yet allow every whole list, the completion date is the forecast's first day
+  that does.
+
+**The log.**
+
+- **A late complaint counts against the day its message was sent.** It's added once to that day of that
+  provider, and nothing else changes. It's refused only if that provider has no such day, or the day
+  would have more complaints than messages, which no day ever has. Taking one back removes just it.
+- A new day gets each provider's own figures, and the allowance that was due going by the earlier days
+  and the complaints that had come by then. That's the plan's allowance, if nothing later is logged.
+- A correction keeps the day's allowance and its late complaints. A day is refused only if it names an
+  unknown provider, or would leave late complaints with too few messages, and then none of it is kept.
+- Logging, correcting or deleting a day changes no other day. Changing, adding or removing a provider
+  changes no other, and one that's changed keeps its history.
+- Each of the day's cells becomes its own figure, and a blank never counts as 0 on a day with mail.
 - Rates are rounded up, so one that's over a limit never looks equal to it.
 
-The rest is only tested: the exact line between chance and a cut, the allowance for complaints still
-to come, the size of a rise, the Rise, Hold and Fall labels, the completion date, logging and
-correcting a day, and all of the forms, charts, storage and files. The page tests read the figures and
-charts back, and compare them with answers worked out by hand.
+**Where the proofs stop.** They cover the rules, and not the page that calls them. So it's only
+tested that each form passes on the right provider, day and numbers, that a day has one line for each
+provider (which the proofs about logging take as given), and that the plan reaches the screen. The
+page tests compare what's shown with answers worked out by hand, and with the same two weeks of steps
+taken straight through the rules. After every event they check that the page's plan is the log's.
+
+These are only tested too:
+
+- The forecast's later days, and that it ends. So are "It can rise again on", the days lost, and the
+  completion date once the plan allows every whole list.
+- Which day and rate a reason names, and all of its wording.
+- Reading a typed number, the charts, the log's table, Undo, storage, backups and the CSV file.
+
+Checked at run time: there's at least one provider, and no two share a name. A saved log or a backup is
+refused if it breaks that, has days out of order, or has a count above what was sent. A backup is also
+refused if it has a day or a complaint later than tomorrow. The allowances in it are taken on trust.
 
 ## The code
 
-In site/src, rules/ has the decisions, with no views or vars. Begin with promises.stet and
-allowance.stet. state.stet saves the log, forms/ changes it and views/ shows it.
+In site/src, rules/ has the decisions, with no views or vars. Begin with allowance.stet. What's
+proved of it is in promises.stet and decision_table.stet, and what's proved of a change to the log is
+in bookkeeping.stet. Those three restate the code on purpose, so don't merge them with it. state.stet
+saves the log, forms/ changes it and views/ shows it.
 
 The page uses Stet's look, data_table, dialog, toasts, tabs, menus, tooltips, icons, uploads and undo.
 It leaves two parts that might have fitted:
