@@ -41,14 +41,15 @@ pub spec fn DraftLine.says(self, column: Column, count: Count) -> Bool {
 // A blank isn't taken for 0, or a forgotten figure would pass for a clean day and earn a rise.
 pub fn DraftLine.read(self) -> Line fails Mistake {
   claim if succeeds {
-    result.provider == @provider and if result.figures is some(figures) {
-      @says(:sent, figures.sent)
-        and @says(:delayed, figures.delayed)
-        and @says(:bounced, figures.bounced)
-        and @says(:complaints, figures.complaints)
-    } else {
-      @says(:sent, 0)
-    }
+    result.provider == @provider
+      and if result.figures is some(figures) {
+        @says(:sent, figures.sent)
+          and @says(:delayed, figures.delayed)
+          and @says(:bounced, figures.bounced)
+          and @says(:complaints, figures.complaints)
+      } else {
+        @says(:sent, 0)
+      }
   }
 
   sent = @number(:sent)
