@@ -80,8 +80,8 @@ warm-up's first day takes the place of the latter.
     was really sent on a judged day.
   - A judged day that's more than two messages past twice its limit always brings the full cut, or a
     fall to one message.
-  - An allowance is never more than one cut below the smallest judged day. While every judged rate is
-    within its limit, it's no less than what was last both sent and allowed.
+  - An allowance is never more than one cut, rounded down, below the smallest judged day. While
+    every judged rate is within its limit, it's no less than what was last both sent and allowed.
   - A provider that used its allowance does rise if every judged rate is within its limit, its
     complaints leave room for the share that comes late, and no older day that's over has just had more.
 - Rise means more than was last allowed, and Fall less than was last both sent and allowed, unless
