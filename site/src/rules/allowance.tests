@@ -111,3 +111,16 @@ test "days that add up are cut from the largest that was over" {
   next = after(history_of(days))
   expect next.volume == 250 and next.reason is :over_together(_, _)
 }
+
+test "late complaints about a larger day don't ease the cut that smaller days call for" {
+  unwanted = Figures { sent: 300, complaints: 2 }
+  bouncing = Figures { sent: 300, bounced: 10, complaints: 1 }
+
+  // The larger day goes just over, goes clearly over, or tips a second rate over.
+  for (small, count) in [(unwanted, 1), (unwanted, 9), (bouncing, 2)] {
+    var history = history_of([small, small, small, small, Figures { sent: 450, bounced: 9 }])
+    expect after(history).volume == 150
+    history.add_late(january(5), LateReport { arrived: january(6), count })
+    expect after(history).volume == 150
+  }
+}
