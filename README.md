@@ -31,12 +31,12 @@ The brief leaves these choices open. The numbers are defaults, which the team ca
 
 Each provider is judged by itself, on its last 5 sending days, so a pause doesn't wash out a bad day.
 The limits are 0.10% for complaints, 2% for bounces and 5% for delays, as shares of what was sent. The
-first row that fits decides.
+first row that fits decides, except that of several cuts, the deepest is made.
 
 | What the days show | The next allowance |
 |-|-|
 | A day is clearly over a limit | Half of that day's volume, but at least one message. It's measured from the bad day, so it's paid once |
-| The days are clearly over when added up | Half of the largest day that was over |
+| The days are clearly over when added up | Half of the lowest volume that shows it: the days no larger than that are clearly over by themselves |
 | A day is over, but it could be chance | Holds |
 | An older day is over on complaints, and more have just come | Holds until a day after their arrival is logged |
 | Complaints are heading over, given that 40% come late | Holds |
@@ -45,8 +45,7 @@ first row that fits decides.
 
 - *Clearly over* means more than e + 2√e + 1, where e is the count that a sender right at the limit
   would expect. A small sample can turn a cut into a hold, but never into a rise.
-- A day's volume is what was both sent and allowed. Of several that are clearly over, the smallest
-  sets the cut.
+- A day's volume is what was both sent and allowed.
 - A late complaint is dated today, or on the provider's last logged day if that's later, as it can be
   after a backup from another time zone.
 - The share of complaints that's still to come shrinks each day, as in 40%, 16% and 6%.
@@ -73,8 +72,9 @@ warm-up's first day takes the place of the latter.
   neither is negative. The total is the one set for that day, or else the usual one, and each
   provider's part is within one message of its usual proportion.
 - Each allowance is just what the table above gives, including the line between chance and a cut, the
-  complaints still to come and the size of a rise. If two rates are only clearly over when added up,
-  the cut is proved to come from one of them, but not which.
+  complaints still to come and the size of a rise.
+- **Bad news never earns more mail.** With more complaints, bounces or delays on any of its days, late
+  or not, a provider's allowance is the same or less.
 - Apart from the table, after the first day, and with the whole list as a ceiling throughout:
   - An allowance is at most one step, rounded up, above the last allowance and above something that
     was really sent on a judged day.
@@ -124,8 +124,8 @@ refused if it has a day or a complaint later than tomorrow. The allowances in it
 ## The code
 
 In site/src, rules/ has the decisions, with no views or vars. Begin with allowance.stet. What's
-proved of it is in promises.stet and decision_table.stet, and what's proved of a change to the log is
-in bookkeeping.stet. Those three restate the code on purpose, so don't merge them with it. state.stet
+proved of it is in promises.stet, decision_table.stet and bad_news.stet, and what's proved of a change
+to the log is in bookkeeping.stet. Those restate the code on purpose, so don't merge them with it. state.stet
 saves the log, forms/ changes it and views/ shows it.
 
 The page uses Stet's look, data_table, dialog, toasts, tabs, menus, tooltips, icons, uploads and undo.

@@ -3,7 +3,7 @@
 import time { Date }
 import ./decision_table {
   are_clearly_over_together, calls_for_a_cut, count_of, cut_of, is_a_clear_day, is_all_well,
-  is_day_to_cut_from, is_largest_over, risen, within_together,
+  is_deepest_cut, is_over_together_at, risen, up_to, volume_of, within_together,
 }
 import ./entry { Entry, Signal, Volume }
 import ./history { History }
@@ -26,7 +26,7 @@ pub type Reason =
   // The day is too old to be judged, but it has just had late complaints.
   | old_day_over(Finding)
   | clearly_over(Finding)
-  // No day is clearly over by itself, but the judged days are when they're added up.
+  // The judged days are clearly over when they're added up.
   | over_together(Finding, Sample)
 
 // The page words these as "Every rate is within its limit", or the like.
@@ -114,54 +114,86 @@ fn has_bad_news(entry: Entry, latest: Date, policy: Policy) -> Bool {
 fn deepest_cut(judged: [Entry], policy: Policy) -> Allowance? {
   claim (result is not none) == calls_for_a_cut(judged, policy)
   claim if result is some(cut) { not cut.reason.says_all_is_well() }
-  claim if result is some(cut) {
-    any day in judged {
-      is_day_to_cut_from(day, judged, policy) and cut.volume == cut_of(day, policy)
-    }
+  claim if result is not none {
+    any entry in judged { promises.exceeds(entry, policy, 1, 0) }
   }
 
+  claim if result is some(cut) { is_deepest_cut(cut.volume, judged, policy) }
   claim every entry in judged {
     if promises.exceeds(entry, policy, 2, 2) {
       result is some(cut) and cut.volume <= cut_from(entry, policy)
     }
   }
 
-  if smallest_clear_breach(judged, policy) is some(finding) {
-    return Allowance { volume: cut_from(finding.entry, policy), reason: :clearly_over(finding) }
-  }
+  var deepest = smallest_clear_breach(judged, policy).map(finding => {
+    Allowance { volume: cut_from(finding.entry, policy), reason: :clearly_over(finding) }
+  })
 
   for signal in Signal.all {
-    if cut_together(judged, signal, policy) is some(cut) { return cut }
+    cut = cut_together(judged, signal, policy) else continue
+    if deepest is some(so_far) and so_far.volume <= cut.volume { continue }
+    deepest = cut
   }
 
-  none
+  deepest
 }
 
-// The cut for a rate that's clearly over its limit when the days are added up.
+// The cut for a rate that's clearly over its limit when the days are added up. It's measured from
+// the lowest volume that shows as much, so trouble on a larger day can't ease it.
 fn cut_together(judged: [Entry], signal: Signal, policy: Policy) -> Allowance? {
   claim (result is not none) == are_clearly_over_together(judged, signal, policy)
   claim if result is some(cut) { cut.reason is :over_together(_, _) }
+  claim if result is not none {
+    any day in judged { decision_table.is_over(day, signal, policy) }
+  }
+
   claim if result is some(cut) {
-    any day in judged {
-      is_largest_over(day, judged, signal, policy) and cut.volume == cut_of(day, policy)
-    }
+    (any day in judged {
+      is_over_together_at(volume_of(day), judged, signal, policy)
+        and cut.volume == cut_of(day, policy)
+    })
+      and every day in judged {
+        if is_over_together_at(volume_of(day), judged, signal, policy) {
+          cut.volume <= cut_of(day, policy)
+        }
+      }
   }
 
   proof within_together(judged, signal, policy)
-  limit = policy.limit(signal)
-  over = judged.filter(entry => sample_of(entry, signal).is_over(limit))
-  entry = try over.max_by(entry => entry.level())
-  prove judged.has(entry) and is_largest_over(entry, judged, signal, policy)
-  together = Sample {
-    count: judged.sum(day => Int(day.count(signal))),
-    sent: judged.sum(day => Int(day.figures.sent)),
+  together = try clear_total(judged, signal, policy)
+  enough = judged.filter(day => adds_up_at(day.level(), judged, signal, policy))
+  entry = enough.min_by(day => day.level()) else panic("the largest day takes in all the others")
+  prove judged.has(entry) and is_over_together_at(volume_of(entry), judged, signal, policy)
+  prove every day in judged {
+    if is_over_together_at(volume_of(day), judged, signal, policy) {
+      enough.has(day) and volume_of(entry) <= volume_of(day)
+    }
+  }
+
+  reason = Reason.over_together(Finding { entry, signal }, together)
+  Allowance { volume: cut_from(entry, policy), reason }
+}
+
+// Whether the days of at most this volume are clearly over by themselves.
+fn adds_up_at(volume: Volume, judged: [Entry], signal: Signal, policy: Policy) -> Bool {
+  claim result == are_clearly_over_together(up_to(volume, judged), signal, policy)
+
+  clear_total(judged.filter(day => day.level() <= volume), signal, policy) is not none
+}
+
+// The days added up, if that's clearly over the limit.
+fn clear_total(days: [Entry], signal: Signal, policy: Policy) -> Sample? {
+  claim (result is not none) == are_clearly_over_together(days, signal, policy)
+
+  if days.is_empty() { return none }
+  total = Sample {
+    count: days.sum(day => Int(day.count(signal))),
+    sent: days.sum(day => Int(day.figures.sent)),
   }
 
   // Saying this first makes the proof much quicker.
-  prove together.count == judged.sum(day => count_of(day, signal))
-  if not together.is_clearly_over(limit) { return none }
-  reason = Reason.over_together(Finding { entry, signal }, together)
-  Allowance { volume: cut_from(entry, policy), reason }
+  prove total.count == days.sum(day => count_of(day, signal))
+  if total.is_clearly_over(policy.limit(signal)) { total } else { none }
 }
 
 // The lowest volume at which a rate was clearly over its limit.

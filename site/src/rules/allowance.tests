@@ -106,10 +106,12 @@ test "the volume never falls to nothing, and can climb back from one" {
   expect after(history_of([clean(1)])).volume == 2
 }
 
-test "days that add up are cut from the largest that was over" {
-  days = [400, 500, 400, 400, 400].map(sent => Figures { sent, complaints: 2 })
-  next = after(history_of(days))
-  expect next.volume == 250 and next.reason is :over_together(_, _)
+test "days that add up are cut from the lowest volume at which they do" {
+  for (complaints, volume) in [(1, 250), (2, 200)] {
+    small = Figures { sent: 400, complaints }
+    next = after(history_of([small, Figures { sent: 500, complaints: 2 }, small, small, small]))
+    expect next.volume == volume and next.reason is :over_together(_, _)
+  }
 }
 
 test "late complaints about a larger day don't ease the cut that smaller days call for" {

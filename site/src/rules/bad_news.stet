@@ -1,7 +1,13 @@
 // Bad news never earns a provider more mail. This compares two logs, which no claim about one
 // allowance can do.
+import time { Date }
 import ./allowance { decide }
-import ./entry { Entry, Volume }
+import ./decision_table {
+  are_clearly_over_together, calls_for_a_cut, calls_for_a_hold, count_of, cut_of, is_a_clear_day,
+  is_beyond_chance, is_day_to_cut_from, is_followed, is_over_together_at, judged_days, limit_of,
+  risen, up_to, volume_of,
+}
+import ./entry { Entry, Signal, Volume }
 import ./history { History }
 import ./policy { Policy }
 
@@ -29,6 +35,132 @@ pub proof fn more_trouble_never_earns_more(
   policy: Policy,
 ) {
   require are_as_bad(before.entries, after.entries)
-  claim decide(after, first_volume, daily_total, policy).volume
-    <= decide(before, first_volume, daily_total, policy).volume
+  claim if decide(before, first_volume, daily_total, policy) returns was {
+    if decide(after, first_volume, daily_total, policy) returns now { now.volume <= was.volume }
+  }
+
+  earlier = decide(before, first_volume, daily_total, policy).volume
+  later = decide(after, first_volume, daily_total, policy).volume
+  table_gives_no_more(before, after, first_volume, daily_total, policy, earlier, later)
+}
+
+// Every cut and hold that was called for still is, and a rise doesn't depend on the trouble.
+proof fn table_gives_no_more(
+  before: History,
+  after: History,
+  first_volume: Int,
+  daily_total: Int,
+  policy: Policy,
+  was: Int,
+  now: Int,
+) {
+  require are_as_bad(before.entries, after.entries)
+  require is_followed(before, first_volume, daily_total, policy, was)
+  require is_followed(after, first_volume, daily_total, policy, now)
+  claim now <= was
+
+  last = before.entries.last() else return
+  (judged, worse) = (judged_days(before, policy), judged_days(after, policy))
+  prove are_as_bad(judged, worse)
+  prove is_as_bad(last, after.entries[after.entries.size - 1])
+  cuts_stay(judged, worse, policy)
+  holds_stay(before, after, last.date, policy)
+  rises_match(judged, worse, last, policy)
+  if calls_for_a_cut(judged, policy) {
+    prove every day in judged {
+      if is_day_to_cut_from(day, judged, policy) { now <= cut_of(day, policy) }
+    }
+  }
+}
+
+proof fn cuts_stay(before: [Entry], after: [Entry], policy: Policy) {
+  require are_as_bad(before, after)
+  claim if calls_for_a_cut(before, policy) { calls_for_a_cut(after, policy) }
+  claim every i, day in before {
+    cut_of(after[i], policy) == cut_of(day, policy)
+      and if is_day_to_cut_from(day, before, policy) {
+        is_day_to_cut_from(after[i], after, policy)
+      } else {
+        true
+      }
+  }
+
+  prove every i, day in before {
+    if is_a_clear_day(day, policy) { is_a_clear_day(after[i], policy) }
+  } by {
+    stays_clear(day, after[i], policy)
+  }
+
+  prove every signal: Signal {
+    if are_clearly_over_together(before, signal, policy) {
+      are_clearly_over_together(after, signal, policy)
+    }
+  } by {
+    stays_over_together(0, before, after, signal, policy)
+  }
+
+  prove every day in before {
+    every signal: Signal {
+      if is_over_together_at(volume_of(day), before, signal, policy) {
+        is_over_together_at(volume_of(day), after, signal, policy)
+      }
+    }
+  } by {
+    stays_over_together(volume_of(day), before, after, :complaints, policy)
+    stays_over_together(volume_of(day), before, after, :bounced, policy)
+    stays_over_together(volume_of(day), before, after, :delayed, policy)
+  }
+}
+
+proof fn stays_clear(before: Entry, after: Entry, policy: Policy) {
+  require is_as_bad(before, after)
+  claim if is_a_clear_day(before, policy) { is_a_clear_day(after, policy) }
+}
+
+proof fn stays_over_together(
+  volume: Int,
+  before: [Entry],
+  after: [Entry],
+  signal: Signal,
+  policy: Policy,
+) {
+  require are_as_bad(before, after)
+  claim if are_clearly_over_together(before, signal, policy) {
+    are_clearly_over_together(after, signal, policy)
+  }
+
+  claim if is_over_together_at(volume, before, signal, policy) {
+    is_over_together_at(volume, after, signal, policy)
+  }
+
+  totals_grow(volume, before, after, signal)
+}
+
+spec fn add_up_as_badly(before: [Entry], after: [Entry], signal: Signal) -> Bool {
+  after.sum(day => count_of(day, signal)) >= before.sum(day => count_of(day, signal))
+    and after.sum(day => Int(day.figures.sent)) == before.sum(day => Int(day.figures.sent))
+}
+
+proof fn totals_grow(volume: Int, before: [Entry], after: [Entry], signal: Signal) {
+  require are_as_bad(before, after)
+  claim add_up_as_badly(before, after, signal)
+  claim add_up_as_badly(up_to(volume, before), up_to(volume, after), signal)
+
+  if before.size > 0 {
+    totals_grow(volume, before[..before.size - 1], after[..after.size - 1], signal)
+  }
+}
+
+proof fn holds_stay(before: History, after: History, latest: Date, policy: Policy) {
+  require are_as_bad(before.entries, after.entries)
+  claim if calls_for_a_hold(before, latest, policy) { calls_for_a_hold(after, latest, policy) }
+}
+
+proof fn rises_match(before: [Entry], after: [Entry], last: Entry, policy: Policy) {
+  require are_as_bad(before, after) and before.has(last)
+  claim risen(after, last.allowed, policy) == risen(before, last.allowed, policy)
+  claim risen(before, last.allowed, policy) >= volume_of(last)
+
+  totals_grow(0, before, after, :complaints)
+  prove after.map(day => day.figures.sent) == before.map(day => day.figures.sent)
 }

@@ -71,7 +71,7 @@ pub spec fn are_clearly_over_together(judged: [Entry], signal: Signal, policy: P
   is_beyond_chance(count, judged.sum(entry => Int(entry.figures.sent)), limit_of(policy, signal))
 }
 
-// Days that are each within a limit are within it together, so a cut always has a day to go by.
+// Days that are each within a limit are within it together.
 pub proof fn within_together(judged: [Entry], signal: Signal, policy: Policy) {
   claim if every entry in judged { not is_over(entry, signal, policy) } {
     judged.sum(entry => count_of(entry, signal)) * 10_000
@@ -81,10 +81,20 @@ pub proof fn within_together(judged: [Entry], signal: Signal, policy: Policy) {
   if judged.size > 0 { within_together(judged[..judged.size - 1], signal, policy) }
 }
 
-pub spec fn is_largest_over(day: Entry, judged: [Entry], signal: Signal, policy: Policy) -> Bool {
-  is_over(day, signal, policy) and every entry in judged {
-    if is_over(entry, signal, policy) { volume_of(entry) <= volume_of(day) }
-  }
+pub spec fn up_to(volume: Int, judged: [Entry]) -> [Entry] {
+  judged.filter(entry => volume_of(entry) <= volume)
+}
+
+// Whether a rate is clearly over when the days are added up, and still is without those that are
+// larger than `volume`.
+pub spec fn is_over_together_at(
+  volume: Int,
+  judged: [Entry],
+  signal: Signal,
+  policy: Policy,
+) -> Bool {
+  are_clearly_over_together(judged, signal, policy)
+    and are_clearly_over_together(up_to(volume, judged), signal, policy)
 }
 
 // Whether one of the table's first two rows fits.
@@ -93,19 +103,20 @@ pub spec fn calls_for_a_cut(judged: [Entry], policy: Policy) -> Bool {
     or (any signal: Signal { are_clearly_over_together(judged, signal, policy) })
 }
 
-// Whether a cut is measured from this day. That's the smallest that's clearly over, or else the
-// largest that's over on a rate which is clearly over when the days are added up.
+// Whether one of those rows asks for a cut from this day's volume.
 pub spec fn is_day_to_cut_from(day: Entry, judged: [Entry], policy: Policy) -> Bool {
-  if any entry in judged { is_a_clear_day(entry, policy) } {
-    return is_a_clear_day(day, policy) and every entry in judged {
-      if is_a_clear_day(entry, policy) { volume_of(day) <= volume_of(entry) }
-    }
-  }
+  is_a_clear_day(day, policy)
+    or any signal: Signal { is_over_together_at(volume_of(day), judged, signal, policy) }
+}
 
-  any signal: Signal {
-    are_clearly_over_together(judged, signal, policy)
-      and is_largest_over(day, judged, signal, policy)
-  }
+// Of all the cuts that are asked for, this is the deepest.
+pub spec fn is_deepest_cut(volume: Int, judged: [Entry], policy: Policy) -> Bool {
+  (any day in judged {
+    is_day_to_cut_from(day, judged, policy) and volume == cut_of(day, policy)
+  })
+    and every day in judged {
+      if is_day_to_cut_from(day, judged, policy) { volume <= cut_of(day, policy) }
+    }
 }
 
 // Whether one of the table's next three rows fits.
@@ -147,7 +158,8 @@ pub spec fn is_followed(
   held = min(volume_of(last), daily_total)
   if calls_for_a_cut(judged, policy) {
     return any day in judged {
-      is_day_to_cut_from(day, judged, policy) and volume == min(held, cut_of(day, policy))
+      is_deepest_cut(cut_of(day, policy), judged, policy)
+        and volume == min(held, cut_of(day, policy))
     }
   }
 
