@@ -1,9 +1,10 @@
-import test_tabs { css, open_tab }
+import test_tabs { css, open_tab, wait }
 import ../rules/dates { shifted }
-import ../rules/entry { Figures }
+import ../rules/entry { Figures, LateReport }
 import ../rules/helpers { warmup_of }
 import ../page_helpers {
-  until_yesterday, allowances, february, fill_late, open_with, problems, reasons, three_providers,
+  until_yesterday, allowances, february, fill_late, fill_line, open_with, problems, reasons,
+  three_providers,
 }
 
 with test_tabs
@@ -76,4 +77,21 @@ test "complaints that two tabs add at once are all counted" {
   first.click("Add complaints")
   second.click("Add complaints")
   expect reasons(first)[0].starts_with("Feb 26 had 6 complaints")
+}
+
+test "complaints that were entered while the clock was a year ahead don't hold the volume until then" {
+  var gmail = until_yesterday("Gmail", 2000, [Figures { sent: 1000 }; 7])
+  gmail.history.add_late(february(22), LateReport { arrived: shifted(february(28), 365), count: 9 })
+  tab = open_with(warmup_of([gmail]))
+  expect tab.texts(css(".finish")) == ["Thu, Mar 4"]
+
+  for _ in 0..2 {
+    expect allowances(tab) == ["1,000"]
+    tab.click("Log a day")
+    fill_line(tab, "Gmail", "1000 0 0 0")
+    tab.click("Save day")
+    wait(24h + 1m)
+  }
+
+  expect allowances(tab) == ["1,500"]
 }
