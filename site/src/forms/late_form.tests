@@ -4,7 +4,7 @@ import ../rules/entry { Figures, LateReport }
 import ../rules/helpers { warmup_of }
 import ../page_helpers {
   until_yesterday, allowances, february, fill_late, fill_line, open_with, problems, reasons,
-  three_providers,
+  saved_text, three_providers,
 }
 
 with test_tabs
@@ -94,4 +94,30 @@ test "complaints that were entered while the clock was a year ahead don't hold t
   }
 
   expect allowances(tab) == ["1,500"]
+}
+
+type Ahead = Int where 2 <= it <= 800
+type LoggedDay = Int where 22 <= it <= 28
+type FewComplaints = Int where 1 <= it <= 9
+
+// What the page shows, and the backup that it saves, for a log with one late report.
+fn outcome(browser: Str, day: LoggedDay, report: LateReport) -> (Text, Text) {
+  var gmail = until_yesterday("Gmail", 9000, [Figures { sent: 1000 }; 7])
+  gmail.history.add_late(february(day), report)
+  tab = open_tab("/", browser: browser)
+  tab.store(:unsent, "warm-up", saved_text(warmup_of([gmail])))
+  screen = tab.screen()
+  tab.click("Settings")
+  tab.click("Save a backup")
+  (screen, tab.downloads()[0].text())
+}
+
+test "any complaint that's dated after tomorrow counts as if it came today" (
+  ahead: Ahead,
+  day: LoggedDay,
+  count: FewComplaints,
+) {
+  today = shifted(february(28), 1)
+  expect outcome("fast clock", day, LateReport { arrived: shifted(today, ahead), count })
+    == outcome("right clock", day, LateReport { arrived: today, count })
 }
