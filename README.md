@@ -47,7 +47,8 @@ first row that fits decides, except that of several cuts, the deepest is made.
   would expect. A small sample can turn a cut into a hold, but never into a rise.
 - A day's volume is what was both sent and allowed.
 - A late complaint is dated today, or on the provider's last logged day if that's later, as it can be
-  after a backup from another time zone.
+  after a backup from another time zone. One that a wrong clock dated after tomorrow gets that date
+  too, once the clock is right.
 - The share of complaints that's still to come shrinks each day, as in 40%, 16% and 6%.
 - 1,000 is the smallest sample in which one bad message is within the strictest limit.
 - A hold or a cut is never more than was last sent or last allowed. A rise builds on the last
@@ -94,7 +95,8 @@ warm-up's first day takes the place of the latter.
 
 - **A late complaint counts against the day its message was sent.** It's added once to that day of that
   provider, and nothing else changes. It's refused only if that provider has no such day, or the day
-  would have more complaints than messages, which no day ever has. Taking one back removes just it.
+  would have more complaints than messages, which no day ever has. Taking one back removes just it,
+  and putting a wrong date right changes nothing else.
 - A new day gets each provider's own figures, and the allowance that was due going by the earlier days
   and the complaints that had come by then. That's the plan's allowance, if nothing later is logged.
 - A correction keeps the day's allowance and its late complaints. A day is refused only if it names an

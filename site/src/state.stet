@@ -15,13 +15,15 @@ import ./wording { weekday_date }
 data Saved { warmup: Warmup? = none }
 Saved is Json
 
+fn Saved.as_of(self, today: Date) -> Warmup { (@warmup else return example(today)).as_of(today) }
+
 live store = storage.slot("warm-up", Saved {}, area: :unsent, on.outside_change: forget_steps())
 
 var steps = undo.History<Saved>.new(max_steps: 50)
 
 pub var today = local_today()
 
-pub live warmup = @store.value.warmup else example(@today)
+pub live warmup = @store.value.as_of(@today)
 pub live forecast = forecast_from(@warmup, next_date(@warmup, @today))
 pub live plan = @forecast.days[0]
 
@@ -36,7 +38,7 @@ pub live can_redo = @steps.can_redo()
 pub fn change<E>(news: Str, make_change: pure fn(edit Warmup) fails E) fails E {
   (day, finish) = (@today, @forecast.finish)
   before = @store.change(saved => {
-    var changed = saved.warmup else example(day)
+    var changed = saved.as_of(day)
     make_change(edit changed)
     replace(edit saved, Saved { warmup: changed })
   })

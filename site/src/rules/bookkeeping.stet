@@ -1,7 +1,7 @@
 // What each change to a provider's history is proved to do. The promises about an allowance rest on
 // these figures. Like those, these share no helper with the code that they judge.
 import time { Date }
-import ./entry { Figures, LateReport }
+import ./entry { Entry, Figures, LateReport }
 import ./history { History }
 
 // No other day is lost, changed or made up.
@@ -113,5 +113,26 @@ pub spec fn looks_back(history: History, known: History, date: Date) -> Bool {
 pub spec fn is_all_before(history: History, date: Date) -> Bool {
   every entry in history.entries {
     entry.date < date and every report in entry.late { report.arrived <= date }
+  }
+}
+
+// The reports that are dated after `limit` now have `date`, and nothing else changes.
+pub spec fn redates(was: Entry, now: Entry, limit: Date, date: Date) -> Bool {
+  now.date == was.date
+    and now.allowed == was.allowed
+    and now.figures == was.figures
+    and now.late.size == was.late.size
+    and every i, report in was.late {
+      now.late[i].count == report.count
+        and now.late[i].arrived == if report.arrived > limit { date } else { report.arrived }
+    }
+}
+
+// Complaints that are dated after tomorrow move to today, or to the last logged day if that's later.
+pub spec fn is_up_to_date(before: History, after: History, today: Date) -> Bool {
+  last = before.entries.last() else return after.entries.is_empty()
+  tomorrow = today.plus_days(1) else return false
+  after.entries.size == before.entries.size and every i, was in before.entries {
+    redates(was, after.entries[i], tomorrow, max(today, last.date))
   }
 }

@@ -91,3 +91,11 @@ pub fn Entry.as_known_on(self, date: Date) -> Entry {
 
   Entry { ..self, late: @late.filter(report => report.arrived <= date) }
 }
+
+// Gives `date` to the late complaints that are dated after `limit`.
+pub fn Entry.redated(self, limit: Date, date: Date) -> Entry {
+  claim bookkeeping.redates(self, result, limit, date)
+
+  late = @late.map(it => if it.arrived > limit { LateReport { ..it, arrived: date } } else { it })
+  Entry { ..self, late }
+}

@@ -2,6 +2,7 @@
 import json { Json }
 import time { Date }
 import ./bookkeeping
+import ./dates { day_after }
 import ./entry { Entry, Figures, LateReport, TooManyComplaints, Volume }
 
 // A day on which nothing went to the provider has no entry, since it says nothing about trust.
@@ -62,7 +63,18 @@ pub fn History.fresh_report(self, count: Volume, today: Date) -> LateReport {
   claim every entry in @entries { result.arrived >= entry.date }
   claim result.arrived == today or result.arrived == @entries.last()?.date
 
-  LateReport { arrived: max(today, @entries.last()?.date else today), count }
+  LateReport { arrived: @arrival(today), count }
+}
+
+fn History.arrival(self, today: Date) -> Date { max(today, @entries.last()?.date else today) }
+
+// A complaint that's dated after tomorrow was entered while the clock was wrong. It would hold the
+// volume until that date, so it's taken to have just come.
+pub fn History.as_of(self, today: Date) -> History {
+  claim bookkeeping.is_up_to_date(self, result, today)
+
+  (limit, date) = (day_after(today), @arrival(today))
+  History { entries: @entries.map(entry => entry.redated(limit, date)) }
 }
 
 pub fn History.add_late(edit self, sent_on: Date, report: LateReport) {

@@ -112,6 +112,17 @@ pub fn Warmup.before(self, date: Date) -> Warmup {
   Warmup { ..self, providers: @providers.map(it => it.before(date)) }
 }
 
+// The warm-up with the dates put right on any complaints that a wrong clock sent into the future.
+pub fn Warmup.as_of(self, today: Date) -> Warmup {
+  claim differ_only_in_histories(self, result)
+  claim every i, provider in @providers {
+    bookkeeping.is_up_to_date(provider.history, result.providers[i].history, today)
+  }
+
+  providers = @providers.map(it => Provider { ..it, history: it.history.as_of(today) })
+  Warmup { ..self, providers }
+}
+
 // What a provider was allowed on a day, going by what was known then.
 pub fn Warmup.allowed_on(self, provider: Provider, date: Date) -> Volume {
   claim every entry in provider.history.entries {
