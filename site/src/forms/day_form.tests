@@ -169,6 +169,33 @@ test "a correction to nothing sent can't erase complaints that another tab has j
   expect allowances(second)[0] == "1,000"
 }
 
+test "a correction doesn't put back a figure that another tab has corrected meanwhile" {
+  (first, second) = (open_with(three_providers()), open_tab("/"))
+  for tab in [first, second] {
+    tab.click("Log")
+    tab.click("Change Feb 28 for Gmail")
+    tab.click("Correct this day")
+  }
+
+  second.type("Gmail Bounced", "900")
+  second.click("Save day")
+  first.type("Yahoo Delayed", "1")
+  first.click("Save day")
+  second.click("Allowances")
+  expect allowances(second)[0] == "2,250"
+  expect first.value("Yahoo Delayed") == "1"
+}
+
+test "Undo doesn't erase what another tab saved while this one was frozen" {
+  tab = open_with(three_providers())
+  fill_day(tab)
+  tab.click("Save day")
+  theirs = (tab.stored(:unsent, "warm-up") else "").replace(`"bounced":90`, `"bounced":900`)
+  tab.store(:unsent, "warm-up", theirs, is_heard: false)
+  tab.click("Undo last change")
+  expect tab.stored(:unsent, "warm-up") == theirs
+}
+
 test "the next morning, the page asks for yesterday" {
   tab = open_with(three_providers())
   expect tab.texts(css(".notice")) == []
