@@ -1,0 +1,125 @@
+// Whatever this tab is in the middle of, it never erases what another has saved. That holds even if
+// it didn't hear of it, as a frozen tab doesn't.
+import test_tabs { BrowserTab, css, open_tab }
+import ./backup
+import ./page_helpers { february, fill_day, fill_late, problems, saved_text, three_providers }
+import ./rules/dates { day_after }
+import ./rules/entry { Figures, LateReport }
+import ./rules/helpers { provider_of, warmup_of }
+import ./rules/warmup { Line, Warmup }
+
+with test_tabs
+
+// There's one for each form that changes the warm-up.
+type Job = log | correct | complain | set_limits | change_provider | set_addresses | set_total
+
+fn begin(tab: BrowserTab, job: Job) {
+  if job is :set_limits | :change_provider | :set_addresses { tab.click("Settings") }
+  match job {
+    :log => fill_day(tab)
+    :correct => {
+      for target in ["Log", "Change Feb 27 for Yahoo", "Correct this day"] { tab.click(target) }
+      tab.type("Yahoo Delayed", "7")
+    }
+    :complain => fill_late(tab, "Gmail", "2027-02-27", "2")
+    :set_limits => open_and_type(tab, "Change limits", "Daily rise", "20")
+    :change_provider => open_and_type(tab, "Change Gmail", "Starting volume", "300")
+    :set_addresses => open_and_type(tab, "Change addresses", "Old address", "mine@old.example")
+    :set_total => open_and_type(tab, "Change total", "Messages in all", "5000")
+  }
+}
+
+fn open_and_type(tab: BrowserTab, button: Str, field: Str, text: Str) {
+  tab.click(button)
+  tab.type(field, text)
+}
+
+fn save(tab: BrowserTab) { tab.click(css(".form-dialog button.primary")) }
+
+// What `begin` types, and nothing else.
+fn do_here(edit warmup: Warmup, job: Job) {
+  today = day_after(february(28))
+  match job {
+    :log => warmup.log_day(today, [
+      Line { provider: "Gmail", figures: Figures { sent: 6750 } },
+      Line { provider: "Yahoo", figures: Figures { sent: 1125 } },
+    ])
+    :correct => warmup.log_day(february(27), [
+      Line { provider: "Yahoo", figures: Figures { sent: 1500, delayed: 7 } },
+    ])
+    :complain => warmup.add_late("Gmail", february(27), LateReport { arrived: today, count: 2 })
+    :set_limits => warmup.policy.rise_percent = 20
+    :change_provider => warmup.providers[0].first_volume = 300
+    :set_addresses => warmup.old_address = "mine@old.example"
+    :set_total => warmup.set_mailing(today, 5000)
+  }
+}
+
+// The other tab's work, with the same form but other figures.
+fn done_elsewhere(job: Job) -> Warmup {
+  var warmup = three_providers()
+  today = day_after(february(28))
+  bad_day = [Line { provider: "Gmail", figures: Figures { sent: 3000, bounced: 900 } }]
+  match job {
+    :log => warmup.log_day(today, bad_day)
+    :correct => warmup.log_day(february(27), bad_day)
+    :complain => warmup.add_late("Gmail", february(27), LateReport { arrived: today, count: 9 })
+    :set_limits => warmup.policy.bounce_limit = 0.10
+    :change_provider => warmup.put_provider("Gmail", "Gmail", 500, 1000)
+    :set_addresses => warmup.new_address = "theirs@new.example"
+    :set_total => warmup.set_mailing(today, 700)
+  }
+
+  warmup
+}
+
+fn open_alone(browser: Str, warmup: Warmup) -> BrowserTab {
+  tab = open_tab("/", browser: browser)
+  tab.store(:unsent, "warm-up", saved_text(warmup))
+  tab
+}
+
+fn saved(tab: BrowserTab) -> Text? { tab.stored(:unsent, "warm-up") }
+
+// A new address may be another customer's warm-up, which no open form is about.
+fn clashes(mine: Job, theirs: Job) -> Bool {
+  theirs == :set_addresses or (mine == theirs and mine != :complain)
+}
+
+test "a form adds its change to another tab's, or is refused if the two clash" {
+  (mine, theirs) = (each(Job.all), each(Job.all))
+  elsewhere = done_elsewhere(theirs)
+  var expected = copy elsewhere
+  if not clashes(mine, theirs) { do_here(edit expected, mine) }
+
+  for is_heard in [true, false] {
+    tab = open_alone("{is_heard}", three_providers())
+    begin(tab, mine)
+    tab.store(:unsent, "warm-up", saved_text(elsewhere), is_heard: is_heard)
+    save(tab)
+    expect saved(tab) == saved_text(expected)
+    expect problems(tab).size == if clashes(mine, theirs) { 1 } else { 0 }
+  }
+}
+
+test "no way to undo or redo erases another tab's change" {
+  presses = each(["Undo"], ["Undo last change"], ["Undo last change", "Redo"])
+  tab = open_alone("tab", three_providers())
+  begin(tab, :complain)
+  save(tab)
+  for target in presses[..presses.size - 1] { tab.click(target) }
+  theirs = saved_text(done_elsewhere(:correct))
+  tab.store(:unsent, "warm-up", theirs, is_heard: false)
+  tab.click(presses[presses.size - 1])
+  expect saved(tab) == theirs and tab.is_disabled("Undo last change") and tab.is_disabled("Redo")
+}
+
+test "a backup only replaces the example without a question if it's still the example" {
+  tab = open_tab("/")
+  tab.click("Settings")
+  tab.store(:unsent, "warm-up", saved_text(three_providers()), is_heard: false)
+  text = backup.write(warmup_of([provider_of("Gmail", 1000)]))
+  tab.add_file("backup.json", "application/json", text.bytes)
+  tab.type(css("input[type=file]"), "backup.json")
+  expect tab.is_visible("Replace the log for news@new.example?")
+}
