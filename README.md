@@ -18,7 +18,7 @@ The first visit shows an example to play with. Choose **Start your own**, and th
 
 **Trends** charts each provider. **Log** has every figure, and is where you correct one. **Settings**
 has the limits, the providers, backups and a CSV export. Undo goes back 50 changes, until the page is
-reloaded or another tab saves.
+reloaded or another tab saves. A form won't save over what another tab has changed since it was opened.
 
     stet run --watch    # serves the page
     stet test           # runs the tests, of which two need Chromium

@@ -58,6 +58,7 @@ action announce(news: Text) {
 }
 
 fn take_back() {
+  catch_up()
   var saved = copy @store.value
   if @steps.undo(edit saved) { @store.set(saved) }
 }
@@ -69,9 +70,13 @@ pub fn undo_change() {
 
 pub fn redo_change() {
   announce.stop()
+  catch_up()
   var saved = copy @store.value
   if @steps.redo(edit saved) { @store.set(saved) }
 }
+
+// A tab that was frozen may not have heard of another's save.
+pub fn catch_up() { @store.read_again() }
 
 // After another tab has saved, Undo here would erase its work.
 fn forget_steps() {

@@ -102,6 +102,17 @@ test "a form adds its change to another tab's, or is refused if the two clash" {
   }
 }
 
+test "a provider isn't removed from a warm-up that has taken this one's place" {
+  tab = open_alone("tab", three_providers())
+  begin(tab, :change_provider)
+  theirs = saved_text(done_elsewhere(:set_addresses))
+  tab.store(:unsent, "warm-up", theirs)
+  tab.click("Remove it and its log")
+  expect saved(tab) == theirs
+  expect problems(tab)
+    == ["This was changed meanwhile, perhaps in another tab. Close it and open it again."]
+}
+
 test "no way to undo or redo erases another tab's change" {
   presses = each(["Undo"], ["Undo last change"], ["Undo last change", "Redo"])
   tab = open_alone("tab", three_providers())

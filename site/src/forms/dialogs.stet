@@ -1,6 +1,8 @@
 // Which form is open, and the frame that all the forms share.
 import time { Date }
 import widgets/dialog
+import ../rules/warmup { Warmup }
+import ../state
 
 pub type Form =
   | log_day
@@ -12,11 +14,51 @@ pub type Form =
   | setup
   | mailing(Date)
 
-pub var current: Form? = none
+// A form saves all of its fields, even those that weren't touched. So it would put back whatever
+// has changed in them since it was opened.
+fn Form.is_overtaken(self, was: Warmup, now: Warmup) -> Bool {
+  // This may be another customer's warm-up.
+  if now.new_address != was.new_address and self != :setup { return true }
 
-pub fn open(form: Form) { @current = form }
+  match self {
+    :log_day | :late_complaints | :provider(none) | :setup => false
+    :correct_day(date) => was.providers.any(before => {
+      after = now.provider(before.name) else return false
+      after.history.on(date)?.figures != before.history.on(date)?.figures
+    })
+    :policy => now.policy != was.policy
+    :provider(some(name)) => {
+      (some(before), some(after)) = (was.provider(name), now.provider(name)) else return false
+      after.daily_total != before.daily_total or after.first_volume != before.first_volume
+    }
+    :addresses => now.old_address != was.old_address
+    :mailing(date) => {
+      now.mailings.filter(it => it.date == date) != was.mailings.filter(it => it.date == date)
+    }
+  }
+}
+
+const overtaken = "This was changed meanwhile, perhaps in another tab. Close it and open it again."
+
+pub var current: Form? = none
+var opened_on: Warmup? = none
+var is_refused = false
+
+pub fn open(form: Form) {
+  @current = form
+  @opened_on = state.warmup
+  @is_refused = false
+}
 
 pub fn close() { @current = none }
+
+// If the open form may not change the warm-up, it says why.
+pub fn may_save() -> Bool {
+  (some(form), some(was)) = (@current, @opened_on) else panic("a form is open")
+  state.catch_up()
+  @is_refused = form.is_overtaken(was, state.warmup)
+  not @is_refused
+}
 
 // Goes on to another form, or to none, but asks first if there's typing to lose.
 pub action leave_for(next: Form?, is_changed: Bool) {
@@ -27,7 +69,7 @@ pub action leave_for(next: Form?, is_changed: Bool) {
     if not await dialog.confirm(question, accept: "Discard", decline: "Keep editing") { return }
   }
 
-  @current = next
+  if next is some(form) { open(form) } else { close() }
 }
 
 // A click outside does nothing, and Escape asks first if there's typing to lose.
@@ -46,10 +88,11 @@ pub view FormDialog(
     class.is-wide={is_wide}
     on.close={leave_for(none, is_changed)}
   >
-    <form novalidate on.submit={on.submit()}>
+    <form novalidate on.submit={if may_save() { on.submit() }}>
       <h2 id="form-title">{title}</h2>
       children()
-      if problem is some(message) { <p class="alert danger problem" role="alert">{message}</p> }
+      shown = if @is_refused { some(overtaken) } else { problem }
+      if shown is some(message) { <p class="alert danger problem" role="alert">{message}</p> }
       <footer>
         <button type="button" on.click={close()}>"Cancel"</button>
         <button class="primary">{submit}</button>

@@ -38,6 +38,7 @@ pub view ProviderForm(editing: Text?) {
   }
 
   fn remove(name: Str) {
+    if not dialogs.may_save() { return }
     state.change(
       "Removed {name} and its log.",
       warmup => warmup.remove_provider(name),

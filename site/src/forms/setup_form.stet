@@ -57,6 +57,7 @@ pub view SetupForm() {
 
 // Asks first if there's a real log to lose.
 pub fn may_replace() -> Bool {
+  state.catch_up()
   logged = state.warmup.logged_dates().size
   if state.warmup.is_example or logged == 0 { return true }
   await dialog.confirm(
