@@ -83,3 +83,22 @@ test "the addresses can be changed, but have to differ" {
   tab.click("Save addresses")
   expect tab.texts(css("hgroup > *")) == ["hello@new.example", "Taking over from news@old.example"]
 }
+
+test "the example's days earn nothing for the team's own address" {
+  tab = open_tab("/")
+  tab.click("Settings")
+  tab.click("Change addresses")
+  tab.type("New address", "ours@new.example")
+  tab.click("Save addresses")
+  tab.click("Allowances")
+  expect allowances(tab) == ["400"; 5] and decisions(tab) == ["Start"; 5]
+  expect not tab.is_visible("Start your own") and tab.texts(css(".notice")) == []
+}
+
+test "the example is still called one while it has its own new address" {
+  tab = open_tab("/")
+  tab.click("Settings")
+  tab.click("Change addresses")
+  tab.click("Save addresses")
+  expect tab.is_visible("Start your own")
+}
