@@ -17,8 +17,7 @@ pub view AddressForm() {
     }
 
     state.change("Saved the addresses.", warmup => {
-      (warmup.new_address, warmup.old_address) = (addresses.new_address, addresses.old_address)
-      warmup.is_example = false
+      warmup.set_addresses(addresses.new_address, addresses.old_address)
     })
 
     dialogs.close()

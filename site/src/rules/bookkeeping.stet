@@ -128,7 +128,8 @@ pub spec fn redates(was: Entry, now: Entry, limit: Date, date: Date) -> Bool {
     }
 }
 
-// Complaints that are dated after tomorrow move to today, or to the last logged day if that's later.
+// Complaints that are dated after tomorrow move to today, or to the last logged day if that's
+// later.
 pub spec fn is_up_to_date(before: History, after: History, today: Date) -> Bool {
   last = before.entries.last() else return after.entries.is_empty()
   tomorrow = today.plus_days(1) else return false

@@ -254,6 +254,22 @@ pub fn Warmup.set_mailing(edit self, date: Date, total: Volume?) {
   if total is some(size) { @mailings.push(Mailing { date, total: size }) }
 }
 
+// The example becomes the team's own when it's given their new address.
+pub fn Warmup.set_addresses(edit self, new_address: Str, old_address: Str) {
+  claim @new_address == new_address and @old_address == old_address
+  claim @is_example == (old @is_example and new_address == old @new_address)
+
+  // Made-up days never pass for real ones, and real ones are never lost.
+  claim if @is_example == old @is_example {
+    identical(self, Warmup { ..old self, new_address: @new_address, old_address: @old_address })
+  } else {
+    every provider in @providers { provider.history.entries.is_empty() }
+  }
+
+  (@new_address, @old_address) = (new_address, old_address)
+  @is_example = false
+}
+
 // Adds a provider, or changes the one that's called `former_name`, which keeps its history.
 pub fn Warmup.put_provider(
   edit self,
