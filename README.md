@@ -103,6 +103,8 @@ warm-up's first day takes the place of the latter.
   unknown provider, or would leave late complaints with too few messages, and then none of it is kept.
 - Logging, correcting or deleting a day changes no other day. Changing, adding or removing a provider
   changes no other, and one that's changed keeps its history.
+- Giving the example another new address empties its log. Changing a real warm-up's addresses changes
+  nothing else.
 - Each of the day's cells becomes its own figure, and a blank never counts as 0 on a day with mail.
 - Rates are rounded up, so one that's over a limit never looks equal to it.
 

@@ -16,8 +16,9 @@ pub view AddressForm() {
       return
     }
 
+    today = state.today
     state.change("Saved the addresses.", warmup => {
-      warmup.set_addresses(addresses.new_address, addresses.old_address)
+      warmup.set_addresses(addresses.new_address, addresses.old_address, today)
     })
 
     dialogs.close()
@@ -31,6 +32,13 @@ pub view AddressForm() {
     on.submit={submit()}
   >
     <AddressFields addresses={edit @draft}/>
+    <p class="hint">
+      if state.warmup.is_example {
+        "Your own new address starts with an empty log, and keeps these providers and limits."
+      } else {
+        "The log and the allowances stay. An address that hasn't sent this mail needs a new warm-up."
+      }
+    </p>
   </FormDialog>
 }
 

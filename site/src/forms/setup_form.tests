@@ -95,7 +95,6 @@ test "the team's limits go on to its next warm-up, once the example has become i
     tab.click("New warm-up")
     fill_setup(tab)
     tab.click("Begin")
-    if takes_it_over { tab.click("Replace") }
     expect tab.texts(css(".rules .stats dd"))[1] == limit
   }
 }

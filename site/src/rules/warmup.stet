@@ -254,8 +254,8 @@ pub fn Warmup.set_mailing(edit self, date: Date, total: Volume?) {
   if total is some(size) { @mailings.push(Mailing { date, total: size }) }
 }
 
-// The example becomes the team's own when it's given their new address.
-pub fn Warmup.set_addresses(edit self, new_address: Str, old_address: Str) {
+// The example becomes the team's own when it's given their new address, and then begins today.
+pub fn Warmup.set_addresses(edit self, new_address: Str, old_address: Str, today: Date) {
   claim @new_address == new_address and @old_address == old_address
   claim @is_example == (old @is_example and new_address == old @new_address)
 
@@ -263,11 +263,16 @@ pub fn Warmup.set_addresses(edit self, new_address: Str, old_address: Str) {
   claim if @is_example == old @is_example {
     identical(self, Warmup { ..old self, new_address: @new_address, old_address: @old_address })
   } else {
-    every provider in @providers { provider.history.entries.is_empty() }
+    @started == today and every provider in @providers { provider.history.entries.is_empty() }
+  }
+
+  if @is_example and new_address != @new_address {
+    for edit provider in @providers { provider.history = History() }
+    @started = today
+    @is_example = false
   }
 
   (@new_address, @old_address) = (new_address, old_address)
-  @is_example = false
 }
 
 // Adds a provider, or changes the one that's called `former_name`, which keeps its history.
