@@ -111,6 +111,20 @@ test "Escape asks before it throws typing away" {
   expect not is_form_open(tab)
 }
 
+test "the browser asks before a reload throws typing away, and only then" {
+  tab = open_with(three_providers())
+  tab.click("Log a day")
+  tab.reload()
+  fill_day(tab)
+  tab.click("Save day")
+  tab.reload()
+  expect tab.browser_messages() == []
+
+  fill_day(tab)
+  tab.reload()
+  expect tab.browser_messages() == ["Leave site?"]
+}
+
 test "a day can be undone and redone" {
   tab = open_with(three_providers())
   fill_day(tab)
