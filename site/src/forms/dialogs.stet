@@ -1,4 +1,5 @@
 // Which form is open, and the frame that all the forms share.
+import router
 import time { Date }
 import widgets/dialog
 import ../rules/warmup { Warmup }
@@ -38,6 +39,7 @@ fn Form.is_overtaken(self, was: Warmup, now: Warmup) -> Bool {
   }
 }
 
+const discard_question = "Discard what you've typed?"
 const overtaken = "This was changed meanwhile, perhaps in another tab. Close it and open it again."
 
 pub var current: Form? = none
@@ -65,14 +67,15 @@ pub action leave_for(next: Form?, is_changed: Bool) {
   skip if running
 
   if is_changed {
-    question = "Discard what you've typed?"
-    if not await dialog.confirm(question, accept: "Discard", decline: "Keep editing") { return }
+    if not await dialog.confirm(discard_question, accept: "Discard", decline: "Keep editing") {
+      return
+    }
   }
 
   if next is some(form) { open(form) } else { close() }
 }
 
-// A click outside does nothing, and Escape asks first if there's typing to lose.
+// A click outside does nothing, and Escape or a reload asks first if there's typing to lose.
 pub view FormDialog(
   title: Str,
   submit: Str,
@@ -82,6 +85,12 @@ pub view FormDialog(
   children: view(),
   is_wide: Bool = false,
 ) {
+  task keep_typing {
+    run while is_changed
+
+    await router.ask_before_leaving(discard_question)
+  }
+
   <dialog.AlertDialog
     aria-labelledby="form-title"
     class="form-dialog"
