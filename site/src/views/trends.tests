@@ -1,4 +1,4 @@
-import test_tabs { BrowserTab, css }
+import test_tabs { BrowserTab, css, wait }
 import ../rules/entry { Figures }
 import ../rules/helpers { provider_of, warmup_of }
 import ../page_helpers { fill_late, open_with, three_providers, until_yesterday }
@@ -90,4 +90,12 @@ test "a provider that has moved says since when, and each chart says what its li
   expect tab.texts(css(".trend .line-key"))
     == ["Whole list 1,000", "Limit 5.00%", "Limit 2.00%", "Limit 0.10%"]
   expect tab.texts(css(".completion figcaption span")) == ["Feb 27", "Whole list 1,000", "Feb 28"]
+}
+
+test "the planned volumes can be read with the keyboard" {
+  tab = open_with(three_providers())
+  tab.focus("Copy plan")
+  for key in ["tab", "right", "right", "right", "right"] { tab.press(key) }
+  wait(1s)
+  expect tab.texts(css("[role=tooltip]")) == ["Mar 2: 11,375 planned"]
 }
