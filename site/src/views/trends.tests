@@ -99,3 +99,28 @@ test "the planned volumes can be read with the keyboard" {
   wait(1s)
   expect tab.texts(css("[role=tooltip]")) == ["Mar 2: 11,375 planned"]
 }
+
+test "the keyboard reaches every tooltip, with one stop of Tab for each chart" {
+  tab = open_with(three_providers())
+  for section in ["Allowances", "Log", "Settings", "Trends"] {
+    tab.click(section)
+    expect tab.count(css("[data-tip]:not(button, .chart .day)")) == 0
+  }
+
+  charts = ["Volume from the new address"] + ["Gmail", "Yahoo", "iCloud"].flat_map(name => {
+    ["volume", "delayed", "bounced", "complaints"].map(it => "{name} {it}")
+  })
+
+  expect tab.count(css(".chart")) == charts.size
+  for chart in charts {
+    stop = css("[aria-label='{chart}'] [tabindex='0']")
+    expect tab.count(stop) == 1
+    tab.focus(stop)
+    for day in 1..=tips(tab, chart).size {
+      expect tab.is_focused(css("[aria-label='{chart}'] .day:nth-child({day})"))
+      tab.press("right")
+    }
+
+    expect tab.count(stop) == 1 and tab.is_focused(stop)
+  }
+}
