@@ -16,7 +16,7 @@ The first visit shows an example to play with. Choose **Start your own**, and th
 3. Send what **Allowances** says. **Copy plan** makes that a message for whoever does the sending, and
    **Change total** is for a mailing that isn't the usual size.
 
-**Trends** charts each provider. **Log** has every figure, and is where you correct one. **Settings**
+**Trends** charts each provider, and the arrow keys go through a chart's days. **Log** has every figure, and is where you correct one. **Settings**
 has the limits, the providers, backups and a CSV export. Undo goes back 50 changes, until the page is
 reloaded or another tab saves. A form won't save over what another tab has changed since it was opened.
 
@@ -132,7 +132,7 @@ proved of it is in promises.stet, decision_table.stet and bad_news.stet, and wha
 to the log is in bookkeeping.stet. Those restate the code on purpose, so don't merge them with it. state.stet
 saves the log, forms/ changes it and views/ shows it.
 
-The page uses Stet's look, data_table, dialog, toasts, tabs, menus, tooltips, icons, uploads and undo.
+The page uses Stet's look, data_table, dialog, toasts, tabs, menus, tooltips, list_keys, icons, uploads and undo.
 It leaves two parts that might have fitted:
 
 - **data_table's grid,** for the day's form. A grid checks each cell as it's left, but a day's cells

@@ -2,7 +2,7 @@
 
 .plot { position: relative; display: flex; height: var(--chart-height, 5.5rem); border-bottom: 1px solid var(--input) }
 .day { display: flex; flex: 1 1 0; align-items: end; justify-content: center; min-width: 0; border-radius: 3px }
-.day:hover { background: var(--muted) }
+.day:hover, .day:focus-visible { background: var(--muted) }
 
 .bar { width: 76%; max-width: 2.25rem; min-height: 2px; border-radius: 3px 3px 0 0; background: var(--tone); overflow: hidden; print-color-adjust: exact }
 .bar[data-tone=sent] { --tone: var(--new-address) }

@@ -1,11 +1,32 @@
+import widgets/list_keys
 import ./series { Series }
 import ../wording { short_date }
 
-pub view Chart(series: Series, label: Str) {
+// Tab stops once at a chart, and the arrow keys go from day to day.
+pub view Chart(id: HtmlName, series: Series, label: Str) {
+  var visited: Size = 0
+  live stop = min(@visited, max(0, series.bars.size - 1))
+
+  fn go_from(position: Size, event: KeyEvent) {
+    move = list_keys.move_for(event.key, :row) else return
+    event.prevent_default()
+    next = list_keys.item_after(move, position, series.bars.size, :stop, _ => true) else return
+    @visited = next
+    Window.focus("{id}-{next}")
+  }
+
   <figure class="chart" aria-label={label}>
     <div class="plot">
-      for bar in series.bars {
-        <div class="day" role="img" aria-label={bar.tip} data-tip={bar.tip}>
+      for position, bar in series.bars {
+        <div
+          id="{id}-{position}"
+          class="day"
+          role="img"
+          tabindex={if position == @stop { 0 } else { -1 }}
+          aria-label={bar.tip}
+          data-tip={bar.tip}
+          on.keydown={go_from(position, event)}
+        >
           <div
             class="bar"
             class.faded={bar.is_faded}

@@ -74,6 +74,7 @@ view Completion() {
       <p class="finish">{weekday_date(finish)}</p>
     </header>
     <Chart
+      id="overall"
       series={overall_volume(state.warmup, state.forecast)}
       label="Volume from the new address"
     />

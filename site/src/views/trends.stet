@@ -22,6 +22,7 @@ pub view Trends() {
         <div>
           <h3>"Volume"</h3>
           <Chart
+            id="volume-{position}"
             series={provider_volume(state.warmup, position, state.forecast)}
             label="{provider.name} volume"
           />
@@ -30,6 +31,7 @@ pub view Trends() {
           <div>
             <h3>{signal.label}</h3>
             <Chart
+              id="rate-{signal.name}-{position}"
               series={provider_rates(provider, signal, state.warmup.policy)}
               label="{provider.name} {signal.name}"
             />
