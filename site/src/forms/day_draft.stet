@@ -38,18 +38,24 @@ pub spec fn DraftLine.says(self, column: Column, count: Count) -> Bool {
   not cell.is_blank() and typed.count(cell) == count
 }
 
+// Whether the cells are the figures of a day with mail, and leave room for its late complaints.
+pub spec fn DraftLine.spells(self, figures: Figures) -> Bool {
+  @says(:sent, figures.sent)
+    and @says(:delayed, figures.delayed)
+    and @says(:bounced, figures.bounced)
+    and @says(:complaints, figures.complaints)
+    and figures.complaints + @late <= figures.sent
+}
+
 // A blank isn't taken for 0, or a forgotten figure would pass for a clean day and earn a rise.
 pub fn DraftLine.read(self) -> Line fails Mistake {
   claim if succeeds {
     result.provider == @provider
-      and if result.figures is some(figures) {
-        @says(:sent, figures.sent)
-          and @says(:delayed, figures.delayed)
-          and @says(:bounced, figures.bounced)
-          and @says(:complaints, figures.complaints)
-      } else {
-        @says(:sent, 0)
-      }
+      and if result.figures is some(figures) { @spells(figures) } else { @says(:sent, 0) }
+  }
+
+  claim every figures: Figures {
+    if @spells(figures) { succeeds }
   }
 
   sent = @number(:sent)

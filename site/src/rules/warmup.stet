@@ -283,6 +283,12 @@ pub fn Warmup.put_provider(
   daily_total: Volume,
   first_volume: Volume,
 ) {
+  spec is_free = every other in old @providers {
+    other.name == former_name or unicode.name_key(other.name) != unicode.name_key(name)
+  }
+
+  spec is_known = former_name is none or any it in old @providers { it.name == former_name }
+  claim succeeds == (is_free and is_known)
   claim if fails { identical(self, old self) }
   claim identical(self, Warmup { ..old self, providers: @providers })
   claim if succeeds and former_name is none {
@@ -312,6 +318,7 @@ pub fn Warmup.put_provider(
 }
 
 pub fn Warmup.remove_provider(edit self, name: Str) {
+  claim succeeds == (old @providers.size > 1 and any it in old @providers { it.name == name })
   claim if fails { identical(self, old self) }
   claim identical(self, Warmup { ..old self, providers: @providers })
   claim if succeeds { @providers == (old @providers).filter(it => it.name != name) }
