@@ -95,6 +95,18 @@ test "sending too much earns nothing, and sending too little earns only what was
   }
 }
 
+test "sending too much earns nothing on the days after, either" {
+  for first in [1000, 5000] {
+    var history = History()
+    history.record(january(1), 1000, clean(first))
+    for day in 2..=5 {
+      history.record(january(day), after(history).volume, clean(10))
+    }
+
+    expect after(history).volume == 1500
+  }
+}
+
 test "a pause doesn't wash out a bad day" {
   var history = history_of([Figures { sent: 4000, bounced: 400 }])
   history.record(january(30), 2000, clean(2000))
