@@ -50,11 +50,12 @@ spec fn is_within_a_step(volume: Int, from: Int, policy: Policy) -> Bool {
 }
 
 // The volume is at most one step above the last allowance, and at most one step above something
-// that was really sent on a judged day.
+// that was both sent and allowed on a judged day.
 pub spec fn never_leaps(history: History, policy: Policy, volume: Int) -> Bool {
   last = history.entries.last() else return true
   is_within_a_step(volume, last.allowed, policy) and any i, entry in history.entries {
-    is_judged(history, policy, i) and is_within_a_step(volume, entry.figures.sent, policy)
+    is_judged(history, policy, i)
+      and is_within_a_step(volume, min(entry.figures.sent, entry.allowed), policy)
   }
 }
 
