@@ -45,14 +45,14 @@ first row that fits decides, except that of several cuts, the deepest is made.
 
 - *Clearly over* means more than e + 2√e + 1, where e is the count that a sender right at the limit
   would expect. A small sample can turn a cut into a hold, but never into a rise.
-- A day's volume is what was both sent and allowed.
+- A day's volume is what was both sent and allowed. Its rates and its sample count all that was sent.
 - A late complaint is dated today, or on the provider's last logged day if that's later, as it can be
   after a backup from another time zone. One that a wrong clock dated after tomorrow gets that date
   too, once the clock is right.
 - The share of complaints that's still to come shrinks each day, as in 40%, 16% and 6%.
 - 1,000 is the smallest sample in which one bad message is within the strictest limit.
 - A hold or a cut is never more than was last sent or last allowed. A rise builds on the last
-  allowance, or on the most that was sent on a judged day if that's less.
+  allowance, or on the largest volume of a judged day if that's less.
 - "Tomorrow" is the day after the last one logged, and is never in the past. So if you log yesterday
   this morning, the plan is for today.
 - The completion date is the first on which every whole list is allowed. It assumes that mail goes
@@ -78,7 +78,7 @@ warm-up's first day takes the place of the latter.
   or not, a provider's allowance is the same or less.
 - Apart from the table, after the first day, and with the whole list as a ceiling throughout:
   - An allowance is at most one step, rounded up, above the last allowance and above something that
-    was really sent on a judged day.
+    was both sent and allowed on a judged day.
   - A judged day that's more than two messages past twice its limit always brings the full cut, or a
     fall to one message.
   - An allowance is never more than one cut, rounded down, below the smallest judged day. While

@@ -42,8 +42,8 @@ pub fn explain(reason: Reason, verdict: Verdict, policy: Policy) -> Text {
       "Clean so far, but it takes {needed.with_commas()} messages to tell and there are only "
         + "{sent.with_commas()}. So this is half a step."
     }
-    :unused(most_sent) => {
-      "The last allowance wasn't used. The most sent lately is {most_sent.with_commas()}."
+    :unused(most_used) => {
+      "The last allowance wasn't used. The most used lately is {most_used.with_commas()}."
     }
     :heading_over(finding) => {
       "{evidence(finding)}. With more still to come, that's heading over {limit(finding, policy)}."

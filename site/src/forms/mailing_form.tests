@@ -36,7 +36,7 @@ test "a small mailing is for its day only, and doesn't earn a rise" {
   tab.click("Save day")
   expect split(tab)[2] == "15,000" and decisions(tab)[0] == "Hold" and allowances(tab)[0] == "6,750"
   expect reasons(tab)[0]
-    == "The last allowance wasn't used. The most sent lately is 4,500. It can rise again on Mar 3."
+    == "The last allowance wasn't used. The most used lately is 4,500. It can rise again on Mar 3."
 }
 
 test "the plan can be copied as a message" {

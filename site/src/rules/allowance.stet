@@ -19,7 +19,7 @@ pub type Reason =
   | first_day
   | clean
   | small_sample(sent: Int, needed: Int)
-  | unused(most_sent: Int)
+  | unused(most_used: Int)
   | whole_list
   | heading_over(Finding)
   | maybe_chance(Finding)
@@ -233,19 +233,19 @@ fn rise(judged: [Entry], last_allowed: Volume, daily_total: Volume, policy: Poli
   claim result.reason.says_all_is_well()
   claim (result.reason is :whole_list) == (result.volume == daily_total)
 
-  most_sent = judged.map(entry => entry.figures.sent).max() else panic("a day has been judged")
+  most_used = judged.map(entry => entry.level()).max() else panic("a day has been judged")
   sent = judged.sum(entry => Int(entry.figures.sent))
   needed = rates.smallest_fair_sample(policy)
 
   percent = if sent < needed { policy.rise_percent / 2 } else { policy.rise_percent }
-  base = min(most_sent, last_allowed)
+  base = min(most_used, last_allowed)
   volume = base + (base * percent).ceil_div(100)
   if volume >= daily_total {
     return Allowance { volume: daily_total, reason: :whole_list }
   }
 
   reason: Reason = if volume <= last_allowed {
-    :unused(most_sent)
+    :unused(most_used)
   } else if sent < needed {
     :small_sample(sent, needed)
   } else {

@@ -162,5 +162,5 @@ proof fn rises_match(before: [Entry], after: [Entry], last: Entry, policy: Polic
   claim risen(before, last.allowed, policy) >= volume_of(last)
 
   totals_grow(0, before, after, :complaints)
-  prove after.map(day => day.figures.sent) == before.map(day => day.figures.sent)
+  prove after.map(day => volume_of(day)) == before.map(day => volume_of(day))
 }

@@ -139,9 +139,9 @@ pub spec fn step_percent(judged: [Entry], policy: Policy) -> Int {
   if is_small { policy.rise_percent / 2 } else { policy.rise_percent }
 }
 
-// A rise builds on the last allowance, or on the most that was sent on a judged day if that's less.
+// A rise builds on the last allowance, or on the largest volume of a judged day if that's less.
 pub spec fn risen(judged: [Entry], last_allowed: Int, policy: Policy) -> Int {
-  base = min(last_allowed, judged.map(entry => entry.figures.sent).max() else 0)
+  base = min(last_allowed, judged.map(entry => volume_of(entry)).max() else 0)
   (base * (100 + step_percent(judged, policy))).ceil_div(100)
 }
 

@@ -51,7 +51,7 @@ pub fn Entry.count(self, signal: Signal) -> Count {
   }
 }
 
-// The volume that the day stands for. Sending more than was allowed earns nothing.
+// The volume that the day stands for. No rise builds on more than was allowed.
 pub fn Entry.level(self) -> Volume { min(@figures.sent, @allowed) }
 
 // The change would leave a day with more complaints than messages.

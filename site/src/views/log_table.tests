@@ -32,7 +32,7 @@ test "a day that went past its allowance is marked" {
     == "Mon, Mar 1 Gmail Within limits 6,750 7,000 too many 0 0.00% 0 0.00% 0 0.00%"
   tab.click("Allowances")
   expect reasons(tab)[0]
-    .ends_with("Only 6,750 were allowed on Mar 1, and sending more earns nothing.")
+    .ends_with("Only 6,750 were allowed on Mar 1, and no rise builds on the rest.")
 }
 
 test "a day can be deleted, and brought back" {

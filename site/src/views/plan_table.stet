@@ -41,7 +41,7 @@ fn row_for(provider: Provider, share: Share, outlook: Outlook) -> Row {
   }
 
   if provider.history.entries.last() is some(last) and last.figures.sent > last.allowed {
-    why += " Only {last.allowed.with_commas()} were allowed on {short_date(last.date)}, and sending more earns nothing."
+    why += " Only {last.allowed.with_commas()} were allowed on {short_date(last.date)}, and no rise builds on the rest."
   }
 
   if share.on_new < share.allowance.volume {
