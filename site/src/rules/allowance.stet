@@ -129,10 +129,17 @@ fn deepest_cut(judged: [Entry], policy: Policy) -> Allowance? {
     Allowance { volume: cut_from(finding.entry, policy), reason: :clearly_over(finding) }
   })
 
+  // This step and the one after the loop make the proof quicker.
+  prove (deepest is none) == every day in judged { not is_a_clear_day(day, policy) }
   for signal in Signal.all {
     cut = cut_together(judged, signal, policy) else continue
     if deepest is some(so_far) and so_far.volume <= cut.volume { continue }
     deepest = cut
+  }
+
+  // Every rate has had its say.
+  prove every signal: Signal {
+    if are_clearly_over_together(judged, signal, policy) { deepest is not none }
   }
 
   deepest
@@ -164,12 +171,6 @@ fn cut_together(judged: [Entry], signal: Signal, policy: Policy) -> Allowance? {
   enough = judged.filter(day => adds_up_at(day.level(), judged, signal, policy))
   entry = enough.min_by(day => day.level()) else panic("the largest day takes in all the others")
   prove judged.has(entry) and is_over_together_at(volume_of(entry), judged, signal, policy)
-  prove every day in judged {
-    if is_over_together_at(volume_of(day), judged, signal, policy) {
-      enough.has(day) and volume_of(entry) <= volume_of(day)
-    }
-  }
-
   reason = Reason.over_together(Finding { entry, signal }, together)
   Allowance { volume: cut_from(entry, policy), reason }
 }

@@ -61,16 +61,10 @@ proof fn table_gives_no_more(
 
   last = before.entries.last() else return
   (judged, worse) = (judged_days(before, policy), judged_days(after, policy))
-  prove are_as_bad(judged, worse)
   prove is_as_bad(last, after.entries[after.entries.size - 1])
   cuts_stay(judged, worse, policy)
   holds_stay(before, after, last.date, policy)
   rises_match(judged, worse, last, policy)
-  if calls_for_a_cut(judged, policy) {
-    prove every day in judged {
-      if is_day_to_cut_from(day, judged, policy) { now <= cut_of(day, policy) }
-    }
-  }
 }
 
 proof fn cuts_stay(before: [Entry], after: [Entry], policy: Policy) {
