@@ -7,6 +7,25 @@ address, and forecasts when the move will be complete.
 It's a page with no server, and keeps its log in the browser. It's written in Stet, whose pages are
 experimental, and it has only been tried in Chromium.
 
+## Open questions
+
+The brief doesn't settle these. Each says what the page does today.
+
+- **Should a hold after a small mailing keep the earlier allowance?** It doesn't, since a hold is never
+  more than was last sent. One bounce in a mailing of 20 takes a provider from 72,000 a day to 20, is
+  labeled Hold, and costs a month. Keeping 72,000 would let the volume rise while a rate is over.
+- **Should late complaints about a day that's no longer judged bring a cut?** They only hold the volume
+  for a day or two, however many there are.
+- **Should changing a real warm-up's new address start it over?** It keeps the allowances, so that a
+  typo can be mended. The form says that a different sender needs a new warm-up.
+- **Should a backup's allowances be checked?** They're taken on trust, since the limits that set them
+  may have changed. An inflated one can't lift a provider that's over a limit, or go more than a step
+  above what was sent.
+- **Should a day's allowance be fixed when its plan is shown?** It's worked out when the day is logged.
+  So complaints entered that afternoon, or new limits, can make it differ from that morning's plan.
+- **What of a day that was logged while the clock was ahead?** It stays until it's deleted. Meanwhile
+  the plan is for the day after it, and a backup of that log is refused.
+
 ## Using it
 
 The first visit shows an example to play with. Choose **Start your own**, and then each morning:
@@ -16,9 +35,10 @@ The first visit shows an example to play with. Choose **Start your own**, and th
 3. Send what **Allowances** says. **Copy plan** makes that a message for whoever does the sending, and
    **Change total** is for a mailing that isn't the usual size.
 
-**Trends** charts each provider, and the arrow keys go through a chart's days. **Log** has every figure, and is where you correct one. **Settings**
-has the limits, the providers, backups and a CSV export. Undo goes back 50 changes, until the page is
-reloaded or another tab saves. A form won't save over what another tab has changed since it was opened.
+**Trends** charts each provider, and the arrow keys go through a chart's days. **Log** has every figure,
+and is where you correct one. **Settings** has the limits, the providers, backups and a CSV export. Undo
+goes back 50 changes, until the page is reloaded or another tab saves. A form won't save over what
+another tab has changed since it was opened.
 
     stet run --watch    # serves the page
     stet test           # runs the tests, of which two need Chromium
@@ -98,14 +118,16 @@ warm-up's first day takes the place of the latter.
   would have more complaints than messages, which no day ever has. Taking one back removes just it,
   and putting a wrong date right changes nothing else.
 - A new day gets each provider's own figures, and the allowance that was due going by the earlier days
-  and the complaints that had come by then. That's the plan's allowance, if nothing later is logged.
+  and the complaints that had come by then. That's the plan's allowance, if no later day or complaint is
+  in the log.
 - A correction keeps the day's allowance and its late complaints. A day is refused only if it names an
   unknown provider, or would leave late complaints with too few messages, and then none of it is kept.
 - Logging, correcting or deleting a day changes no other day. Changing, adding or removing a provider
   changes no other, and one that's changed keeps its history.
 - Giving the example another new address empties its log. Changing a real warm-up's addresses changes
   nothing else.
-- Each of the day's cells becomes its own figure, and a blank never counts as 0 on a day with mail.
+- Each of the day's cells becomes its own figure, and a blank never counts as 0 on a day with mail. A
+  valid line with mail, a provider with a free name, and the removal of any provider but the last are accepted.
 - Rates are rounded up, so one that's over a limit never looks equal to it.
 
 **Where the proofs stop.** They cover the rules, and not the page that calls them. So it's only
@@ -120,6 +142,7 @@ These are only tested too:
   completion date once the plan allows every whole list.
 - Which day and rate a reason names, and all of its wording.
 - Reading a typed number, the charts, the log's table, Undo, storage, backups and the CSV file.
+- That one tab never erases another's change, and that the page puts a wrong clock's dates right.
 
 Checked at run time: there's at least one provider, and no two share a name. A saved log or a backup is
 refused if it breaks that, has days out of order, or has a count above what was sent. A backup is also
@@ -129,11 +152,11 @@ refused if it has a day or a complaint later than tomorrow. The allowances in it
 
 In site/src, rules/ has the decisions, with no views or vars. Begin with allowance.stet. What's
 proved of it is in promises.stet, decision_table.stet and bad_news.stet, and what's proved of a change
-to the log is in bookkeeping.stet. Those restate the code on purpose, so don't merge them with it. state.stet
-saves the log, forms/ changes it and views/ shows it.
+to the log is in bookkeeping.stet. Those restate the code on purpose, so don't merge them with it.
+state.stet saves the log, forms/ changes it and views/ shows it.
 
-The page uses Stet's look, data_table, dialog, toasts, tabs, menus, tooltips, list_keys, icons, uploads and undo.
-It leaves two parts that might have fitted:
+The page uses Stet's look, data_table, dialog, toasts, tabs, menus, tooltips, list_keys, icons, uploads
+and undo. It leaves two parts that might have fitted:
 
 - **data_table's grid,** for the day's form. A grid checks each cell as it's left, but a day's cells
   depend on each other, start out blank and are saved together. The form does use its clipboard reader.
