@@ -138,3 +138,19 @@ test "late complaints about a larger day don't ease the cut that smaller days ca
     expect after(history).volume == 150
   }
 }
+
+test "every kind of hold keeps the level reached, as far as the whole list" {
+  for (day, count) in [(6, 11), (6, 9), (2, 11)] {
+    var history = history_of([clean(10_000); 6])
+    history.record(january(7), 15_000, clean(20))
+    history.add_late(january(day), LateReport { arrived: january(8), count })
+    next = after(history)
+    expect match (day, count) {
+      (6, 11) => next.reason is :maybe_chance(_)
+      (6, _) => next.reason is :heading_over(_)
+      else => next.reason is :old_day_over(_)
+    }
+
+    expect next.volume == 10_000 and decide(history, 200, 8000, Policy {}).volume == 8000
+  }
+}
