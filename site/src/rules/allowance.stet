@@ -56,6 +56,10 @@ pub fn decide(
   claim promises.never_collapses(history, policy, daily_total, result.volume)
   claim promises.rises_when_within(history, policy, daily_total, result.volume)
 
+  // Only a cut takes away what was earned, and then it takes no more than its own share.
+  claim promises.keeps_what_was_earned(history, policy, daily_total, result.volume)
+    or is_deepest_cut(result.volume, decision_table.judged_days(history, policy), policy)
+
   judged = history.latest(policy.judged_days)
   last = judged.last()
     else return Allowance { volume: min(first_volume, daily_total), reason: :first_day }

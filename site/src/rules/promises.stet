@@ -68,18 +68,32 @@ pub spec fn falls_when_far_over(history: History, policy: Policy, volume: Int) -
   }
 }
 
-// While every judged rate is within its limit, nothing that was both sent and allowed is taken
-// away.
-pub spec fn never_falls_when_within(
+// What was both sent and allowed on any judged day can go again, however little was sent since, as
+// far as the last allowance and the whole list.
+pub spec fn keeps_what_was_earned(
   history: History,
   policy: Policy,
   daily_total: Int,
   volume: Int,
 ) -> Bool {
   last = history.entries.last() else return true
+  every i, entry in history.entries {
+    if is_judged(history, policy, i) {
+      volume >= min(min(daily_total, last.allowed), min(entry.figures.sent, entry.allowed))
+    }
+  }
+}
+
+// While every judged rate is within its limit, none of that is taken away.
+pub spec fn never_falls_when_within(
+  history: History,
+  policy: Policy,
+  daily_total: Int,
+  volume: Int,
+) -> Bool {
   (any i, entry in history.entries {
     is_judged(history, policy, i) and exceeds(entry, policy, 1, 0)
-  }) or volume >= min(daily_total, min(last.figures.sent, last.allowed))
+  }) or keeps_what_was_earned(history, policy, daily_total, volume)
 }
 
 // However bad the days were, and however many, the volume is within one cut of one of them.
