@@ -11,9 +11,6 @@ experimental, and it has only been tried in Chromium.
 
 The brief doesn't settle these. Each says what the page does today.
 
-- **Should a hold after a small mailing keep the earlier allowance?** It doesn't, since a hold is never
-  more than was last sent. One bounce in a mailing of 20 takes a provider from 72,000 a day to 20, is
-  labeled Hold, and costs a month. Keeping 72,000 would let the volume rise while a rate is over.
 - **Should late complaints about a day that's no longer judged bring a cut?** They only hold the volume
   for a day or two, however many there are.
 - **Should changing a real warm-up's new address start it over?** It keeps the allowances, so that a
@@ -71,8 +68,9 @@ first row that fits decides, except that of several cuts, the deepest is made.
   too, once the clock is right.
 - The share of complaints that's still to come shrinks each day, as in 40%, 16% and 6%.
 - 1,000 is the smallest sample in which one bad message is within the strictest limit.
-- A hold or a cut is never more than was last sent or last allowed. A rise builds on the last
-  allowance, or on the largest volume of a judged day if that's less.
+- The *level reached* is the last allowance, or the largest volume of a judged day if that's less. A
+  hold keeps it, a rise builds on it, and a cut is never above it. So a small mailing doesn't lower it,
+  while a larger day is still judged. The whole list is a ceiling on all three.
 - "Tomorrow" is the day after the last one logged, and is never in the past. So if you log yesterday
   this morning, the plan is for today.
 - The completion date is the first on which every whole list is allowed. It assumes that mail goes
@@ -87,8 +85,9 @@ Its day is today or the day after the last one logged, whichever is later. With 
 warm-up's first day takes the place of the latter.
 
 - **Volume never rises for a provider that's over a limit.** If any rate on any of its judged days is
-  over, by however little, it gets no more than it was last sent or last allowed, whatever the other
-  providers did. So does one with an older day that's over on complaints and has just had more.
+  over, by however little, it gets no more than its last allowance, and no more than was both sent and
+  allowed on one of its judged days, whatever the other providers did. So does one with an older day
+  that's over on complaints and has just had more.
 - **The old and new addresses add up exactly to the day's total,** overall and for each provider, and
   neither is negative. The total is the one set for that day, or else the usual one, and each
   provider's part is within one message of its usual proportion.
@@ -101,13 +100,14 @@ warm-up's first day takes the place of the latter.
     was both sent and allowed on a judged day.
   - A judged day that's more than two messages past twice its limit always brings the full cut, or a
     fall to one message.
-  - An allowance is never more than one cut, rounded down, below the smallest judged day. While
-    every judged rate is within its limit, it's no less than what was last both sent and allowed.
+  - An allowance is never more than one cut, rounded down, below the smallest judged day.
+  - Only a cut takes an allowance below the level reached, and there's none while every judged rate is
+    within its limit.
   - A provider that used its allowance does rise if every judged rate is within its limit, its
     complaints leave room for the share that comes late, and no older day that's over has just had more.
-- Rise means more than was last allowed, and Fall less than was last both sent and allowed, unless
-  the list has shrunk to that. Moved, or a reason that says all is well, is never given when the table
-  calls for a hold or a cut.
+- Rise means more than was last allowed, and Fall less than the level reached, unless the list has
+  shrunk to that. Moved, or a reason that says all is well, is never given when the table calls for a
+  hold or a cut.
 - If the plan doesn't yet allow every whole list, the completion date is the forecast's first day
   that does.
 

@@ -86,7 +86,7 @@ view Effect(provider: Provider, entry: Entry, count: Volume?) {
       next = after.allowance(state.warmup.policy)
       <p>"These make it {sample_of(changed, :complaints).rate()}%."</p>
       <p>
-        <VerdictBadge verdict={after.verdict(next)}/>
+        <VerdictBadge verdict={after.verdict(next, state.warmup.policy)}/>
         if next.volume == was.volume {
           " The allowance stays at {next.volume.with_commas()}."
         } else {

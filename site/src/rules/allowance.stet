@@ -64,7 +64,8 @@ pub fn decide(
   last = judged.last()
     else return Allowance { volume: min(first_volume, daily_total), reason: :first_day }
 
-  steady = min(last.level(), daily_total)
+  level = history.level_reached(policy.judged_days)
+  steady = min(level, daily_total)
   if deepest_cut(judged, policy) is some(cut) {
     return Allowance { volume: min(steady, cut.volume), reason: cut.reason }
   }
@@ -90,7 +91,7 @@ pub fn decide(
   prove every entry in judged { not decision_table.is_heading_over(entry, last.date, policy) }
   prove not decision_table.calls_for_a_hold(history, last.date, policy)
   prove is_all_well(history, policy)
-  rise(judged, last.allowed, daily_total, policy)
+  rise(judged, level, last.allowed, daily_total, policy)
 }
 
 fn latest_finding(judged: [Entry], wanted: Standing, latest: Date, policy: Policy) -> Finding? {
@@ -232,25 +233,29 @@ fn cut_from(entry: Entry, policy: Policy) -> Volume {
   max(1, entry.level() * (100 - policy.cut_percent) / 100)
 }
 
-// A rise builds on what was both allowed and really sent.
-fn rise(judged: [Entry], last_allowed: Volume, daily_total: Volume, policy: Policy) -> Allowance {
-  claim result.volume == min(risen(judged, last_allowed, policy), daily_total)
+// A rise builds on the level reached, which was both allowed and really sent.
+fn rise(
+  judged: [Entry],
+  level: Volume,
+  last_allowed: Volume,
+  daily_total: Volume,
+  policy: Policy,
+) -> Allowance {
+  claim result.volume == min(risen(judged, level, policy), daily_total)
   claim result.reason.says_all_is_well()
   claim (result.reason is :whole_list) == (result.volume == daily_total)
 
-  most_used = judged.map(entry => entry.level()).max() else panic("a day has been judged")
   sent = judged.sum(entry => Int(entry.figures.sent))
   needed = rates.smallest_fair_sample(policy)
 
   percent = if sent < needed { policy.rise_percent / 2 } else { policy.rise_percent }
-  base = min(most_used, last_allowed)
-  volume = base + (base * percent).ceil_div(100)
+  volume = level + (level * percent).ceil_div(100)
   if volume >= daily_total {
     return Allowance { volume: daily_total, reason: :whole_list }
   }
 
   reason: Reason = if volume <= last_allowed {
-    :unused(most_used)
+    :unused(level)
   } else if sent < needed {
     :small_sample(sent, needed)
   } else {

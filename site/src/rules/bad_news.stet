@@ -4,8 +4,8 @@ import time { Date }
 import ./allowance { decide }
 import ./decision_table {
   are_clearly_over_together, calls_for_a_cut, calls_for_a_hold, count_of, cut_of, is_a_clear_day,
-  is_beyond_chance, is_day_to_cut_from, is_followed, is_over_together_at, judged_days, limit_of,
-  risen, up_to, volume_of,
+  is_beyond_chance, is_day_to_cut_from, is_followed, is_over_together_at, judged_days, level_of,
+  limit_of, risen, up_to, volume_of,
 }
 import ./entry { Entry, Signal, Volume }
 import ./history { History }
@@ -152,8 +152,11 @@ proof fn holds_stay(before: History, after: History, latest: Date, policy: Polic
 
 proof fn rises_match(before: [Entry], after: [Entry], last: Entry, policy: Policy) {
   require are_as_bad(before, after) and before.has(last)
-  claim risen(after, last.allowed, policy) == risen(before, last.allowed, policy)
-  claim risen(before, last.allowed, policy) >= volume_of(last)
+
+  spec level = level_of(before, last)
+  claim level_of(after, last) == level
+  claim risen(after, level, policy) == risen(before, level, policy)
+  claim risen(before, level, policy) >= level
 
   totals_grow(0, before, after, :complaints)
   prove after.map(day => volume_of(day)) == before.map(day => volume_of(day))

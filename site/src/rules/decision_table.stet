@@ -58,6 +58,11 @@ pub spec fn judged_days(history: History, policy: Policy) -> [Entry] {
 // A day's volume is what was both sent and allowed.
 pub spec fn volume_of(entry: Entry) -> Int { min(entry.figures.sent, entry.allowed) }
 
+// The level reached is the last allowance, or the largest volume of a judged day if that's less.
+pub spec fn level_of(judged: [Entry], last: Entry) -> Int {
+  min(last.allowed, judged.map(entry => volume_of(entry)).max() else 0)
+}
+
 pub spec fn cut_of(entry: Entry, policy: Policy) -> Int {
   max(1, volume_of(entry) * (100 - policy.cut_percent) / 100)
 }
@@ -139,10 +144,8 @@ pub spec fn step_percent(judged: [Entry], policy: Policy) -> Int {
   if is_small { policy.rise_percent / 2 } else { policy.rise_percent }
 }
 
-// A rise builds on the last allowance, or on the largest volume of a judged day if that's less.
-pub spec fn risen(judged: [Entry], last_allowed: Int, policy: Policy) -> Int {
-  base = min(last_allowed, judged.map(entry => volume_of(entry)).max() else 0)
-  (base * (100 + step_percent(judged, policy))).ceil_div(100)
+pub spec fn risen(judged: [Entry], level: Int, policy: Policy) -> Int {
+  (level * (100 + step_percent(judged, policy))).ceil_div(100)
 }
 
 // The first row that fits decides.
@@ -155,7 +158,7 @@ pub spec fn is_followed(
 ) -> Bool {
   last = history.entries.last() else return volume == min(first_volume, daily_total)
   judged = judged_days(history, policy)
-  held = min(volume_of(last), daily_total)
+  held = min(level_of(judged, last), daily_total)
   if calls_for_a_cut(judged, policy) {
     return any day in judged {
       is_deepest_cut(cut_of(day, policy), judged, policy)
@@ -164,7 +167,7 @@ pub spec fn is_followed(
   }
 
   if calls_for_a_hold(history, last.date, policy) { return volume == held }
-  volume == min(risen(judged, last.allowed, policy), daily_total)
+  volume == min(risen(judged, level_of(judged, last), policy), daily_total)
 }
 
 // Whether one of the table's last two rows fits.
@@ -174,10 +177,11 @@ pub spec fn is_all_well(history: History, policy: Policy) -> Bool {
     and not calls_for_a_hold(history, last.date, policy)
 }
 
-// The label compares the allowance with the last day. A provider has only moved if all is well.
+// Rise is measured from the last allowance, and Fall from the level reached. A provider has only
+// moved if all is well.
 pub spec fn label_for(history: History, daily_total: Int, policy: Policy, volume: Int) -> Verdict {
   last = history.entries.last() else return :start
   if volume > last.allowed { return :rise }
-  if volume < min(volume_of(last), daily_total) { return :fall }
+  if volume < min(level_of(judged_days(history, policy), last), daily_total) { return :fall }
   if volume == daily_total and is_all_well(history, policy) { :moved } else { :hold }
 }

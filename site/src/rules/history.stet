@@ -3,6 +3,7 @@ import json { Json }
 import time { Date }
 import ./bookkeeping
 import ./dates { day_after }
+import ./decision_table
 import ./entry { Entry, Figures, LateReport, TooManyComplaints, Volume }
 
 // A day on which nothing went to the provider has no entry, since it says nothing about trust.
@@ -23,6 +24,19 @@ pub fn History.on(self, date: Date) -> Entry? { @entries.first_where(entry => en
 
 // The last `days` sending days, oldest first.
 pub fn History.latest(self, days: Size) -> [Entry] { @entries[max(0, @entries.size - days)..] }
+
+// The last allowance, or the largest volume of the last `days` sending days if that's less. A hold
+// keeps this, a rise builds on it, and a cut is never above it.
+pub fn History.level_reached(self, days: Size) -> Volume {
+  require days >= 1 and not @entries.is_empty()
+  spec last = @entries[@entries.size - 1]
+  claim result == decision_table.level_of(@latest(days), last)
+  claim last.level() <= result <= last.allowed
+  claim any i, entry in @entries { i >= @entries.size - days and result <= entry.level() }
+
+  most_used = @latest(days).map(entry => entry.level()).max() else panic("a day has been judged")
+  min(most_used, @entries[@entries.size - 1].allowed)
+}
 
 // Logs a day, or corrects it. A day that's already there keeps the allowance that it had.
 pub fn History.record(edit self, date: Date, allowed: Volume, figures: Figures) {

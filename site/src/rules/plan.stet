@@ -79,7 +79,7 @@ pub fn plan_for(warmup: Warmup, date: Date) -> Plan {
 fn share_of(provider: Provider, total: Int, policy: Policy) -> Share {
   allowance = provider.allowance(policy)
   on_new = min(total, allowance.volume)
-  verdict = provider.verdict(allowance)
+  verdict = provider.verdict(allowance, policy)
   Share { provider: provider.name, allowance, verdict, total, on_new, on_old: total - on_new }
 }
 

@@ -20,13 +20,20 @@ pub spec fn exceeds(entry: Entry, policy: Policy, times: Int, excused: Int) -> B
     or (entry.figures.delayed - excused) * 10_000 > scale * policy.delay_limit.units
 }
 
-// If any rate of any judged day is over its limit, by however little, the volume is no more than
-// was last sent, and no more than was last allowed.
-pub spec fn never_rises_when_over(history: History, policy: Policy, volume: Int) -> Bool {
+// The volume is no more than was last allowed, and no more than was both sent and allowed on one of
+// the judged days.
+spec fn is_no_rise(history: History, policy: Policy, volume: Int) -> Bool {
   last = history.entries.last() else return true
+  volume <= last.allowed and any i, entry in history.entries {
+    is_judged(history, policy, i) and volume <= entry.figures.sent and volume <= entry.allowed
+  }
+}
+
+// The volume doesn't rise if any rate of any judged day is over its limit, by however little.
+pub spec fn never_rises_when_over(history: History, policy: Policy, volume: Int) -> Bool {
   every i, entry in history.entries {
     if is_judged(history, policy, i) and exceeds(entry, policy, 1, 0) {
-      volume <= last.figures.sent and volume <= last.allowed
+      is_no_rise(history, policy, volume)
     }
   }
 }
@@ -36,7 +43,7 @@ pub spec fn never_rises_when_over(history: History, policy: Policy, volume: Int)
 pub spec fn heeds_every_late_complaint(history: History, policy: Policy, volume: Int) -> Bool {
   last = history.entries.last() else return true
   every entry in history.entries {
-    if is_bad_news(entry, last, policy) { volume <= last.figures.sent and volume <= last.allowed }
+    if is_bad_news(entry, last, policy) { is_no_rise(history, policy, volume) }
   }
 }
 

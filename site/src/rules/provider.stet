@@ -31,10 +31,11 @@ pub fn Provider.before(self, date: Date) -> Provider {
   Provider { ..self, history: @history.before(date) }
 }
 
-// What an allowance amounts to, next to the last day that was logged.
-pub fn Provider.verdict(self, next: Allowance) -> Verdict {
+// What an allowance amounts to, next to the last allowance and the level reached.
+pub fn Provider.verdict(self, next: Allowance, policy: Policy) -> Verdict {
   last = @history.entries.last() else return :start
   if next.volume > last.allowed { return :rise }
   if next.reason is :whole_list { return :moved }
-  if next.volume < min(last.level(), @daily_total) { :fall } else { :hold }
+  level = @history.level_reached(policy.judged_days)
+  if next.volume < min(level, @daily_total) { :fall } else { :hold }
 }

@@ -32,7 +32,8 @@ pub view RulesPanel() {
       <dd>
         "A rate is over its limit by no more than chance could explain. Or complaints are heading "
         "over, given that {policy.late_percent}% of them come late. Or late complaints have just "
-        "put an older day over. Or the last allowance wasn't used."
+        "put an older day over. Or the last allowance wasn't used. A hold keeps the level reached, "
+        "however little was last sent."
       </dd>
       <dt><VerdictBadge verdict={:fall}/></dt>
       <dd>
