@@ -52,6 +52,7 @@ pub fn decide(
   claim promises.heeds_every_late_complaint(history, policy, result.volume)
   claim promises.never_leaps(history, policy, result.volume)
   claim promises.falls_when_far_over(history, policy, result.volume)
+  claim promises.falls_when_flooded(history, policy, result.volume)
   claim promises.never_falls_when_within(history, policy, daily_total, result.volume)
   claim promises.never_collapses(history, policy, daily_total, result.volume)
   claim promises.rises_when_within(history, policy, daily_total, result.volume)

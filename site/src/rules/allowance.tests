@@ -154,3 +154,27 @@ test "every kind of hold keeps the level reached, as far as the whole list" {
     expect next.volume == 10_000 and decide(history, 200, 8000, Policy {}).volume == 8000
   }
 }
+
+type Thousands = Int where 1 <= it <= 9
+type Days = List<Thousands> where 1 <= it.size <= 9
+
+test "a flood about a day of any age cuts once at most, and always if that day is old" (
+  days: Days,
+  pause: Bool,
+) {
+  for flooded in 1..=days.size {
+    var history = history_of(days.map(it => clean(it * 1000)))
+    history.add_late(january(flooded), LateReport { arrived: january(days.size + 1), count: 400 })
+
+    // The team then follows the plan, and every day is clean.
+    var volume: Volume = days[days.size - 1] * 1000, cuts = 0
+    if flooded <= days.size - 5 { expect after(history).volume == volume / 2 }
+    for day in 1..=7 {
+      if after(history).volume < volume { cuts += 1 }
+      volume = after(history).volume
+      history.record(january(days.size + day + if pause { 2 } else { 0 }), volume, clean(volume))
+    }
+
+    expect cuts <= 1
+  }
+}

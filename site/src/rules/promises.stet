@@ -75,6 +75,21 @@ pub spec fn falls_when_far_over(history: History, policy: Policy, volume: Int) -
   }
 }
 
+// Nor does a day's age excuse that many complaints, if they came after the last day was sent. The
+// cut is from the day's own volume while it's judged, and from the last allowance after that.
+pub spec fn falls_when_flooded(history: History, policy: Policy, volume: Int) -> Bool {
+  last = history.entries.last() else return true
+  every i, entry in history.entries {
+    from = if is_judged(history, policy, i) { entry.figures.sent } else { last.allowed }
+    every report in entry.late {
+      if report.arrived > last.date
+          and (report.count - 2) * 10_000 > 2 * entry.figures.sent * policy.complaint_limit.units {
+        volume == 1 or volume * 100 <= from * (100 - policy.cut_percent)
+      }
+    }
+  }
+}
+
 // What was both sent and allowed on any judged day can go again, however little was sent since, as
 // far as the last allowance and the whole list.
 pub spec fn keeps_what_was_earned(
@@ -146,6 +161,7 @@ pub spec fn keeps_all(history: History, policy: Policy, daily_total: Int, volume
     and heeds_every_late_complaint(history, policy, volume)
     and never_leaps(history, policy, volume)
     and falls_when_far_over(history, policy, volume)
+    and falls_when_flooded(history, policy, volume)
     and never_falls_when_within(history, policy, daily_total, volume)
     and never_collapses(history, policy, daily_total, volume)
     and rises_when_within(history, policy, daily_total, volume)
