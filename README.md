@@ -11,8 +11,6 @@ experimental, and it has only been tried in Chromium.
 
 The brief doesn't settle these. Each says what the page does today.
 
-- **Should late complaints about a day that's no longer judged bring a cut?** They only hold the volume
-  for a day or two, however many there are.
 - **Should changing a real warm-up's new address start it over?** It keeps the allowances, so that a
   typo can be mended. The form says that a different sender needs a new warm-up.
 - **Should a backup's allowances be checked?** They're taken on trust, since the limits that set them
@@ -54,6 +52,7 @@ first row that fits decides, except that of several cuts, the deepest is made.
 |-|-|
 | A day is clearly over a limit | Half of that day's volume, but at least one message. It's measured from the bad day, so it's paid once |
 | The days are clearly over when added up | Half of the lowest volume that shows it: the days no larger than that are clearly over by themselves |
+| A *flood*: the late complaints that came on one date about one day that's no longer judged are clearly over by themselves | Half of the allowance of the last day logged before they came, but at least one message. It lasts until a day after their arrival is logged |
 | A day is over, but it could be chance | Holds |
 | An older day is over on complaints, and more have just come | Holds until a day after their arrival is logged |
 | Complaints are heading over, given that 40% come late | Holds |
@@ -66,6 +65,10 @@ first row that fits decides, except that of several cuts, the deepest is made.
 - A late complaint is dated today, or on the provider's last logged day if that's later, as it can be
   after a backup from another time zone. One that a wrong clock dated after tomorrow gets that date
   too, once the clock is right.
+- Complaints are taken to come before the mail of their date, so a flood is cut from an earlier date's
+  allowance.
+- A flood is paid once. If its day was still judged on the date that it came, and that date's allowance
+  fell by that day's own cut, it only holds the volume once the day is no longer judged.
 - The share of complaints that's still to come shrinks each day, as in 40%, 16% and 6%.
 - 1,000 is the smallest sample in which one bad message is within the strictest limit.
 - The *level reached* is the last allowance, or the largest volume of a judged day if that's less. A
@@ -92,17 +95,23 @@ warm-up's first day takes the place of the latter.
   neither is negative. The total is the one set for that day, or else the usual one, and each
   provider's part is within one message of its usual proportion.
 - Each allowance is just what the table above gives, including the line between chance and a cut, the
-  complaints still to come and the size of a rise.
+  complaints still to come and the size of a rise. So a judged day that's clearly over always brings
+  the full cut from its own volume.
 - **Bad news never earns more mail.** With more complaints, bounces or delays on any of its days, late
-  or not, a provider's allowance is the same or less.
+  or not, a provider's allowance is the same or less. Moving a late complaint to another date can
+  break up a flood, so that doesn't count as more.
+- **One batch of late complaints cuts the volume once.** When a provider has used an allowance that
+  fell, the next is no lower, unless the judged days call for a cut or complaints have come since that
+  day.
 - Apart from the table, after the first day, and with the whole list as a ceiling throughout:
   - An allowance is at most one step, rounded up, above the last allowance and above something that
     was both sent and allowed on a judged day.
   - A judged day that's more than two messages past twice its limit always brings the full cut, or a
-    fall to one message.
+    fall to one message. So does one report of that many complaints about a day of any age, if it came
+    after the last day logged.
   - An allowance is never more than one cut, rounded down, below the smallest judged day.
   - Only a cut takes an allowance below the level reached, and there's none while every judged rate is
-    within its limit.
+    within its limit, unless one date's fresh complaints about an older day are over by themselves.
   - A provider that used its allowance does rise if every judged rate is within its limit, its
     complaints leave room for the share that comes late, and no older day that's over has just had more.
 - Rise means more than was last allowed, and Fall less than the level reached, unless the list has
@@ -151,9 +160,9 @@ refused if it has a day or a complaint later than tomorrow. The allowances in it
 ## The code
 
 In site/src, rules/ has the decisions, with no views or vars. Begin with allowance.stet. What's
-proved of it is in promises.stet, decision_table.stet and bad_news.stet, and what's proved of a change
-to the log is in bookkeeping.stet. Those restate the code on purpose, so don't merge them with it.
-state.stet saves the log, forms/ changes it and views/ shows it.
+proved of it is in promises.stet, decision_table.stet, bad_news.stet and cut_once.stet, and what's
+proved of a change to the log is in bookkeeping.stet. Those restate the code on purpose, so don't merge
+them with it. state.stet saves the log, forms/ changes it and views/ shows it.
 
 The page uses Stet's look, data_table, dialog, toasts, tabs, menus, tooltips, list_keys, icons, uploads
 and undo. It leaves two parts that might have fitted:

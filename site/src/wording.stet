@@ -3,6 +3,7 @@ import locale
 import time { Date }
 import ./rules/allowance { Finding, Reason }
 import ./rules/entry { Signal, max_messages }
+import ./rules/flood { Flood }
 import ./rules/plan { Plan }
 import ./rules/policy { Policy }
 import ./rules/provider { Verdict }
@@ -61,7 +62,21 @@ pub fn explain(reason: Reason, verdict: Verdict, policy: Policy) -> Text {
       "The last few days together had {tally(sample, finding.signal)}. That's clearly over "
         + "{limit(finding, policy)}.{cut(finding, verdict, policy)}"
     }
+    :flooded(flood) => explain_flood(flood, verdict, policy)
   }
+}
+
+fn explain_flood(flood: Flood, verdict: Verdict, policy: Policy) -> Text {
+  (batch, from) = (flood.batch, flood.from.with_commas())
+  effect = if verdict == :fall {
+    "drops to {100 - policy.cut_percent}% of {from}"
+  } else {
+    "has already been cut from {from}"
+  }
+
+  "{short_date(flood.entry.date)} has just had {batch.count.with_commas()} late complaints in "
+    + "{batch.sent.with_commas()} ({batch.rate()}%). That's an old day, but those alone are clearly "
+    + "over the {policy.complaint_limit}% limit. The volume {effect}."
 }
 
 pub table standing_text(standing: Standing) -> Str {

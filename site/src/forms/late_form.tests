@@ -31,13 +31,13 @@ test "a late complaint that leaves its day within the limit changes nothing" {
   expect tab.texts(css(".effect p"))[2] == "Rise The allowance stays at 6,750."
 }
 
-test "late complaints about an old day hold the volume" {
+test "a few late complaints about an old day hold the volume" {
   tab = open_with(warmup_of([until_yesterday("Gmail", 9000, [Figures { sent: 1000 }; 7])]))
-  fill_late(tab, "Gmail", "Mon, Feb 22", "9")
+  fill_late(tab, "Gmail", "Mon, Feb 22", "4")
   tab.click("Add complaints")
   expect allowances(tab) == ["1,000"]
   expect reasons(tab) == [
-    "Feb 22 had 9 complaints in 1,000 (0.90%), counting 9 that came late. That's an old day, but it's over the 0.10% limit and the news is fresh. It can rise again on Mar 3.",
+    "Feb 22 had 4 complaints in 1,000 (0.40%), counting 4 that came late. That's an old day, but it's over the 0.10% limit and the news is fresh. It can rise again on Mar 3.",
   ]
 }
 
@@ -45,10 +45,12 @@ test "late complaints are news even if a teammate who's a day ahead has logged t
   var gmail = until_yesterday("Gmail", 9000, [Figures { sent: 1000 }; 7])
   gmail.history.record(shifted(february(28), 2), 1000, Figures { sent: 1000 })
   tab = open_with(warmup_of([gmail]))
-  fill_late(tab, "Gmail", "Mon, Feb 22", "9")
-  expect tab.texts(css(".effect p"))[2] == "Hold The allowance goes from 1,500 to 1,000."
+  (count, decision, allowance) = each(("4", "Hold", "1,000"), ("9", "Fall", "500"))
+  fill_late(tab, "Gmail", "Mon, Feb 22", count)
+  expect tab.texts(css(".effect p"))[2]
+    == "{decision} The allowance goes from 1,500 to {allowance}."
   tab.click("Add complaints")
-  expect allowances(tab) == ["1,000"]
+  expect allowances(tab) == [allowance]
 }
 
 test "late complaints need a day on which that provider had mail, and a count that fits" {
@@ -80,20 +82,21 @@ test "complaints that two tabs add at once are all counted" {
 }
 
 test "complaints that were entered while the clock was a year ahead don't hold the volume until then" {
+  (count, finish, held, risen) = each((4, "Thu, Mar 4", 1000, 1500), (9, "Sat, Mar 6", 500, 750))
   var gmail = until_yesterday("Gmail", 2000, [Figures { sent: 1000 }; 7])
-  gmail.history.add_late(february(22), LateReport { arrived: shifted(february(28), 365), count: 9 })
+  gmail.history.add_late(february(22), LateReport { arrived: shifted(february(28), 365), count })
   tab = open_with(warmup_of([gmail]))
-  expect tab.texts(css(".finish")) == ["Thu, Mar 4"]
+  expect tab.texts(css(".finish")) == [finish]
 
   for _ in 0..2 {
-    expect allowances(tab) == ["1,000"]
+    expect allowances(tab) == [held.with_commas()]
     tab.click("Log a day")
-    fill_line(tab, "Gmail", "1000 0 0 0")
+    fill_line(tab, "Gmail", "{held} 0 0 0")
     tab.click("Save day")
     wait(24h + 1m)
   }
 
-  expect allowances(tab) == ["1,500"]
+  expect allowances(tab) == [risen.with_commas()]
 }
 
 type Ahead = Int where 2 <= it <= 800

@@ -2,10 +2,12 @@
 // history and no other, so one provider's good days can't excuse another's bad ones.
 import time { Date }
 import ./decision_table {
-  are_clearly_over_together, calls_for_a_cut, count_of, cut_of, is_a_clear_day, is_all_well,
-  is_deepest_cut, is_over_together_at, risen, up_to, volume_of, within_together,
+  are_clearly_over_together, calls_for_a_cut, count_of, cut_of, has_a_flood, heeds_every_cut,
+  is_a_clear_day, is_a_cut, is_all_well, is_deepest_cut, is_over_together_at, risen, up_to,
+  volume_of, within_together,
 }
-import ./entry { Entry, Signal, Volume }
+import ./entry { Entry, Signal, Volume, max_messages }
+import ./flood { Flood, worst_flood }
 import ./history { History }
 import ./policy { Policy }
 import ./promises
@@ -28,6 +30,7 @@ pub type Reason =
   | clearly_over(Finding)
   // The judged days are clearly over when they're added up.
   | over_together(Finding, Sample)
+  | flooded(Flood)
 
 // The page words these as "Every rate is within its limit", or the like.
 pub spec fn Reason.says_all_is_well(self) -> Bool {
@@ -59,7 +62,7 @@ pub fn decide(
 
   // Only a cut takes away what was earned, and then it takes no more than its own share.
   claim promises.keeps_what_was_earned(history, policy, daily_total, result.volume)
-    or is_deepest_cut(result.volume, decision_table.judged_days(history, policy), policy)
+    or is_a_cut(result.volume, history, policy)
 
   judged = history.latest(policy.judged_days)
   last = judged.last()
@@ -67,7 +70,8 @@ pub fn decide(
 
   level = history.level_reached(policy.judged_days)
   steady = min(level, daily_total)
-  if deepest_cut(judged, policy) is some(cut) {
+  prove promises.keeps_what_was_earned(history, policy, daily_total, steady)
+  if deepest_cut_of_all(history, policy) is some(cut) {
     return Allowance { volume: min(steady, cut.volume), reason: cut.reason }
   }
 
@@ -113,6 +117,52 @@ fn latest_finding(judged: [Entry], wanted: Standing, latest: Date, policy: Polic
 fn has_bad_news(entry: Entry, latest: Date, policy: Policy) -> Bool {
   entry.late.any(report => report.arrived >= latest)
     and sample_of(entry, :complaints).is_over(policy.complaint_limit)
+}
+
+// The cut that the judged days call for, or a flood's if that's deeper.
+fn deepest_cut_of_all(history: History, policy: Policy) -> Allowance? {
+  require not history.entries.is_empty()
+  spec judged = decision_table.judged_days(history, policy)
+  spec last = history.entries[history.entries.size - 1]
+  claim (result is not none) == (calls_for_a_cut(judged, policy) or has_a_flood(history, policy))
+  claim if result is some(cut) {
+    not cut.reason.says_all_is_well()
+      and is_a_cut(cut.volume, history, policy)
+      and heeds_every_cut(cut.volume, history, policy)
+  }
+
+  claim if result is some(cut) { promises.never_collapses(history, policy, 0, cut.volume) }
+  claim promises.falls_when_flooded(history, policy, result?.volume else max_messages)
+  claim if result is not none {
+    (any entry in judged { promises.exceeds(entry, policy, 1, 0) })
+      or any i, entry in history.entries {
+        i < history.entries.size - policy.judged_days
+          and promises.is_bad_news(entry, last, policy)
+          and promises.is_flooded(entry, last, policy)
+      }
+  }
+
+  claim every entry in judged {
+    if promises.exceeds(entry, policy, 2, 2) {
+      result is some(cut) and cut.volume <= cut_from(entry, policy)
+    }
+  }
+
+  proof flood.facts_about_floods(history, last, policy)
+  var deepest = deepest_cut(history.latest(policy.judged_days), policy)
+  if worst_flood(history, policy) is some(worst) {
+    volume = policy.cut_from(worst.from)
+    spec eve = history.entries[history.entries.size - 2]
+    prove worst.from == last.allowed or worst.from == eve.allowed
+    prove (volume + 1) * 100 > min(last.level(), eve.level()) * (100 - policy.cut_percent)
+    prove promises.never_collapses(history, policy, 0, volume)
+    if not (deepest is some(cut) and cut.volume <= volume) {
+      deepest = Allowance { volume, reason: :flooded(worst) }
+    }
+  }
+
+  proof flood.cuts_answer_floods(history, policy, deepest?.volume else max_messages)
+  deepest
 }
 
 // A cut is measured from the bad day, and not from the latest one. So a bad day is only paid for
@@ -227,11 +277,10 @@ fn clear_breach(entry: Entry, policy: Policy) -> Finding? {
   Finding { entry, signal }
 }
 
-// At least one message goes, or there would be no way to earn trust back.
 fn cut_from(entry: Entry, policy: Policy) -> Volume {
   claim result == cut_of(entry, policy)
 
-  max(1, entry.level() * (100 - policy.cut_percent) / 100)
+  policy.cut_from(entry.level())
 }
 
 // A rise builds on the level reached, which was both allowed and really sent.

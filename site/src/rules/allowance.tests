@@ -75,16 +75,23 @@ test "late complaints take back the rises that were built on their day" {
   expect after(history).volume == 1000
 }
 
-test "late complaints about a day that's no longer judged hold the volume until a later day is logged" {
+test "late complaints about a day that's no longer judged hold or cut until a later day is logged" {
+  (count, volume) = each((3, 1000), (40, 500))
   var history = history_of([clean(1000); 6])
   history.add_late(january(1), LateReport { arrived: january(7), count: 1 })
   expect after(history).volume == 1500
-  history.add_late(january(1), LateReport { arrived: january(7), count: 40 })
-  expect after(history).volume == 1000 and after(history).reason is :old_day_over(_)
-  history.record(january(7), 1000, clean(1000))
-  expect after(history).volume == 1000
-  history.record(january(8), 1000, clean(1000))
-  expect after(history).volume == 1500
+  history.add_late(january(1), LateReport { arrived: january(7), count })
+  expect after(history).volume == volume
+  expect if count == 3 {
+    after(history).reason is :old_day_over(_)
+  } else {
+    after(history).reason is :flooded(_)
+  }
+
+  history.record(january(7), volume, clean(volume))
+  expect after(history).volume == volume
+  history.record(january(8), volume, clean(volume))
+  expect after(history).volume == volume * 3 / 2
 }
 
 test "sending too much earns nothing, and sending too little earns only what was shown" {
@@ -176,5 +183,55 @@ test "a flood about a day of any age cuts once at most, and always if that day i
     }
 
     expect cuts <= 1
+  }
+}
+
+fn flood(edit history: History, sent_on: Int, arrived: Int) {
+  history.add_late(january(sent_on), LateReport { arrived: january(arrived), count: 400 })
+}
+
+test "a flood that cut while its day was judged doesn't cut again when that day is old" {
+  var history = history_of([clean(4000), clean(3000), clean(3000), clean(3000), clean(3000)])
+  flood(edit history, 1, 6)
+  expect after(history).volume == 2000
+  history.record(january(6), 2000, clean(2000))
+  expect after(history).volume == 2000 and after(history).reason is :old_day_over(_)
+}
+
+test "a flood that's entered after that date's mail is logged still cuts" {
+  for allowed in [3000, 4500] {
+    var history = history_of([clean(8000), clean(3000), clean(3000), clean(3000), clean(3000)])
+    history.record(january(6), allowed, clean(allowed))
+    flood(edit history, 1, 6)
+    expect after(history).volume == 1500
+  }
+}
+
+test "floods on one date share a cut, and one on the next date brings another" {
+  var history = history_of([clean(8000); 7])
+  flood(edit history, 1, 8)
+  flood(edit history, 2, 8)
+  expect after(history).volume == 4000
+  history.record(january(8), 4000, clean(4000))
+  flood(edit history, 2, 9)
+  expect after(history).volume == 2000
+}
+
+test "a flood's cut is from the allowance, from one message up to the level reached" {
+  for (allowed, volume) in [(1, 1), (1500, 750), (9000, 1000)] {
+    var history = history_of([clean(1000); 5])
+    history.record(january(6), allowed, clean(20))
+    flood(edit history, 1, 7)
+    expect after(history).volume == volume
+  }
+}
+
+test "of a flood's cut and a judged day's, the deeper is made" {
+  for (bad_day, volume) in [(2000, 1000), (8000, 3000)] {
+    var history = history_of([clean(8000); 5])
+    history.record(january(2), 8000, Figures { sent: bad_day, bounced: 900 })
+    history.record(january(6), 6000, clean(6000))
+    flood(edit history, 1, 7)
+    expect after(history).volume == volume
   }
 }

@@ -3,15 +3,17 @@
 import time { Date }
 import ./allowance { decide }
 import ./decision_table {
-  are_clearly_over_together, calls_for_a_cut, calls_for_a_hold, count_of, cut_of, is_a_clear_day,
-  is_beyond_chance, is_day_to_cut_from, is_followed, is_over_together_at, judged_days, level_of,
-  limit_of, risen, up_to, volume_of,
+  allowed_before, are_clearly_over_together, calls_for_a_cut, calls_for_a_hold, came_on, count_of,
+  cut_of, has_a_flood, heeds_every_cut, is_a_clear_day, is_beyond_chance, is_day_to_cut_from,
+  is_flood, is_followed, is_over_together_at, judged_days, level_of, limit_of, risen, up_to,
+  volume_of,
 }
-import ./entry { Entry, Signal, Volume }
+import ./entry { Entry, LateReport, Signal, Volume }
 import ./history { History }
 import ./policy { Policy }
 
-// It's the same day's mail, with as much trouble of every kind, or more.
+// It's the same day's mail, with as much trouble of every kind, or more. No late complaint has
+// moved to another date.
 spec fn is_as_bad(before: Entry, after: Entry) -> Bool {
   after.date == before.date
     and after.allowed == before.allowed
@@ -20,7 +22,9 @@ spec fn is_as_bad(before: Entry, after: Entry) -> Bool {
     and after.figures.bounced >= before.figures.bounced
     and after.figures.complaints >= before.figures.complaints
     and after.late.sum(it => it.count) >= before.late.sum(it => it.count)
-    and every report in before.late { after.late.has(report) }
+    and every report in before.late {
+      after.late.has(report) and came_on(after, report.arrived) >= came_on(before, report.arrived)
+    }
 }
 
 spec fn are_as_bad(before: [Entry], after: [Entry]) -> Bool {
@@ -63,6 +67,7 @@ proof fn table_gives_no_more(
   (judged, worse) = (judged_days(before, policy), judged_days(after, policy))
   prove is_as_bad(last, after.entries[after.entries.size - 1])
   cuts_stay(judged, worse, policy)
+  floods_stay(before, after, policy)
   holds_stay(before, after, last.date, policy)
   rises_match(judged, worse, last, policy)
 }
@@ -143,6 +148,58 @@ proof fn totals_grow(volume: Int, before: [Entry], after: [Entry], signal: Signa
   if before.size > 0 {
     totals_grow(volume, before[..before.size - 1], after[..after.size - 1], signal)
   }
+}
+
+proof fn floods_stay(before: History, after: History, policy: Policy) {
+  require are_as_bad(before.entries, after.entries)
+  claim if has_a_flood(before, policy) { has_a_flood(after, policy) }
+  claim every volume: Int {
+    if heeds_every_cut(volume, after, policy) { heeds_every_cut(volume, before, policy) }
+  }
+
+  cuts_stay(judged_days(before, policy), judged_days(after, policy), policy)
+  prove every i, entry in before.entries {
+    every report in entry.late {
+      if is_flood(before, i, report.arrived, policy) {
+        after.entries[i].late.has(report)
+          and is_flood(after, i, report.arrived, policy)
+          and allowed_before(after, report.arrived) == allowed_before(before, report.arrived)
+      }
+    }
+  } by {
+    flood_stays(before, after, i, report, policy)
+  }
+}
+
+proof fn flood_stays(
+  before: History,
+  after: History,
+  index: Int,
+  report: LateReport,
+  policy: Policy,
+) {
+  require are_as_bad(before.entries, after.entries)
+  require 0 <= index < before.entries.size and before.entries[index].late.has(report)
+  claim allowed_before(after, report.arrived) == allowed_before(before, report.arrived)
+  claim if is_flood(before, index, report.arrived, policy) {
+    is_flood(after, index, report.arrived, policy)
+  }
+
+  (was, now) = (before.entries[index], after.entries[index])
+  prove is_as_bad(was, now)
+  prove allowed_before(after, report.arrived) == allowed_before(before, report.arrived)
+  prove cut_of(now, policy) == cut_of(was, policy)
+  stays_beyond_chance(
+    came_on(was, report.arrived),
+    came_on(now, report.arrived),
+    was.figures.sent,
+    limit_of(policy, :complaints),
+  )
+}
+
+pub proof fn stays_beyond_chance(count: Int, more: Int, sent: Int, limit: Int) {
+  require more >= count
+  claim if is_beyond_chance(count, sent, limit) { is_beyond_chance(more, sent, limit) }
 }
 
 proof fn holds_stay(before: History, after: History, latest: Date, policy: Policy) {

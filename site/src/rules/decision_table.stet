@@ -63,9 +63,11 @@ pub spec fn level_of(judged: [Entry], last: Entry) -> Int {
   min(last.allowed, judged.map(entry => volume_of(entry)).max() else 0)
 }
 
-pub spec fn cut_of(entry: Entry, policy: Policy) -> Int {
-  max(1, volume_of(entry) * (100 - policy.cut_percent) / 100)
+pub spec fn after_a_cut(volume: Int, policy: Policy) -> Int {
+  max(1, volume * (100 - policy.cut_percent) / 100)
 }
+
+pub spec fn cut_of(entry: Entry, policy: Policy) -> Int { after_a_cut(volume_of(entry), policy) }
 
 pub spec fn is_a_clear_day(entry: Entry, policy: Policy) -> Bool {
   any signal: Signal { is_clearly_over(entry, signal, policy) }
@@ -114,13 +116,80 @@ pub spec fn is_day_to_cut_from(day: Entry, judged: [Entry], policy: Policy) -> B
     or any signal: Signal { is_over_together_at(volume_of(day), judged, signal, policy) }
 }
 
-// Of all the cuts that are asked for, this is the deepest.
+// Of all the cuts that they ask for, this is the deepest.
 pub spec fn is_deepest_cut(volume: Int, judged: [Entry], policy: Policy) -> Bool {
   (any day in judged {
     is_day_to_cut_from(day, judged, policy) and volume == cut_of(day, policy)
   })
     and every day in judged {
       if is_day_to_cut_from(day, judged, policy) { volume <= cut_of(day, policy) }
+    }
+}
+
+// The late complaints about this day that came on that date.
+pub spec fn came_on(entry: Entry, date: Date) -> Int {
+  entry.late.filter(report => report.arrived == date).sum(report => report.count)
+}
+
+pub spec fn allowed_before(history: History, date: Date) -> Int {
+  history.entries.last_where(day => day.date < date)?.allowed else 0
+}
+
+// Whether a day was still judged on that date, whose allowance then fell by that day's cut or more.
+spec fn has_had_its_cut(history: History, index: Int, date: Date, policy: Policy) -> Bool {
+  require 0 <= index < history.entries.size
+
+  any i, day in history.entries {
+    day.date == date
+      and index >= i - policy.judged_days
+      and day.allowed < allowed_before(history, date)
+      and day.allowed <= cut_of(history.entries[index], policy)
+  }
+}
+
+// Whether the table's third row fits the complaints about one day that came on one date.
+pub spec fn is_flood(history: History, index: Int, arrived: Date, policy: Policy) -> Bool {
+  if not (0 <= index < history.entries.size - policy.judged_days) { return false }
+  entry = history.entries[index]
+  (every day in history.entries { day.date <= arrived })
+    and is_beyond_chance(came_on(entry, arrived), entry.figures.sent, limit_of(policy, :complaints))
+    and not has_had_its_cut(history, index, arrived, policy)
+}
+
+pub spec fn has_a_flood(history: History, policy: Policy) -> Bool {
+  opaque
+
+  any i, entry in history.entries {
+    any report in entry.late { is_flood(history, i, report.arrived, policy) }
+  }
+}
+
+// Whether one of the first three rows asks for just this volume.
+pub spec fn is_a_cut(volume: Int, history: History, policy: Policy) -> Bool {
+  opaque
+
+  is_deepest_cut(volume, judged_days(history, policy), policy) or any i, entry in history.entries {
+    any report in entry.late {
+      is_flood(history, i, report.arrived, policy)
+        and volume == after_a_cut(allowed_before(history, report.arrived), policy)
+    }
+  }
+}
+
+// Whether none of them asks for less.
+pub spec fn heeds_every_cut(volume: Int, history: History, policy: Policy) -> Bool {
+  opaque
+
+  judged = judged_days(history, policy)
+  (every day in judged {
+    if is_day_to_cut_from(day, judged, policy) { volume <= cut_of(day, policy) }
+  })
+    and every i, entry in history.entries {
+      every report in entry.late {
+        if is_flood(history, i, report.arrived, policy) {
+          volume <= after_a_cut(allowed_before(history, report.arrived), policy)
+        }
+      }
     }
 }
 
@@ -159,11 +228,10 @@ pub spec fn is_followed(
   last = history.entries.last() else return volume == min(first_volume, daily_total)
   judged = judged_days(history, policy)
   held = min(level_of(judged, last), daily_total)
-  if calls_for_a_cut(judged, policy) {
-    return any day in judged {
-      is_deepest_cut(cut_of(day, policy), judged, policy)
-        and volume == min(held, cut_of(day, policy))
-    }
+  if calls_for_a_cut(judged, policy) or has_a_flood(history, policy) {
+    return volume <= held
+      and heeds_every_cut(volume, history, policy)
+      and (volume == held or is_a_cut(volume, history, policy))
   }
 
   if calls_for_a_hold(history, last.date, policy) { return volume == held }
@@ -174,6 +242,7 @@ pub spec fn is_followed(
 pub spec fn is_all_well(history: History, policy: Policy) -> Bool {
   last = history.entries.last() else return false
   not calls_for_a_cut(judged_days(history, policy), policy)
+    and not has_a_flood(history, policy)
     and not calls_for_a_hold(history, last.date, policy)
 }
 

@@ -1,6 +1,6 @@
 // The team's limits, and how boldly it wants to move.
 import json { Json }
-import ./entry { Signal }
+import ./entry { Signal, Volume }
 
 pub type Percent = Decimal(2)
 pub type Limit = Percent where 0.01 <= it <= 100
@@ -29,4 +29,9 @@ pub fn Policy.limit(self, signal: Signal) -> Limit {
     :bounced => @bounce_limit
     :delayed => @delay_limit
   }
+}
+
+// At least one message goes, or there would be no way to earn trust back.
+pub fn Policy.cut_from(self, volume: Volume) -> Volume {
+  max(1, volume * (100 - @cut_percent) / 100)
 }

@@ -47,7 +47,7 @@ pub spec fn heeds_every_late_complaint(history: History, policy: Policy, volume:
   }
 }
 
-spec fn is_bad_news(entry: Entry, last: Entry, policy: Policy) -> Bool {
+pub spec fn is_bad_news(entry: Entry, last: Entry, policy: Policy) -> Bool {
   (any report in entry.late { report.arrived >= last.date })
     and all_complaints(entry) * 10_000 > entry.figures.sent * policy.complaint_limit.units
 }
@@ -106,15 +106,31 @@ pub spec fn keeps_what_was_earned(
   }
 }
 
-// While every judged rate is within its limit, none of that is taken away.
+// Whether the complaints that have just come on one date are over a day's limit by themselves, with
+// one to spare.
+pub spec fn is_flooded(entry: Entry, last: Entry, policy: Policy) -> Bool {
+  any report in entry.late {
+    batch = entry.late.filter(it => it.arrived == report.arrived).sum(it => it.count)
+    report.arrived >= last.date
+      and (batch - 1) * 10_000 > entry.figures.sent * policy.complaint_limit.units
+  }
+}
+
+// While every judged rate is within its limit, and no older day is flooded, none of that is taken
+// away.
 pub spec fn never_falls_when_within(
   history: History,
   policy: Policy,
   daily_total: Int,
   volume: Int,
 ) -> Bool {
+  last = history.entries.last() else return true
   (any i, entry in history.entries {
-    is_judged(history, policy, i) and exceeds(entry, policy, 1, 0)
+    if is_judged(history, policy, i) {
+      exceeds(entry, policy, 1, 0)
+    } else {
+      is_flooded(entry, last, policy)
+    }
   }) or keeps_what_was_earned(history, policy, daily_total, volume)
 }
 

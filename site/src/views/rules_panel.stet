@@ -38,7 +38,9 @@ pub view RulesPanel() {
       <dt><VerdictBadge verdict={:fall}/></dt>
       <dd>
         "A rate is clearly over its limit, on one day or on those days together. The volume drops "
-        "to {100 - policy.cut_percent}% of the bad day's, and holds until that day is no longer judged."
+        "to {100 - policy.cut_percent}% of the bad day's, and holds until that day is no longer judged. "
+        "Or the late complaints that came on one date about an older day are clearly over by "
+        "themselves. The volume then drops once, to {100 - policy.cut_percent}% of the last allowance before they came."
       </dd>
     </dl>
   </section>
