@@ -1,0 +1,64 @@
+// A day that was logged while the clock was ahead stays in the log, and the page says so.
+import test_tabs { BrowserTab, css, open_tab }
+import time { Date }
+import ./backup
+import ./page_helpers { decisions, february, open_with, saved_text, split, until_yesterday }
+import ./rules/dates { shifted }
+import ./rules/entry { Figures }
+import ./rules/helpers { warmup_of }
+import ./rules/warmup { Warmup }
+
+with test_tabs
+
+// February 27 and 28, and a day for each of `ahead`, which counts from today.
+fn log_with(ahead: [Int]) -> Warmup {
+  var gmail = until_yesterday("Gmail", 100_000, [Figures { sent: 4000 }, Figures { sent: 6000 }])
+  for days in ahead {
+    gmail.history.record(from_today(days), 9000, Figures { sent: 9000 })
+  }
+
+  warmup_of([gmail])
+}
+
+fn from_today(days: Int) -> Date { shifted(february(28), 1 + days) }
+
+fn notices(tab: BrowserTab) -> List<Text> { tab.texts(css(".notice")) }
+
+fn restore(tab: BrowserTab, warmup: Warmup) {
+  tab.click("Settings")
+  tab.add_file("backup.json", "application/json", backup.write(warmup).bytes)
+  tab.type(css("input[type=file]"), "backup.json")
+}
+
+test "a day from a clock that was ahead has a notice, until it's deleted" {
+  tab = open_with(log_with([364]))
+  expect notices(tab) == [
+    "The log has 1 day in the future, February 28, 2028. Check this device's clock. If it's right, delete that day in Log.",
+  ]
+
+  expect tab.texts(css(".summary h2"))[0] == "Send in 365 days Tue, Feb 29"
+  expect split(tab)[0] == "13,500"
+
+  tab.click("Log")
+  expect tab.texts(css(".log tbody tr > :first-child"))
+    == ["Mon, Feb 28, 2028", "Sun, Feb 28", "Sat, Feb 27"]
+  tab.click(css(".log tbody tr:first-child button[aria-label^=Change]"))
+  tab.click("Delete this day for every provider")
+  tab.click("Allowances")
+  expect notices(tab) == [] and decisions(tab) == ["Rise"] and split(tab)[0] == "9,000"
+  expect tab.texts(css(".summary h2"))[0] == "Send today Mon, Mar 1"
+}
+
+test "a backup with such a day is refused with its date, and nothing changes" {
+  tab = open_with(log_with([]))
+  restore(tab, log_with([364]))
+  expect tab.texts(css(".alert.danger")) == [
+    "That backup has a day in the future, February 28, 2028, so nothing has changed. Check this device's clock. If it's right, delete that day in the log that the backup came from, and save another.",
+  ]
+
+  expect tab.stored(:unsent, "warm-up") == saved_text(log_with([]))
+}
+
+test "tomorrow has no notice, since a teammate's time zone may be there already" {
+  expect notices(open_with(log_with([1]))) == []
+}
