@@ -5,7 +5,7 @@ import ./backup
 import ./page_helpers { decisions, february, open_with, saved_text, split, until_yesterday }
 import ./rules/dates { shifted }
 import ./rules/entry { Figures }
-import ./rules/helpers { warmup_of }
+import ./rules/helpers { provider_of, warmup_of }
 import ./rules/warmup { Warmup }
 
 with test_tabs
@@ -61,4 +61,37 @@ test "a backup with such a day is refused with its date, and nothing changes" {
 
 test "tomorrow has no notice, since a teammate's time zone may be there already" {
   expect notices(open_with(log_with([1]))) == []
+}
+
+// Each provider has those of these days whose bits are set.
+const days_tried: List<(Int, Text)> = [
+  (1, "March 2, 2027"), (2, "March 3, 2027"), (40, "April 10, 2027"), (700, "January 29, 2029"),
+]
+
+test "whichever days are ahead, the notice and the refusal give the first, and none is moved" {
+  (gmail, yahoo) = (each(0..16), each(0, 5, 10))
+  var warmup = warmup_of([provider_of("Gmail", 9000), provider_of("Yahoo", 9000)])
+  var future = List<Text>()
+  for bit, (days, date) in days_tried {
+    for i, bits in [gmail, yahoo] {
+      if (bits >> bit) % 2 == 0 { continue }
+      warmup.providers[i].history.record(from_today(days), 1000, Figures { sent: 1000 })
+      if days > 1 and not future.has(date) { future.push(date) }
+    }
+  }
+
+  tab = open_with(warmup)
+  told = notices(tab).filter(it => it.contains("in the future"))
+  expect tab.stored(:unsent, "warm-up") == saved_text(warmup)
+
+  other = open_tab("/", browser: "teammate")
+  restore(other, warmup)
+  refusals = other.texts(css(".alert.danger"))
+  if future.first() is some(date) {
+    expect told.size == 1 and told[0].contains("has {future.size} day") and told[0].contains(date)
+    expect refusals.size == 1 and refusals[0].contains("in the future, {date}")
+    expect other.stored(:unsent, "warm-up") is none
+  } else {
+    expect told == [] and refusals == [] and other.stored(:unsent, "warm-up") == saved_text(warmup)
+  }
 }
