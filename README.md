@@ -18,8 +18,6 @@ The brief doesn't settle these. Each says what the page does today.
   above what was sent.
 - **Should a day's allowance be fixed when its plan is shown?** It's worked out when the day is logged.
   So complaints entered that afternoon, or new limits, can make it differ from that morning's plan.
-- **What of a day that was logged while the clock was ahead?** It stays until it's deleted. Meanwhile
-  the plan is for the day after it, and a backup of that log is refused.
 
 ## Using it
 
@@ -76,6 +74,9 @@ first row that fits decides, except that of several cuts, the deepest is made.
   while a larger day is still judged. The whole list is a ceiling on all three.
 - "Tomorrow" is the day after the last one logged, and is never in the past. So if you log yesterday
   this morning, the plan is for today.
+- A day that's later than tomorrow was logged while the clock was ahead. It's never moved or deleted
+  unasked, and the plan is for the day after it. A notice gives the earliest such day and how many
+  there are, and Log shows their years. A backup that has one is refused, with its date.
 - The completion date is the first on which every whole list is allowed. It assumes that mail goes
   every day and that every day from here is clean, so it's a best case.
 
@@ -137,6 +138,7 @@ warm-up's first day takes the place of the latter.
   nothing else.
 - Each of the day's cells becomes its own figure, and a blank never counts as 0 on a day with mail. A
   valid line with mail, a provider with a free name, and the removal of any provider but the last are accepted.
+- The days that count as in the future are just the logged ones after tomorrow, once each and in order.
 - Rates are rounded up, so one that's over a limit never looks equal to it.
 
 **Where the proofs stop.** They cover the rules, and not the page that calls them. So it's only
@@ -151,7 +153,8 @@ These are only tested too:
   completion date once the plan allows every whole list.
 - Which day and rate a reason names, and all of its wording.
 - Reading a typed number, the charts, the log's table, Undo, storage, backups and the CSV file.
-- That one tab never erases another's change, and that the page puts a wrong clock's dates right.
+- That one tab never erases another's change, that the page puts right the complaints that a wrong
+  clock dated, and that it reports the days in the future.
 
 Checked at run time: there's at least one provider, and no two share a name. A saved log or a backup is
 refused if it breaks that, has days out of order, or has a count above what was sent. A backup is also

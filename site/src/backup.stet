@@ -8,12 +8,17 @@ import ./rules/warmup { Warmup }
 
 pub fn write(warmup: Warmup) -> Text { json.pretty(json.encode(warmup)) }
 
+pub type BadBackup = unreadable | future_day(Date)
+
 // A backup may come from a time zone that's a day ahead, but a later day than that can't be real.
-pub fn read(text: Str, today: Date) -> Warmup? {
-  warmup = try json.try_decode<Warmup>(text)
-  if warmup.logged_dates().any(date => date > day_after(today)) { return none }
-  if late_rows(warmup).any(row => row.report.arrived > day_after(today)) { return none }
-  if time.days_between(today, warmup.started) > 367 { return none }
+pub fn read(text: Str, today: Date) -> Warmup {
+  warmup = json.try_decode<Warmup>(text) else fail BadBackup.unreadable
+  if warmup.future_dates(today).first() is some(date) { fail BadBackup.future_day(date) }
+  if late_rows(warmup).any(row => row.report.arrived > day_after(today)) {
+    fail BadBackup.unreadable
+  }
+
+  if time.days_between(today, warmup.started) > 367 { fail BadBackup.unreadable }
   warmup
 }
 

@@ -7,6 +7,10 @@ test "a backup is refused if a complaint in it arrives later than tomorrow" {
   for (arrived, is_read) in [(january(3), true), (january(4), false), (far_off, false)] {
     var warmup = warmup_of([provider_of("Gmail", 9000, [Figures { sent: 1000 }])])
     warmup.add_late("Gmail", january(1), LateReport { arrived, count: 20 })
-    expect read(write(warmup), january(2)) == if is_read { some(warmup) } else { none }
+    if is_read {
+      expect read(write(warmup), january(2)) == warmup
+    } else {
+      expect read(write(warmup), january(2)) fails BadBackup.unreadable
+    }
   }
 }

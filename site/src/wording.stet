@@ -13,6 +13,8 @@ import ./rules/warmup { Refusal, Warmup }
 
 pub fn short_date(date: Date) -> Text { locale.date(date, :month_and_day) }
 
+pub fn long_date(date: Date) -> Text { locale.date(date, :long) }
+
 pub fn weekday_date(date: Date) -> Text {
   "{locale.date(date, :short_weekday)}, {short_date(date)}"
 }

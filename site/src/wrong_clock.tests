@@ -1,5 +1,5 @@
 // A day that was logged while the clock was ahead stays in the log, and the page says so.
-import test_tabs { BrowserTab, css, open_tab }
+import test_tabs { BrowserTab, css, open_tab, wait }
 import time { Date }
 import ./backup
 import ./page_helpers { decisions, february, open_with, saved_text, split, until_yesterday }
@@ -47,6 +47,16 @@ test "a day from a clock that was ahead has a notice, until it's deleted" {
   tab.click("Allowances")
   expect notices(tab) == [] and decisions(tab) == ["Rise"] and split(tab)[0] == "9,000"
   expect tab.texts(css(".summary h2"))[0] == "Send today Mon, Mar 1"
+}
+
+test "the notice counts the days, and goes once they're no later than tomorrow" {
+  tab = open_with(log_with([1, 2, 3]))
+  expect notices(tab) == [
+    "The log has 2 days in the future, starting with March 3, 2027. Check this device's clock. If it's right, delete them in Log.",
+  ]
+
+  wait(48h + 1m)
+  expect notices(tab) == []
 }
 
 test "a backup with such a day is refused with its date, and nothing changes" {

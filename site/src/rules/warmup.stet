@@ -88,6 +88,20 @@ pub fn Warmup.logged_dates(self) -> List<Date> {
   Set.of(dates).keys().sorted()
 }
 
+// The logged days that are later than tomorrow, oldest first. A teammate's time zone may be a day
+// ahead, but these can only come of a wrong clock.
+pub fn Warmup.future_dates(self, today: Date) -> List<Date> {
+  claim every date: Date {
+    result.has(date) == (is_logged(self, date) and time.days_between(today, date) > 1)
+  }
+
+  claim every later in 0..result.size {
+    every earlier in 0..later { result[earlier] < result[later] }
+  }
+
+  @logged_dates().filter(date => date > day_after(today))
+}
+
 // The day that the log is waiting for.
 pub fn Warmup.first_unlogged(self) -> Date {
   claim is_after_the_log(self, result)

@@ -1,8 +1,9 @@
 import browser
 import uploads
-import ../backup
+import ../backup { BadBackup }
 import ../forms/setup_form { may_replace }
 import ../state
+import ../wording { long_date }
 
 fn save_backup() {
   Files.download(File([backup.write(state.warmup)], "warm-up-{state.today}.json"))
@@ -13,14 +14,18 @@ fn download_log() {
 }
 
 pub view FilesPanel() {
-  var is_refused = false
+  var refusal: BadBackup? = none
 
   action restore(file: File) {
     skip if running
 
-    found = backup.read((await Files.read_text(file)) else "", state.today)
-    @is_refused = found is none
-    restored = found else return
+    text = (await Files.read_text(file)) else ""
+    restored = backup.read(text, state.today) catch problem {
+      @refusal = problem
+      return
+    }
+
+    @refusal = none
     if await may_replace() {
       state.change("Restored the backup.", warmup => warmup = restored)
     }
@@ -42,9 +47,16 @@ pub view FilesPanel() {
       </uploads.FileButton>
       <button on.click={download_log()}>"Download CSV"</button>
     </div>
-    if @is_refused {
+    if @refusal is some(refusal) {
       <p class="alert danger" role="alert">
-        "That file isn't a backup that this page can read, so nothing has changed."
+        match refusal {
+          :unreadable => "That file isn't a backup that this page can read, so nothing has changed."
+          :future_day(date) => {
+            "That backup has a day in the future, {long_date(date)}, so nothing has changed. Check "
+            "this device's clock. If it's right, delete that day in the log that the backup came "
+            "from, and save another."
+          }
+        }
       </p>
     }
   </section>

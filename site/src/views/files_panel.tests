@@ -26,20 +26,22 @@ test "a backup takes the whole warm-up to another browser" {
 
 test "a file that's damaged or breaks a rule changes nothing" {
   good = backup.write(three_providers())
-  for bad in [
-    "",
-    good.first_bytes(200),
-    good.replace("Yahoo", "Gmail"),
-    good.replace("2027-02-28", "9999-12-31"),
-    good.replace("2027-01-01", "9999-12-31"),
-    good.replace(`"bounced": 90`, `"bounced": 9000`),
+  unreadable = "That file isn't a backup that this page can read, so nothing has changed."
+  future = "That backup has a day in the future, December 31, 9999, so nothing has changed. Check "
+    + "this device's clock. If it's right, delete that day in the log that the backup came from, "
+    + "and save another."
+  for (bad, refusal) in [
+    ("", unreadable),
+    (good.first_bytes(200), unreadable),
+    (good.replace("Yahoo", "Gmail"), unreadable),
+    (good.replace("2027-02-28", "9999-12-31"), future),
+    (good.replace("2027-01-01", "9999-12-31"), unreadable),
+    (good.replace(`"bounced": 90`, `"bounced": 9000`), unreadable),
   ] {
     tab = open_with(three_providers())
     tab.click("Settings")
     restore(tab, bad)
-    expect tab.is_visible(
-      "That file isn't a backup that this page can read, so nothing has changed."
-    )
+    expect tab.is_visible(refusal)
     expect split(tab) == ["8,125", "6,875", "15,000"]
     tab.close()
   }

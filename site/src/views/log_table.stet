@@ -24,6 +24,7 @@ const columns = [
 
 pub view LogTable() {
   live rows = log_rows(state.warmup)
+  live future = state.warmup.future_dates(state.today)
   live table = data_table.table(@rows, row => "{row.date} {row.provider}", columns)
 
   <div class="panel">
@@ -35,7 +36,11 @@ pub view LogTable() {
     >
       view cell(row, field) {
         match field {
-          "date" => "{weekday_date(row.date)}"
+          "date" => {
+            "{weekday_date(row.date)}"
+            // Without its year, a day from a wrong clock could pass for the real one.
+            if @future.has(row.date) { ", {row.date.year}" }
+          }
           "allowed" => "{row.allowed.with_commas()}"
           "sent" => <Sent row={row}/>
           "delayed" => <Rate count={row.delayed} sent={row.sent} signal={:delayed}/>

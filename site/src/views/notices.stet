@@ -2,11 +2,12 @@
 import ../rules/dates { shifted }
 import ../forms/dialogs
 import ../state
-import ../wording { weekday_date }
+import ../wording { days, long_date, weekday_date }
 
 pub view Notices() {
   missing = state.warmup.first_unlogged()
   yesterday = shifted(state.today, -1)
+  future = state.warmup.future_dates(state.today)
 
   if state.is_unreadable {
     <p class="alert danger notice" role="alert">
@@ -20,6 +21,14 @@ pub view Notices() {
         "Log each day's mail from a new address, and see how much each provider should get next."
       </span>
       <button on.click={dialogs.open(:setup)}>"Start your own"</button>
+    </p>
+  }
+  if future.first() is some(first) {
+    <p class="alert warning notice">
+      "The log has {days(future.size)} in the future, "
+      if future.size > 1 { "starting with " }
+      "{long_date(first)}. Check this device's clock. If it's right, delete "
+      "{if future.size == 1 { "that day" } else { "them" }} in Log."
     </p>
   }
   if missing <= yesterday {
