@@ -7,18 +7,6 @@ address, and forecasts when the move will be complete.
 It's a page with no server, and keeps its log in the browser. It's written in Stet, whose pages are
 experimental, and it has only been tried in Chromium.
 
-## Open questions
-
-The brief doesn't settle these. Each says what the page does today.
-
-- **Should changing a real warm-up's new address start it over?** It keeps the allowances, so that a
-  typo can be mended. The form says that a different sender needs a new warm-up.
-- **Should a backup's allowances be checked?** They're taken on trust, since the limits that set them
-  may have changed. An inflated one can't lift a provider that's over a limit, or go more than a step
-  above what was sent.
-- **Should a day's allowance be fixed when its plan is shown?** It's worked out when the day is logged.
-  So complaints entered that afternoon, or new limits, can make it differ from that morning's plan.
-
 ## Using it
 
 The first visit shows an example to play with. Choose **Start your own**, and then each morning:
@@ -74,6 +62,13 @@ first row that fits decides, except that of several cuts, the deepest is made.
   while a larger day is still judged. The whole list is a ceiling on all three.
 - "Tomorrow" is the day after the last one logged, and is never in the past. So if you log yesterday
   this morning, the plan is for today.
+- A day's allowance is worked out when it's logged, and is then kept. So complaints entered that
+  afternoon, or new limits, can make it differ from that morning's plan.
+- A backup's allowances are taken on trust, since the limits that set them may have changed. An inflated
+  one can't lift a provider that's over a limit above what it was sent, or any other more than a step
+  above that.
+- Changing a real warm-up's new address keeps its allowances, so that a typo can be mended. The form
+  says that a different sender needs a new warm-up.
 - A day that's later than tomorrow was logged while the clock was ahead. It's never moved or deleted
   unasked, and the plan is for the day after it. A notice gives the earliest such day and how many
   there are, and Log shows their years. A backup that has one is refused, with its date.
@@ -158,7 +153,7 @@ These are only tested too:
 
 Checked at run time: there's at least one provider, and no two share a name. A saved log or a backup is
 refused if it breaks that, has days out of order, or has a count above what was sent. A backup is also
-refused if it has a day or a complaint later than tomorrow. The allowances in it are taken on trust.
+refused if it has a day or a complaint later than tomorrow.
 
 ## The code
 
