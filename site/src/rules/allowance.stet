@@ -131,6 +131,7 @@ fn deepest_cut_of_all(history: History, policy: Policy) -> Allowance? {
       and heeds_every_cut(cut.volume, history, policy)
   }
 
+  // `decide` proves its promises from these.
   claim if result is some(cut) { promises.never_collapses(history, policy, 0, cut.volume) }
   claim promises.falls_when_flooded(history, policy, result?.volume else max_messages)
   claim if result is not none {
@@ -152,10 +153,11 @@ fn deepest_cut_of_all(history: History, policy: Policy) -> Allowance? {
   var deepest = deepest_cut(history.latest(policy.judged_days), policy)
   if worst_flood(history, policy) is some(worst) {
     volume = policy.cut_from(worst.from)
+
+    // A flood is cut from one of the last two days, and both are judged.
     spec eve = history.entries[history.entries.size - 2]
     prove worst.from == last.allowed or worst.from == eve.allowed
     prove (volume + 1) * 100 > min(last.level(), eve.level()) * (100 - policy.cut_percent)
-    prove promises.never_collapses(history, policy, 0, volume)
     if not (deepest is some(cut) and cut.volume <= volume) {
       deepest = Allowance { volume, reason: :flooded(worst) }
     }

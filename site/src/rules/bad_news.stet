@@ -187,7 +187,6 @@ proof fn flood_stays(
 
   (was, now) = (before.entries[index], after.entries[index])
   prove is_as_bad(was, now)
-  prove allowed_before(after, report.arrived) == allowed_before(before, report.arrived)
   prove cut_of(now, policy) == cut_of(was, policy)
   stays_beyond_chance(
     came_on(was, report.arrived),

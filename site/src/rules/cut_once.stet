@@ -73,7 +73,6 @@ proof fn flood_was_heeded(
   if not is_flood(after, index, report.arrived, policy) { return }
   (entry, size) = (after.entries[index], before.entries.size)
   prove after.entries[size] == day and report.arrived == day.date and entry == before.entries[index]
-  prove allowed_before(after, day.date) == before.entries[size - 1].allowed
   prove allowed_before(before, day.date) == before.entries[size - 1].allowed
   if index < size - policy.judged_days {
     prove is_flood(before, index, day.date, policy)
@@ -86,6 +85,8 @@ proof fn flood_was_heeded(
       entry.figures.sent,
       limit_of(policy, :complaints),
     )
+
+    // This step isn't needed, but it's the heart of the argument.
     prove is_a_clear_day(entry, policy) and judged_days(before, policy).has(entry)
     prove day.allowed <= cut_of(entry, policy)
   }

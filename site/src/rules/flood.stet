@@ -84,6 +84,7 @@ pub proof fn facts_about_floods(history: History, last: Entry, policy: Policy) {
   }
 }
 
+// One report that's far over is a flood if its day is old, and makes a judged day far over.
 pub proof fn cuts_answer_floods(history: History, policy: Policy, volume: Int) {
   require volume >= 1 and heeds_every_cut(volume, history, policy)
   require promises.falls_when_far_over(history, policy, volume)
