@@ -65,8 +65,8 @@ first row that fits decides, except that of several cuts, the deepest is made.
 - A day's allowance is worked out when it's logged, and is then kept. So complaints entered that
   afternoon, or new limits, can make it differ from that morning's plan.
 - A backup's allowances are taken on trust, since the limits that set them may have changed. An inflated
-  one can't lift a provider that's over a limit above what it was sent, or any other more than a step
-  above that.
+  one can soften a flood's cut. But it can't lift a provider that's over a limit above what was sent on
+  a judged day, or any other more than a step above that.
 - Changing a real warm-up's new address keeps its allowances, so that a typo can be mended. The form
   says that a different sender needs a new warm-up.
 - A day that's later than tomorrow was logged while the clock was ahead. It's never moved or deleted

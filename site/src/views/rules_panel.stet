@@ -32,8 +32,8 @@ pub view RulesPanel() {
       <dd>
         "A rate is over its limit by no more than chance could explain. Or complaints are heading "
         "over, given that {policy.late_percent}% of them come late. Or late complaints have just "
-        "put an older day over. Or the last allowance wasn't used. A hold keeps the level reached, "
-        "however little was last sent."
+        "put an older day over. Or the last allowance wasn't used. A hold keeps the last "
+        "allowance, or the most that one of those days used if that's less."
       </dd>
       <dt><VerdictBadge verdict={:fall}/></dt>
       <dd>
