@@ -16,10 +16,13 @@ The first visit shows an example to play with. Choose **Start your own**, and th
 3. Send what **Allowances** says. **Copy plan** makes that a message for whoever does the sending, and
    **Change total** is for a mailing that isn't the usual size.
 
-**Trends** charts each provider, and the arrow keys go through a chart's days. **Log** has every figure,
-and is where you correct one. **Settings** has the limits, the providers, backups and a CSV export. Undo
-goes back 50 changes, until the page is reloaded or another tab saves. A form won't save over what
-another tab has changed since it was opened.
+**Calendar** says when mail goes, and lists the forecast's days. **Trends** charts each provider, and the
+arrow keys go through a chart's days. **Log** has every figure, and is where you correct one. **Settings**
+has the limits, the providers, backups and a CSV export. Undo goes back 50 changes, until the page is
+reloaded or another tab saves. A form won't save over what another tab has changed since it was opened.
+
+**Mail that isn't logged looks like silence, even after completion.** So keep logging for as long as you
+use the plan, or it will hold, and then cut, a provider that has been getting its mail all along.
 
     stet run --watch    # serves the page
     stet test           # runs the tests, of which two need Chromium
@@ -30,7 +33,7 @@ another tab has changed since it was opened.
 
 The brief leaves these choices open. The numbers are defaults, which the team can change.
 
-Each provider is judged by itself, on its last 5 sending days, so a pause doesn't wash out a bad day.
+Each provider is judged by itself, on the last 5 days that it was sent mail, so a pause doesn't wash out a bad day.
 The limits are 0.10% for complaints, 2% for bounces and 5% for delays, as shares of what was sent. The
 first row that fits decides, except that of several cuts, the deepest is made.
 
@@ -55,13 +58,15 @@ first row that fits decides, except that of several cuts, the deepest is made.
   allowance.
 - A flood is paid once. If its day was still judged on the date that it came, and that date's allowance
   fell by that day's own cut, it only holds the volume once the day is no longer judged.
-- The share of complaints that's still to come shrinks each day, as in 40%, 16% and 6%.
+- The share of complaints that's still to come shrinks each day, as in 40%, 16% and 6%, up to the day
+  before the one being planned or logged. Trends, Log and the CSV file go by the plan's day. A plan for
+  later than tomorrow says to check again that morning, since late complaints can lower it.
 - 1,000 is the smallest sample in which one bad message is within the strictest limit.
 - The *level reached* is the last allowance, or the largest volume of a judged day if that's less. A
   hold keeps it, a rise builds on it, and a cut is never above it. So a small mailing doesn't lower it,
   while a larger day is still judged. The whole list is a ceiling on all three.
-- "Tomorrow" is the day after the last one logged, and is never in the past. So if you log yesterday
-  this morning, the plan is for today.
+- The plan is for the first sending day that's after the last one logged, and isn't in the past. So if
+  mail goes daily and you log yesterday this morning, the plan is for today.
 - A day's allowance is worked out when it's logged, and is then kept. So complaints entered that
   afternoon, or new limits, can make it differ from that morning's plan.
 - A backup's allowances are taken on trust, since the limits that set them may have changed. An inflated
@@ -70,10 +75,45 @@ first row that fits decides, except that of several cuts, the deepest is made.
 - Changing a real warm-up's new address keeps its allowances, so that a typo can be mended. The form
   says that a different sender needs a new warm-up.
 - A day that's later than tomorrow was logged while the clock was ahead. It's never moved or deleted
-  unasked, and the plan is for the day after it. A notice gives the earliest such day and how many
+  unasked, and the plan is for a day after it. A notice gives the earliest such day and how many
   there are, and Log shows their years. A backup that has one is refused, with its date.
 - The completion date is the first on which every whole list is allowed. It assumes that mail goes
-  every day and that every day from here is clean, so it's a best case.
+  on every sending day and that each from here is clean, so it's a best case.
+
+### The calendar
+
+A *sending day* is a special mailing's date, or one of the weekdays that isn't in a break. The plan, the
+forecast, completion and "It can rise again on" use only those.
+
+- There's at least one weekday, and all seven by default. Setup asks for them.
+- A break includes its first and last dates, and is at most 366 days. Breaks may overlap or be past.
+- A special mailing is a date with its own total, up to this date next year. It may be past. A date has
+  one at most, so adding another replaces it. **Change total** makes one too, and so that day's mail
+  still goes if a break is added over it.
+- Mail that was sent off the calendar can be logged, and counts like any other.
+- The "isn't logged" notice is about the first sending day after the log, if that's past. Log a day
+  opens on that day, or else on today.
+- The flawless run begins on the first day logged, and then follows the weekdays and breaks, without the
+  special mailings. Days lost are days of the year, and not just sending days.
+- Older logs and backups have all seven weekdays and no breaks, and their totals are special mailings.
+
+### Silence
+
+A provider's *gap* is the days from its own last logged mail to the day being planned or logged. Beyond
+the *longest gap*, which is 14 days and may be 7 to 90, it's *silent*. It then has a ceiling, and is never
+Rise or Moved. One with nothing logged isn't silent.
+
+| The gap | The ceiling |
+|-|-|
+| 15 to 28 days | The level reached |
+| 29 to 42 days | Half of that, rounded down |
+| 43 to 56 days | Half again, and so on |
+
+- These cuts stop at the provider's starting volume, or the level reached if that's less.
+- The lower of the ceiling and the first table's allowance wins, so cuts don't stack. On a tie, trouble
+  gives the reason, if there's any. A silence's reason gives the gap and any number that was cut.
+- The forecast foresees what a coming break costs, until every whole list is allowed.
+- The longest gap is one of the team's limits, so it goes on to their next warm-up. The calendar doesn't.
 
 ## The rules that it keeps
 
