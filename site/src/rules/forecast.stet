@@ -5,7 +5,7 @@ import ./entry { Figures, Volume }
 import ./history { History }
 import ./plan { Plan, plan_for }
 import ./provider { Provider }
-import ./warmup { Line, Warmup, differ_only_in_histories, is_after_the_log }
+import ./warmup { Line, Warmup, differ_only_in_histories, is_after_the_log, is_first_sending_day }
 
 // `finish` is the day from which a provider's whole list is allowed on the new address.
 pub data Outlook { provider: Text, finish: Date, next_rise: Date? }
@@ -13,12 +13,12 @@ pub data Outlook { provider: Text, finish: Date, next_rise: Date? }
 // `days` begins with the next plan, and ends with the first that allows every whole list.
 pub data Forecast { days: List<Plan>, outlooks: List<Outlook>, finish: Date }
 
-// The day to plan for, which is the first that's neither logged nor past.
+// The day to plan for, which is the first sending day that's neither logged nor past.
 pub fn next_date(warmup: Warmup, today: Date) -> Date {
   claim result >= today and is_after_the_log(warmup, result)
-  claim result == today or result == warmup.first_unlogged()
+  claim is_first_sending_day(warmup, max(today, warmup.first_unlogged()), 0, result)
 
-  max(today, warmup.first_unlogged())
+  warmup.first_sending_day(max(today, warmup.first_unlogged()))
 }
 
 spec fn allows_every_list(warmup: Warmup, plan: Plan) -> Bool {
@@ -27,11 +27,21 @@ spec fn allows_every_list(warmup: Warmup, plan: Plan) -> Bool {
   }
 }
 
-// There's a plan for each day from `start`, and only the last allows every whole list.
+// The days begin with `start`. Every other is a sending day, and none of those is skipped.
+spec fn follows_the_calendar(warmup: Warmup, start: Date, days: [Plan]) -> Bool {
+  every i, plan in days {
+    if i == 0 {
+      plan.date == start
+    } else {
+      is_first_sending_day(warmup, days[i - 1].date, 1, plan.date)
+    }
+  }
+}
+
+// There's a plan for each sending day from `start`, and only the last allows every whole list.
 pub spec fn runs_to_the_end(warmup: Warmup, start: Date, days: [Plan]) -> Bool {
-  not days.is_empty() and every i, plan in days {
-    time.days_between(start, plan.date) == i
-      and plan.shares.size == warmup.providers.size
+  not days.is_empty() and follows_the_calendar(warmup, start, days) and every i, plan in days {
+    plan.shares.size == warmup.providers.size
       and allows_every_list(warmup, plan) == (i == days.size - 1)
   }
 }
@@ -62,7 +72,8 @@ pub fn forecast_from(warmup: Warmup, start: Date) -> Forecast {
   Forecast { days, outlooks, finish }
 }
 
-// When the move would have ended if every day since the first had been clean.
+// When the move would have ended if the first day, and every usual sending day since, had been
+// clean.
 pub fn flawless_finish(warmup: Warmup) -> Date? {
   first = try warmup.logged_dates().first()
   providers = warmup.providers.map(it => Provider { ..it, history: History() })
@@ -77,11 +88,15 @@ fn clean_days(warmup: Warmup, start: Date) -> List<Plan> {
   var imagined = copy warmup, date = start, days = List<Plan>()
   loop {
     invariant differ_only_in_histories(warmup, imagined)
-    invariant time.days_between(start, date) == days.size
-    invariant every i, earlier in days {
-      time.days_between(start, earlier.date) == i
-        and earlier.shares.size == warmup.providers.size
-        and not allows_every_list(warmup, earlier)
+    invariant follows_the_calendar(warmup, start, days)
+    invariant if days.last() is some(eve) {
+      is_first_sending_day(warmup, eve.date, 1, date)
+    } else {
+      date == start
+    }
+
+    invariant every earlier in days {
+      earlier.shares.size == warmup.providers.size and not allows_every_list(warmup, earlier)
     }
 
     plan = plan_for(imagined, date)
@@ -91,7 +106,7 @@ fn clean_days(warmup: Warmup, start: Date) -> List<Plan> {
       panic("a clean day that's new can always be logged")
     }
 
-    date = day_after(date)
+    date = warmup.first_sending_day(day_after(date))
   }
 }
 

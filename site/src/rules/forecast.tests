@@ -1,3 +1,5 @@
+import ./calendar { Break, Weekdays }
+import ./dates { shifted }
 import ./entry { LateReport, max_messages }
 import ./helpers { january, provider_of, warmup_of }
 import ./policy { Policy }
@@ -108,4 +110,59 @@ test "a team that follows the plan and stays clean gets just the days that were 
   }
 
   expect forecast.outlooks.map(it => it.next_rise) == first_rises
+}
+
+fn dates(forecast: Forecast) -> List<Int> { forecast.days.map(plan => plan.date.day) }
+
+// January 1 is a Friday.
+test "the forecast has the weekdays outside breaks, and the special mailings" {
+  var warmup = Warmup {
+    ..warmup_of([provider_of("Gmail", 5000)]),
+    weekdays: [:tuesday, :sunday],
+    breaks: [
+      Break { first: january(5), last: january(10) },
+      Break { first: january(9), last: january(12) },
+    ],
+  }
+
+  warmup.set_mailing(january(7), 4000)
+  expect dates(forecast_from(warmup, next_date(warmup, january(1)))) == [3, 7, 17, 19, 24]
+}
+
+test "the flawless run begins off the calendar if the log did, and has no special mailings" {
+  var warmup = warmup_of([provider_of("Gmail", 2000, [Figures { sent: 1000 }])])
+  warmup.weekdays = [:tuesday]
+  warmup.breaks = [Break { first: january(12), last: january(12) }]
+  warmup.set_mailing(january(2), 2000)
+  expect flawless_finish(warmup) == january(19)
+  expect forecast_from(warmup, next_date(warmup, january(2))).finish == january(5)
+}
+
+type Offset = Int where 0 <= it <= 60
+type FewOffsets = List<Offset> where it.size <= 4
+type FewBreaks = List<(Offset, Offset)> where it.size <= 4
+
+test "on any calendar the forecast ends, and has just the sending days until then" (
+  weekdays: Weekdays,
+  breaks: FewBreaks,
+  mailings: FewOffsets,
+) {
+  var warmup = Warmup { ..warmup_of([provider_of("Gmail", 20_000)]), weekdays }
+  for (first, length) in breaks {
+    warmup.breaks.push(Break {
+      first: shifted(january(1), first),
+      last: shifted(january(1), first + length),
+    })
+  }
+
+  for day in mailings { warmup.set_mailing(shifted(january(1), day), 9000) }
+  forecast = forecast_from(warmup, next_date(warmup, january(1)))
+  span = time.days_between(january(1), forecast.finish) + 1
+  expected = List.filled_by(span, day => Int(day)).filter(day => {
+    mailings.any(it => Int(it) == day)
+      or (weekdays.any(it => Int(it) == (day + 4) % 7)
+        and breaks.all(((first, length)) => day < first or day > first + length))
+  })
+
+  expect forecast.days.map(plan => time.days_between(january(1), plan.date)) == expected
 }

@@ -3,13 +3,14 @@ import json { Json }
 import time { Date }
 import unicode
 import ./bookkeeping
+import ./calendar { Break, Weekdays, every_weekday, weekday_of }
 import ./dates { day_after }
 import ./entry { Figures, LateReport, Volume }
 import ./history { History }
 import ./policy { Policy }
 import ./provider { Provider }
 
-// A day whose mailing isn't the usual size.
+// A special mailing has its own total, and goes whatever the weekdays and breaks say.
 pub data Mailing { date: Date, total: Volume }
 
 pub data Warmup {
@@ -18,6 +19,8 @@ pub data Warmup {
   started: Date,
   providers: List<Provider>,
   policy: Policy = Policy {},
+  weekdays: Weekdays = every_weekday,
+  breaks: List<Break> = [],
   mailings: List<Mailing> = [],
   is_example: Bool = false,
 } where not providers.is_empty() and have_own_names(providers)
@@ -64,6 +67,41 @@ pub fn Warmup.total_on(self, date: Date) -> Int {
   mailing.total
 }
 
+// This restates the code on purpose.
+pub spec fn is_sending_day(warmup: Warmup, date: Date) -> Bool {
+  is_usual = any weekday in warmup.weekdays { Int(weekday) + 1 == date.weekday() }
+  is_outside_breaks = every it in warmup.breaks { date < it.first or it.last < date }
+  (is_usual and is_outside_breaks) or any mailing in warmup.mailings { mailing.date == date }
+}
+
+// Whether `date` is the first sending day that's at least `wait` days after `from`.
+pub spec fn is_first_sending_day(warmup: Warmup, from: Date, wait: Int, date: Date) -> Bool {
+  time.days_between(from, date) >= wait and is_sending_day(warmup, date) and every other: Date {
+    if time.days_between(from, other) >= wait and other < date { not is_sending_day(warmup, other) }
+  }
+}
+
+// Whether mail would go on a day that had no special mailing.
+pub fn Warmup.usually_sends_on(self, date: Date) -> Bool {
+  @weekdays.has(weekday_of(date)) and not @breaks.any(it => it.has(date))
+}
+
+// This ends because there's always a weekday, and every break has an end.
+pub fn Warmup.first_sending_day(self, from: Date) -> Date {
+  claim is_first_sending_day(self, from, 0, result)
+
+  var date = from
+  while not (@usually_sends_on(date) or @mailings.any(it => it.date == date)) {
+    invariant date >= from and every other: Date {
+      if from <= other < date { not is_sending_day(self, other) }
+    }
+
+    date = day_after(date)
+  }
+
+  date
+}
+
 pub spec fn is_logged(warmup: Warmup, date: Date) -> Bool {
   any provider in warmup.providers {
     any entry in provider.history.entries { entry.date == date }
@@ -102,7 +140,7 @@ pub fn Warmup.future_dates(self, today: Date) -> List<Date> {
   @logged_dates().filter(date => date > day_after(today))
 }
 
-// The day that the log is waiting for.
+// The day after the log, whether or not mail goes then.
 pub fn Warmup.first_unlogged(self) -> Date {
   claim is_after_the_log(self, result)
   claim if every provider in @providers { provider.history.entries.is_empty() } {
@@ -258,7 +296,7 @@ pub fn Warmup.remove_late(edit self, name: Str, sent_on: Date, report: LateRepor
   @providers[position].history.remove_late(sent_on, report)
 }
 
-// With a total of none, the day goes back to the usual size.
+// With a total of none, the day goes back to what the weekdays and breaks say.
 pub fn Warmup.set_mailing(edit self, date: Date, total: Volume?) {
   claim identical(self, Warmup { ..old self, mailings: @mailings })
   claim @total_on(date) == if total is some(size) { Int(size) } else { @usual_total() }
