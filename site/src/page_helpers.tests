@@ -2,13 +2,18 @@
 import json
 import test_tabs { BrowserTab, css, open_tab }
 import time { Date }
-import ./rules/entry { Figures, Volume }
+import ./rules/calendar { Break }
+import ./rules/entry { Count, Figures, Volume }
 import ./rules/helpers { warmup_of }
 import ./rules/history { History }
 import ./rules/provider { Provider }
 import ./rules/warmup { Warmup }
 
 pub fn february(day: Int) -> Date { Date.of(2027, 2, day) else panic("February has no such day") }
+
+pub fn march(day: Int) -> Date { Date.of(2027, 3, day) else panic("March has no such day") }
+
+pub fn april(day: Int) -> Date { Date.of(2027, 4, day) else panic("April has no such day") }
 
 // A provider whose last day in the log is yesterday.
 pub fn until_yesterday(name: Str, daily_total: Volume, days: [Figures]) -> Provider {
@@ -40,6 +45,27 @@ pub fn three_providers() -> Warmup {
   ])
 }
 
+// A list of 100,000 that began at 4,000, and rose on each of these days. Only the last had bounces.
+pub fn four_rises(name: Str, dates: [Date; 4], bounced: Count = 0) -> Provider {
+  var history = History()
+  for i, sent in [4000, 6000, 9000, 13_500] {
+    history.record(dates[i], sent, Figures { sent, bounced: if i == 3 { bounced } else { 0 } })
+      catch _ { panic("the day is new") }
+  }
+
+  Provider { name, daily_total: 100_000, first_volume: 4000, history }
+}
+
+// Mail goes on Tuesdays and Thursdays, and last went on Thursday, February 25.
+pub fn twice_weekly(bounced: Count = 0, breaks: List<Break> = []) -> Warmup {
+  dates = [february(16), february(18), february(23), february(25)]
+  Warmup {
+    ..warmup_of([four_rises("Gmail", dates, bounced: bounced)]),
+    weekdays: [:tuesday, :thursday],
+    breaks,
+  }
+}
+
 pub fn saved_text(warmup: Warmup) -> Text { "\{\"warmup\":{json.encode(warmup)}}" }
 
 pub fn open_with(warmup: Warmup) -> BrowserTab {
@@ -50,6 +76,11 @@ pub fn open_with(warmup: Warmup) -> BrowserTab {
 
 // The new address's messages, the old one's and the day's total.
 pub fn split(tab: BrowserTab) -> List<Text> { tab.texts(css(".sum dd")) }
+
+// The day that the plan is for, as in "Tue, Mar 2".
+pub fn plan_day(tab: BrowserTab) -> Text { tab.texts(css(".summary h2 small"))[0] }
+
+pub fn completion(tab: BrowserTab) -> Text { tab.texts(css(".finish"))[0] }
 
 pub fn decisions(tab: BrowserTab) -> List<Text> { tab.texts(css(".allowances .verdict")) }
 

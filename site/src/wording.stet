@@ -98,8 +98,14 @@ pub table refusal_text(refusal: Refusal) -> Str {
   :last_provider    => "A warm-up needs at least one provider."
 }
 
+// A plan for later than tomorrow has time to change.
+pub fn reminder(plan: Plan, today: Date) -> Text? {
+  if time.days_between(today, plan.date) <= 1 { return none }
+  "Check again that morning, since late complaints can lower this plan."
+}
+
 // The plan as a message to whoever sends the mail.
-pub fn plan_text(plan: Plan, warmup: Warmup) -> Text {
+pub fn plan_text(plan: Plan, warmup: Warmup, today: Date) -> Text {
   var text = "{weekday_date(plan.date)}: {plan.on_new.with_commas()} from {warmup.new_address}, "
     + "{plan.on_old.with_commas()} from {warmup.old_address}\n"
   for share in plan.shares {
@@ -107,6 +113,7 @@ pub fn plan_text(plan: Plan, warmup: Warmup) -> Text {
     text += "{share.on_new.with_commas()} new, {share.on_old.with_commas()} old\n"
   }
 
+  if reminder(plan, today) is some(words) { text += "{words}\n" }
   text
 }
 

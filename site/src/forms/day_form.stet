@@ -12,7 +12,7 @@ import ../wording { refusal_text, weekday_date }
 
 // `correcting` is the day to correct, or none for a new one.
 pub view DayForm(correcting: Date?) {
-  var date: Date? = correcting else min(state.today, state.warmup.first_unlogged())
+  var date: Date? = correcting else min(state.today, state.warmup.first_awaited())
   var first_lines = first_draft(correcting)
   var lines = first_draft(correcting)
   var was_submitted = false

@@ -154,6 +154,13 @@ pub fn Warmup.first_unlogged(self) -> Date {
   day_after(@logged_dates().last() else return @started)
 }
 
+// The day that the log is waiting for.
+pub fn Warmup.first_awaited(self) -> Date {
+  claim is_first_sending_day(self, @first_unlogged(), 0, result)
+
+  @first_sending_day(@first_unlogged())
+}
+
 // The warm-up as the team knew it when it sent the mail of `date`.
 pub fn Warmup.before(self, date: Date) -> Warmup {
   claim differ_only_in_histories(self, result)

@@ -5,7 +5,7 @@ import ../state
 import ../wording { days, long_date, weekday_date }
 
 pub view Notices() {
-  missing = state.warmup.first_unlogged()
+  missing = state.warmup.first_awaited()
   yesterday = shifted(state.today, -1)
   future = state.warmup.future_dates(state.today)
 

@@ -16,6 +16,8 @@ p, dt { margin: 0; color: var(--muted-foreground); font-size: 0.875rem }
 .split-bar { height: 0.8rem; border-radius: 1rem; background: var(--old-address); overflow: hidden }
 .split-bar div { height: 100%; min-width: 4px; background: var(--new-address); transition: width 0.4s }
 
+.reminder { color: var(--warning) }
+
 footer { margin: 0; display: flex; flex-wrap: wrap; align-items: center; gap: 0.25rem }
 footer p { margin-inline-end: auto }
 

@@ -8,7 +8,7 @@ import ./chart { Chart }
 import ./series { overall_volume }
 import ../forms/dialogs
 import ../state
-import ../wording { days, distance, plan_text, weekday_date }
+import ../wording { days, distance, plan_text, reminder, weekday_date }
 
 pub view Summary() {
   <div class="summary">
@@ -36,6 +36,7 @@ view Split() {
     <div class="split-bar" aria-hidden="true">
       <div style.width="{percent}%"></div>
     </div>
+    if reminder(plan, state.today) is some(words) { <p class="reminder">{words}</p> }
     <footer>
       <p>
         "{if percent == 0 and plan.on_new > 0 { "Under 1" } else { "{percent}" }}% goes from the new address."
@@ -53,7 +54,7 @@ view Split() {
 action copy_plan() {
   skip if running
 
-  if await Clipboard.write(plan_text(state.plan, state.warmup)) {
+  if await Clipboard.write(plan_text(state.plan, state.warmup, state.today)) {
     toasts.show("Copied the plan.", kind: :success)
   } else {
     toasts.show("This browser wouldn't copy it.", kind: :error)
