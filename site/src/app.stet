@@ -4,6 +4,7 @@ import widgets/tabs
 import widgets/toasts
 import widgets/tooltips
 import ./forms/address_form { AddressForm }
+import ./views/calendar_tab { CalendarTab }
 import ./forms/day_form { DayForm }
 import ./forms/dialogs
 import ./forms/late_form { LateForm }
@@ -19,9 +20,11 @@ import ./forms/setup_form { SetupForm }
 import ./state
 import ./views/summary { Summary }
 import ./views/trends { Trends }
+import ./forms/weekdays_form { WeekdaysForm }
 
 table Section | label: Str {
   plan        | "Allowances"
+  calendar    | "Calendar"
   trends      | "Trends"
   log         | "Log"
   settings    | "Settings"
@@ -69,6 +72,7 @@ view Sections() {
   <tabs.Panel id="sections" class="stack">
     match @section {
       :plan => <div class="panel"><PlanTable/></div>
+      :calendar => <CalendarTab/>
       :trends => <Trends/>
       :log => {
         <LogTable/>
@@ -119,6 +123,7 @@ view OpenForm() {
     :provider(name) => <ProviderForm editing={name}/>
     :addresses => <AddressForm/>
     :setup => <SetupForm/>
+    :weekdays => <WeekdaysForm/>
     :mailing(date) => <MailingForm date={date}/>
   }
 }

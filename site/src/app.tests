@@ -79,7 +79,7 @@ test "every section, and the day's form, fits a phone" {
   set_time_limit(2m)
   tab = open_tab("/")
   tab.resize(360, 740)
-  for section in ["Allowances", "Trends", "Log", "Settings"] {
+  for section in ["Allowances", "Calendar", "Trends", "Log", "Settings"] {
     tab.click(section)
     expect not tab.overflows_horizontally(css("html"))
   }

@@ -82,6 +82,9 @@ pub fn plan_day(tab: BrowserTab) -> Text { tab.texts(css(".summary h2 small"))[0
 
 pub fn completion(tab: BrowserTab) -> Text { tab.texts(css(".finish"))[0] }
 
+// The rows of the Calendar tab's forecast.
+pub fn forecast_days(tab: BrowserTab) -> List<Text> { tab.texts(css(".forecast tbody tr")) }
+
 pub fn decisions(tab: BrowserTab) -> List<Text> { tab.texts(css(".allowances .verdict")) }
 
 pub fn allowances(tab: BrowserTab) -> List<Text> { tab.texts(css(".allowances .on-new")) }

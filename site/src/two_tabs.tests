@@ -3,6 +3,7 @@
 import test_tabs { BrowserTab, css, open_tab }
 import ./backup
 import ./page_helpers { february, fill_day, fill_late, problems, saved_text, three_providers }
+import ./rules/calendar { Weekday }
 import ./rules/dates { day_after }
 import ./rules/entry { Figures, LateReport }
 import ./rules/helpers { provider_of, warmup_of }
@@ -11,10 +12,19 @@ import ./rules/warmup { Line, Warmup }
 with test_tabs
 
 // There's one for each form that changes the warm-up.
-type Job = log | correct | complain | set_limits | change_provider | set_addresses | set_total
+type Job =
+  | log
+  | correct
+  | complain
+  | set_limits
+  | change_provider
+  | set_addresses
+  | set_total
+  | set_weekdays
 
 fn begin(tab: BrowserTab, job: Job) {
   if job is :set_limits | :change_provider | :set_addresses { tab.click("Settings") }
+  if job is :set_weekdays { tab.click("Calendar") }
   match job {
     :log => fill_day(tab)
     :correct => {
@@ -26,6 +36,7 @@ fn begin(tab: BrowserTab, job: Job) {
     :change_provider => open_and_type(tab, "Change Gmail", "Starting volume", "300")
     :set_addresses => open_and_type(tab, "Change addresses", "Old address", "mine@old.example")
     :set_total => open_and_type(tab, "Change total", "Messages in all", "5000")
+    :set_weekdays => for target in ["Change weekdays", "Sunday"] { tab.click(target) }
   }
 }
 
@@ -52,6 +63,7 @@ fn do_here(edit warmup: Warmup, job: Job) {
     :change_provider => warmup.providers[0].first_volume = 300
     :set_addresses => warmup.old_address = "mine@old.example"
     :set_total => warmup.set_mailing(today, 5000)
+    :set_weekdays => warmup.weekdays = Weekday.all[..6]
   }
 }
 
@@ -68,6 +80,7 @@ fn done_elsewhere(job: Job) -> Warmup {
     :change_provider => warmup.put_provider("Gmail", "Gmail", 500, 1000)
     :set_addresses => warmup.new_address = "theirs@new.example"
     :set_total => warmup.set_mailing(today, 700)
+    :set_weekdays => warmup.weekdays = [:monday, :sunday]
   }
 
   warmup

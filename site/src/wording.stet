@@ -19,6 +19,11 @@ pub fn weekday_date(date: Date) -> Text {
   "{locale.date(date, :short_weekday)}, {short_date(date)}"
 }
 
+// The calendar reaches into other years, whose dates could pass for this one's.
+pub fn calendar_date(date: Date, today: Date) -> Text {
+  if date.year == today.year { weekday_date(date) } else { "{weekday_date(date)}, {date.year}" }
+}
+
 pub fn days(count: Int) -> Text { count.with_noun("day", "days") }
 
 // Says how far off a day is, as in "tomorrow" or "in 12 days".

@@ -13,6 +13,7 @@ pub type Form =
   | provider(Text?)
   | addresses
   | setup
+  | weekdays
   | mailing(Date)
 
 // A form saves all of its fields, even those that weren't touched. So it would put back whatever
@@ -33,6 +34,7 @@ fn Form.is_overtaken(self, was: Warmup, now: Warmup) -> Bool {
       after.daily_total != before.daily_total or after.first_volume != before.first_volume
     }
     :addresses => now.old_address != was.old_address
+    :weekdays => now.weekdays != was.weekdays
     :mailing(date) => {
       now.mailings.filter(it => it.date == date) != was.mailings.filter(it => it.date == date)
     }

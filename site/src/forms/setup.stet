@@ -1,5 +1,6 @@
 // What it takes to begin a warm-up, while it's being typed.
 import time { Date }
+import ../rules/calendar { Weekday, Weekdays }
 import ../rules/entry { Volume }
 import ../rules/history { History }
 import ../rules/policy { Policy }
@@ -27,12 +28,21 @@ fn address(text: Str, which: Str) -> Text {
     else fail Mistake { message: "Give the {which} address, as in news@example.com." }
 }
 
+// There's a tick for each Weekday.
+pub type Ticks = [Bool; 7]
+
+pub fn ticked_weekdays(ticks: Ticks) -> Weekdays fails Mistake {
+  Weekdays.of(Weekday.all.filter(weekday => ticks[Int(weekday)]))
+    else fail Mistake { message: "Choose at least one weekday." }
+}
+
 pub data ListSize { key provider: Text, daily_total: Text = "" }
 
 pub data Setup {
   addresses: Addresses = Addresses {},
   first_day: Date?,
   first_volume: Text = "200",
+  weekdays: Ticks = [true; 7],
   lists: List<ListSize> = [
     ListSize { provider: "Gmail" },
     ListSize { provider: "Microsoft" },
@@ -50,6 +60,7 @@ pub fn Setup.begin(self, today: Date, policy: Policy) -> Warmup fails Mistake {
   }
 
   first_volume = volume(@first_volume, "Starting volume")
+  weekdays = ticked_weekdays(@weekdays)
   var providers = List<Provider>()
   for list in @lists {
     if list.daily_total.is_blank() or typed.count(list.daily_total) == 0 { continue }
@@ -61,7 +72,7 @@ pub fn Setup.begin(self, today: Date, policy: Policy) -> Warmup fails Mistake {
     fail Mistake { message: "Give at least one provider's messages a day." }
   }
 
-  Warmup { new_address, old_address, started, providers, policy }
+  Warmup { new_address, old_address, started, providers, policy, weekdays }
 }
 
 fn volume(text: Str, label: Str) -> Volume {

@@ -5,6 +5,7 @@ import ./dialogs { FormDialog }
 import ../rules/policy { Policy }
 import ./setup { Setup }
 import ../state
+import ./weekdays_form { WeekdayFields }
 import ../wording { days }
 
 pub view SetupForm() {
@@ -39,6 +40,7 @@ pub view SetupForm() {
       <label>"First day" <input type="date" value={edit @draft.first_day}/></label>
       <label>"Starting volume" <input inputmode="numeric" value={edit @draft.first_volume}/></label>
     </div>
+    <WeekdayFields ticks={edit @draft.weekdays}/>
     <fieldset>
       <legend>"Messages a day to each provider"</legend>
       <div class="field-pairs lists">

@@ -1,7 +1,9 @@
 import test_tabs { BrowserTab, css, open_tab }
 import ../page_helpers {
-  allowances, decisions, fill_line, open_with, problems, split, three_providers,
+  allowances, completion, decisions, fill_line, open_with, plan_day, problems, split,
+  three_providers,
 }
+import ../rules/calendar { Weekday }
 
 with test_tabs
 
@@ -43,6 +45,19 @@ test "a warm-up that begins later is planned from its first day" {
   tab.click("Begin")
   expect tab.texts(css(".summary h2"))[0] == "Send in 7 days Mon, Mar 8"
   expect tab.texts(css(".finish")) == ["Thu, Mar 11"]
+}
+
+test "a warm-up begins on its first weekday, and needs one" {
+  tab = open_tab("/")
+  tab.click("Start your own")
+  fill_setup(tab)
+  for weekday in Weekday.all { tab.click(weekday.label) }
+  tab.click("Begin")
+  expect problems(tab) == ["Choose at least one weekday."]
+
+  tab.click("Friday")
+  tab.click("Begin")
+  expect plan_day(tab) == "Fri, Mar 5" and completion(tab) == "Fri, Mar 26"
 }
 
 test "a warm-up needs a provider, and a first day that's near" {

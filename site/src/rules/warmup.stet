@@ -303,6 +303,12 @@ pub fn Warmup.remove_late(edit self, name: Str, sent_on: Date, report: LateRepor
   @providers[position].history.remove_late(sent_on, report)
 }
 
+pub fn Warmup.set_weekdays(edit self, weekdays: Weekdays) {
+  claim identical(self, Warmup { ..old self, weekdays })
+
+  @weekdays = weekdays
+}
+
 // With a total of none, the day goes back to what the weekdays and breaks say.
 pub fn Warmup.set_mailing(edit self, date: Date, total: Volume?) {
   claim identical(self, Warmup { ..old self, mailings: @mailings })

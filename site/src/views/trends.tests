@@ -102,7 +102,7 @@ test "the planned volumes can be read with the keyboard" {
 
 test "the keyboard reaches every tooltip, with one stop of Tab for each chart" {
   tab = open_with(three_providers())
-  for section in ["Allowances", "Log", "Settings", "Trends"] {
+  for section in ["Allowances", "Calendar", "Log", "Settings", "Trends"] {
     tab.click(section)
     expect tab.count(css("[data-tip]:not(button, .chart .day)")) == 0
   }

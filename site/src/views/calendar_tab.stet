@@ -1,0 +1,71 @@
+// When the customer's mail goes, and what's forecast for each of those days.
+import fields
+import locale
+import time { Date }
+import extra/data_table
+import ../rules/calendar { Weekday }
+import ../forms/dialogs
+import ../state
+import ../wording { calendar_date }
+
+pub view CalendarTab() {
+  <div class="columns calendar">
+    <div class="stack">
+      <WeekdayPanel/>
+    </div>
+    <ForecastDays/>
+  </div>
+}
+
+view WeekdayPanel() {
+  chosen = Weekday.all.filter(it => state.warmup.weekdays.has(it))
+
+  <section class="panel weekdays">
+    <header class="panel-head">
+      <h2>"Weekdays"</h2>
+      <button on.click={dialogs.open(:weekdays)}>"Change weekdays"</button>
+    </header>
+    <p class="hint">
+      if chosen.size == Weekday.all.size {
+        "Mail goes on all seven weekdays."
+      } else {
+        "Mail goes on {locale.list(chosen.map(it => "{it.label}s"))}."
+      }
+    </p>
+  </section>
+}
+
+data Row { date: Date, on_new: Int, on_old: Int, total: Int }
+
+Row is fields.Fields
+
+const columns = [
+  data_table.column("date", "Day", sortable: false),
+  data_table.column("on_new", "New address", sortable: false),
+  data_table.column("on_old", "Old address", sortable: false),
+  data_table.column("total", "Total", sortable: false),
+]
+
+view ForecastDays() {
+  live rows = state.forecast.days.map(plan => {
+    Row { date: plan.date, on_new: plan.on_new, on_old: plan.on_old, total: plan.total }
+  })
+
+  live table = data_table.table(@rows, row => "{row.date}", columns)
+
+  <section class="panel">
+    <h2>"Forecast"</h2>
+    <p class="hint">"Each sending day until every list has moved, if all of them are clean."</p>
+    <data_table.Table table={@table} label="Forecast" class="forecast">
+      view cell(row, field) {
+        match field {
+          "date" => "{calendar_date(row.date, state.today)}"
+          "on_new" => <strong class="on-new">{row.on_new.with_commas()}</strong>
+          "on_old" => "{row.on_old.with_commas()}"
+          else => "{row.total.with_commas()}"
+        }
+      }
+    </data_table.Table>
+    if @table.page_count > 1 { <data_table.Footer table={@table}/> }
+  </section>
+}
