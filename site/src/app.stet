@@ -4,6 +4,7 @@ import widgets/tabs
 import widgets/toasts
 import widgets/tooltips
 import ./forms/address_form { AddressForm }
+import ./forms/break_form { BreakForm }
 import ./views/calendar_tab { CalendarTab }
 import ./forms/day_form { DayForm }
 import ./forms/dialogs
@@ -124,6 +125,7 @@ view OpenForm() {
     :addresses => <AddressForm/>
     :setup => <SetupForm/>
     :weekdays => <WeekdaysForm/>
+    :new_break => <BreakForm/>
     :mailing(date) => <MailingForm date={date}/>
   }
 }

@@ -2,8 +2,10 @@
 // it didn't hear of it, as a frozen tab doesn't.
 import test_tabs { BrowserTab, css, open_tab }
 import ./backup
-import ./page_helpers { february, fill_day, fill_late, problems, saved_text, three_providers }
-import ./rules/calendar { Weekday }
+import ./page_helpers {
+  february, fill_day, fill_late, march, problems, saved_text, three_providers,
+}
+import ./rules/calendar { Break, Weekday }
 import ./rules/dates { day_after }
 import ./rules/entry { Figures, LateReport }
 import ./rules/helpers { provider_of, warmup_of }
@@ -21,10 +23,11 @@ type Job =
   | set_addresses
   | set_total
   | set_weekdays
+  | add_break
 
 fn begin(tab: BrowserTab, job: Job) {
   if job is :set_limits | :change_provider | :set_addresses { tab.click("Settings") }
-  if job is :set_weekdays { tab.click("Calendar") }
+  if job is :set_weekdays | :add_break { tab.click("Calendar") }
   match job {
     :log => fill_day(tab)
     :correct => {
@@ -37,6 +40,10 @@ fn begin(tab: BrowserTab, job: Job) {
     :set_addresses => open_and_type(tab, "Change addresses", "Old address", "mine@old.example")
     :set_total => open_and_type(tab, "Change total", "Messages in all", "5000")
     :set_weekdays => for target in ["Change weekdays", "Sunday"] { tab.click(target) }
+    :add_break => {
+      open_and_type(tab, "Add a break", "First day", "2027-03-04")
+      tab.type("Last day", "2027-03-05")
+    }
   }
 }
 
@@ -64,6 +71,7 @@ fn do_here(edit warmup: Warmup, job: Job) {
     :set_addresses => warmup.old_address = "mine@old.example"
     :set_total => warmup.set_mailing(today, 5000)
     :set_weekdays => warmup.weekdays = Weekday.all[..6]
+    :add_break => warmup.add_break(Break { first: march(4), last: march(5) })
   }
 }
 
@@ -81,6 +89,7 @@ fn done_elsewhere(job: Job) -> Warmup {
     :set_addresses => warmup.new_address = "theirs@new.example"
     :set_total => warmup.set_mailing(today, 700)
     :set_weekdays => warmup.weekdays = [:monday, :sunday]
+    :add_break => warmup.add_break(Break { first: march(5), last: march(8) })
   }
 
   warmup
@@ -96,7 +105,7 @@ fn saved(tab: BrowserTab) -> Text? { tab.stored(:unsent, "warm-up") }
 
 // A new address may be another customer's warm-up, which no open form is about.
 fn clashes(mine: Job, theirs: Job) -> Bool {
-  theirs == :set_addresses or (mine == theirs and mine != :complain)
+  theirs == :set_addresses or (mine == theirs and mine is not :complain | :add_break)
 }
 
 test "a form adds its change to another tab's, or is refused if the two clash" {

@@ -2,6 +2,7 @@
 import locale
 import time { Date }
 import ./rules/allowance { Finding, Reason }
+import ./rules/calendar { Break }
 import ./rules/entry { Signal, max_messages }
 import ./rules/flood { Flood }
 import ./rules/plan { Plan }
@@ -22,6 +23,11 @@ pub fn weekday_date(date: Date) -> Text {
 // The calendar reaches into other years, whose dates could pass for this one's.
 pub fn calendar_date(date: Date, today: Date) -> Text {
   if date.year == today.year { weekday_date(date) } else { "{weekday_date(date)}, {date.year}" }
+}
+
+pub fn break_dates(it: Break, today: Date) -> Text {
+  first = calendar_date(it.first, today)
+  if it.first == it.last { first } else { "{first} to {calendar_date(it.last, today)}" }
 }
 
 pub fn days(count: Int) -> Text { count.with_noun("day", "days") }

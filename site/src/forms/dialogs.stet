@@ -14,6 +14,7 @@ pub type Form =
   | addresses
   | setup
   | weekdays
+  | new_break
   | mailing(Date)
 
 // A form saves all of its fields, even those that weren't touched. So it would put back whatever
@@ -23,7 +24,7 @@ fn Form.is_overtaken(self, was: Warmup, now: Warmup) -> Bool {
   if now.new_address != was.new_address and self != :setup { return true }
 
   match self {
-    :log_day | :late_complaints | :provider(none) | :setup => false
+    :log_day | :late_complaints | :provider(none) | :setup | :new_break => false
     :correct_day(date) => was.providers.any(before => {
       after = now.provider(before.name) else return false
       after.history.on(date)?.figures != before.history.on(date)?.figures

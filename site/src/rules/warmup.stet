@@ -309,6 +309,21 @@ pub fn Warmup.set_weekdays(edit self, weekdays: Weekdays) {
   @weekdays = weekdays
 }
 
+pub fn Warmup.add_break(edit self, added: Break) {
+  claim identical(self, Warmup { ..old self, breaks: @breaks })
+  claim @breaks == old @breaks + [added]
+
+  @breaks.push(added)
+}
+
+// A break that was added twice goes altogether.
+pub fn Warmup.remove_break(edit self, removed: Break) {
+  claim identical(self, Warmup { ..old self, breaks: @breaks })
+  claim @breaks == (old @breaks).filter(it => it != removed)
+
+  @breaks.retain(it => it != removed)
+}
+
 // With a total of none, the day goes back to what the weekdays and breaks say.
 pub fn Warmup.set_mailing(edit self, date: Date, total: Volume?) {
   claim identical(self, Warmup { ..old self, mailings: @mailings })

@@ -3,15 +3,16 @@ import fields
 import locale
 import time { Date }
 import extra/data_table
-import ../rules/calendar { Weekday }
+import ../rules/calendar { Break, Weekday }
 import ../forms/dialogs
 import ../state
-import ../wording { calendar_date }
+import ../wording { break_dates, calendar_date, days }
 
 pub view CalendarTab() {
   <div class="columns calendar">
     <div class="stack">
       <WeekdayPanel/>
+      <Breaks/>
     </div>
     <ForecastDays/>
   </div>
@@ -33,6 +34,48 @@ view WeekdayPanel() {
       }
     </p>
   </section>
+}
+
+view Breaks() {
+  live breaks = state.warmup.breaks.sorted_by(it => (it.first, it.last))
+
+  <section class="panel breaks">
+    <header class="panel-head">
+      <h2>"Breaks"</h2>
+      <button on.click={dialogs.open(:new_break)}>"Add a break"</button>
+    </header>
+    if @breaks.is_empty() { <p class="hint">"There are no breaks."</p> }
+    <ul class="list" tabindex="-1">
+      for i, it in @breaks key i {
+        dates = break_dates(it, state.today)
+        <Item
+          title={dates}
+          detail={days(time.days_between(it.first, it.last) + 1)}
+          name="the break of {dates}"
+          on.remove={remove_break(it, value)}
+        />
+      }
+    </ul>
+  </section>
+}
+
+fn remove_break(removed: Break, news: Str) {
+  state.change(news, warmup => warmup.remove_break(removed))
+}
+
+// `on.remove` is given the words to announce.
+view Item(title: Str, detail: Str, name: Str, on.remove: Text) {
+  <li>
+    <div>{title} <small>{detail}</small></div>
+    // The second click of a double click would land on the row that has moved up.
+    <button
+      class="ghost small"
+      aria-label="Remove {name}"
+      on.click={if event.click_count <= 1 { on.remove("Removed {name}.") }}
+    >
+      "Remove"
+    </button>
+  </li>
 }
 
 data Row { date: Date, on_new: Int, on_old: Int, total: Int }

@@ -1,5 +1,8 @@
 import test_tabs { BrowserTab, css }
-import ../page_helpers { forecast_days, open_with, plan_day, problems, saved_text, twice_weekly }
+import ../page_helpers {
+  completion, decisions, forecast_days, open_with, plan_day, problems, saved_text, split,
+  twice_weekly,
+}
 import ../rules/calendar { every_weekday }
 import ../rules/helpers { provider_of, warmup_of }
 import ../rules/policy { Policy }
@@ -42,6 +45,58 @@ test "no weekdays at all is refused" {
   toggle_weekdays(tab, ["Tuesday", "Thursday"])
   expect problems(tab) == ["Choose at least one weekday."]
   expect tab.stored(:unsent, "warm-up") == saved_text(twice_weekly())
+}
+
+fn add_break(tab: BrowserTab, first: Str, last: Str) {
+  tab.click("Add a break")
+  tab.type("First day", first)
+  tab.type("Last day", last)
+  tab.click("Save break")
+}
+
+test "a break puts the plan off, until it's removed" {
+  tab = open_calendar(twice_weekly())
+  expect tab.is_visible("There are no breaks.")
+  add_break(tab, "2027-03-02", "2027-03-09")
+  expect plan_day(tab) == "Thu, Mar 11" and split(tab)[0] == "20,250"
+  expect completion(tab) == "Thu, Mar 25" and tab.is_visible(css(".reminder"))
+  tab.click("Allowances")
+  expect decisions(tab) == ["Rise"]
+
+  tab.click("Calendar")
+  tab.click("Remove the break of Tue, Mar 2 to Tue, Mar 9")
+  expect plan_day(tab) == "Tue, Mar 2"
+  tab.click("Undo")
+  tab.reload()
+  expect plan_day(tab) == "Thu, Mar 11"
+}
+
+test "breaks may overlap or be past, and a double click removes only one" {
+  tab = open_calendar(twice_weekly())
+  add_break(tab, "2027-03-04", "2027-03-04")
+  add_break(tab, "2027-03-02", "2027-03-09")
+  add_break(tab, "2026-02-25", "2027-02-25")
+  expect tab.texts(css(".breaks li > div")) == [
+    "Wed, Feb 25, 2026 to Thu, Feb 25 366 days",
+    "Tue, Mar 2 to Tue, Mar 9 8 days",
+    "Thu, Mar 4 1 day",
+  ]
+
+  expect split(tab)[0] == "20,250"
+  tab.double_click(css(".breaks li:nth-child(2) button"))
+  expect forecast_days(tab)[..2]
+    == ["Tue, Mar 2 20,250 79,750 100,000", "Tue, Mar 9 30,375 69,625 100,000"]
+}
+
+test "a break that's backwards or too long is refused, and nothing changes" {
+  (first, last, problem) = each(
+    ("2027-03-09", "2027-03-02", "The last day can't be before the first."),
+    ("2027-03-02", "2028-03-02", "A break can't be longer than 366 days."),
+    ("2027-03-02", "", "Choose the first and last days."),
+  )
+  tab = open_calendar(twice_weekly())
+  add_break(tab, first, last)
+  expect problems(tab) == [problem] and tab.stored(:unsent, "warm-up") == saved_text(twice_weekly())
 }
 
 test "a long forecast has pages, and gives the years of other years' days" {
