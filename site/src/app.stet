@@ -11,7 +11,7 @@ import ./forms/dialogs
 import ./forms/late_form { LateForm }
 import ./views/late_list { LateList }
 import ./views/log_table { LogTable }
-import ./forms/mailing_form { MailingForm }
+import ./forms/mailing_form { MailingForm, NewMailingForm }
 import ./views/notices { Notices }
 import ./views/plan_table { PlanTable }
 import ./forms/policy_form { PolicyForm }
@@ -126,6 +126,7 @@ view OpenForm() {
     :setup => <SetupForm/>
     :weekdays => <WeekdaysForm/>
     :new_break => <BreakForm/>
+    :new_mailing => <NewMailingForm/>
     :mailing(date) => <MailingForm date={date}/>
   }
 }

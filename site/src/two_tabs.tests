@@ -24,10 +24,11 @@ type Job =
   | set_total
   | set_weekdays
   | add_break
+  | add_mailing
 
 fn begin(tab: BrowserTab, job: Job) {
   if job is :set_limits | :change_provider | :set_addresses { tab.click("Settings") }
-  if job is :set_weekdays | :add_break { tab.click("Calendar") }
+  if job is :set_weekdays | :add_break | :add_mailing { tab.click("Calendar") }
   match job {
     :log => fill_day(tab)
     :correct => {
@@ -43,6 +44,10 @@ fn begin(tab: BrowserTab, job: Job) {
     :add_break => {
       open_and_type(tab, "Add a break", "First day", "2027-03-04")
       tab.type("Last day", "2027-03-05")
+    }
+    :add_mailing => {
+      open_and_type(tab, "Add a special mailing", "Day", "2027-03-06")
+      tab.type("Messages in all", "800")
     }
   }
 }
@@ -72,6 +77,7 @@ fn do_here(edit warmup: Warmup, job: Job) {
     :set_total => warmup.set_mailing(today, 5000)
     :set_weekdays => warmup.weekdays = Weekday.all[..6]
     :add_break => warmup.add_break(Break { first: march(4), last: march(5) })
+    :add_mailing => warmup.set_mailing(march(6), 800)
   }
 }
 
@@ -90,6 +96,7 @@ fn done_elsewhere(job: Job) -> Warmup {
     :set_total => warmup.set_mailing(today, 700)
     :set_weekdays => warmup.weekdays = [:monday, :sunday]
     :add_break => warmup.add_break(Break { first: march(5), last: march(8) })
+    :add_mailing => warmup.set_mailing(march(6), 900)
   }
 
   warmup
@@ -133,6 +140,17 @@ test "a provider isn't removed from a warm-up that has taken this one's place" {
   expect saved(tab) == theirs
   expect problems(tab)
     == ["This was changed meanwhile, perhaps in another tab. Close it and open it again."]
+}
+
+test "removing a special mailing doesn't erase the total that another tab has given its day" {
+  var warmup = three_providers()
+  do_here(edit warmup, :add_mailing)
+  tab = open_alone("tab", warmup)
+  tab.click("Calendar")
+  theirs = saved_text(done_elsewhere(:add_mailing))
+  tab.store(:unsent, "warm-up", theirs, is_heard: false)
+  tab.click("Remove the special mailing of 800 on Sat, Mar 6")
+  expect saved(tab) == theirs
 }
 
 test "no way to undo or redo erases another tab's change" {

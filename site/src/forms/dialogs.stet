@@ -15,6 +15,7 @@ pub type Form =
   | setup
   | weekdays
   | new_break
+  | new_mailing
   | mailing(Date)
 
 // A form saves all of its fields, even those that weren't touched. So it would put back whatever
@@ -24,7 +25,7 @@ fn Form.is_overtaken(self, was: Warmup, now: Warmup) -> Bool {
   if now.new_address != was.new_address and self != :setup { return true }
 
   match self {
-    :log_day | :late_complaints | :provider(none) | :setup | :new_break => false
+    :log_day | :late_complaints | :provider(none) | :setup | :new_break | :new_mailing => false
     :correct_day(date) => was.providers.any(before => {
       after = now.provider(before.name) else return false
       after.history.on(date)?.figures != before.history.on(date)?.figures
@@ -58,8 +59,11 @@ pub fn open(form: Form) {
 pub fn close() { @current = none }
 
 // If the open form may not change the warm-up, it says why.
-pub fn may_save() -> Bool {
-  (some(form), some(was)) = (@current, @opened_on) else panic("a form is open")
+pub fn may_save() -> Bool { may_save_as(@current else panic("a form is open")) }
+
+// The same, when the open form turns out to change what `form` would.
+pub fn may_save_as(form: Form) -> Bool {
+  was = @opened_on else panic("a form is open")
   state.catch_up()
   @is_refused = form.is_overtaken(was, state.warmup)
   not @is_refused

@@ -334,6 +334,14 @@ pub fn Warmup.set_mailing(edit self, date: Date, total: Volume?) {
   if total is some(size) { @mailings.push(Mailing { date, total: size }) }
 }
 
+// If the day has since been given another total, that one stays.
+pub fn Warmup.remove_mailing(edit self, removed: Mailing) {
+  claim identical(self, Warmup { ..old self, mailings: @mailings })
+  claim @mailings == (old @mailings).filter(it => it != removed)
+
+  @mailings.retain(it => it != removed)
+}
+
 // The example becomes the team's own when it's given their new address, and then begins today.
 pub fn Warmup.set_addresses(edit self, new_address: Str, old_address: Str, today: Date) {
   claim @new_address == new_address and @old_address == old_address

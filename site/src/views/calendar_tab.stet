@@ -6,6 +6,7 @@ import extra/data_table
 import ../rules/calendar { Break, Weekday }
 import ../forms/dialogs
 import ../state
+import ../rules/warmup { Mailing }
 import ../wording { break_dates, calendar_date, days }
 
 pub view CalendarTab() {
@@ -13,6 +14,7 @@ pub view CalendarTab() {
     <div class="stack">
       <WeekdayPanel/>
       <Breaks/>
+      <Mailings/>
     </div>
     <ForecastDays/>
   </div>
@@ -61,6 +63,33 @@ view Breaks() {
 
 fn remove_break(removed: Break, news: Str) {
   state.change(news, warmup => warmup.remove_break(removed))
+}
+
+view Mailings() {
+  live mailings = state.warmup.mailings.sorted_by(it => it.date)
+
+  <section class="panel mailings">
+    <header class="panel-head">
+      <h2>"Special mailings"</h2>
+      <button on.click={dialogs.open(:new_mailing)}>"Add a special mailing"</button>
+    </header>
+    if @mailings.is_empty() { <p class="hint">"There are no special mailings."</p> }
+    <ul class="list" tabindex="-1">
+      for i, it in @mailings key i {
+        (date, total) = (calendar_date(it.date, state.today), it.total.with_commas())
+        <Item
+          title={date}
+          detail="{total} in all"
+          name="the special mailing of {total} on {date}"
+          on.remove={remove_mailing(it, value)}
+        />
+      }
+    </ul>
+  </section>
+}
+
+fn remove_mailing(removed: Mailing, news: Str) {
+  state.change(news, warmup => warmup.remove_mailing(removed))
 }
 
 // `on.remove` is given the words to announce.

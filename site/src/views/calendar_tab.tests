@@ -1,9 +1,9 @@
 import test_tabs { BrowserTab, css }
 import ../page_helpers {
-  completion, decisions, forecast_days, open_with, plan_day, problems, saved_text, split,
+  completion, decisions, forecast_days, march, open_with, plan_day, problems, saved_text, split,
   twice_weekly,
 }
-import ../rules/calendar { every_weekday }
+import ../rules/calendar { Break, every_weekday }
 import ../rules/helpers { provider_of, warmup_of }
 import ../rules/policy { Policy }
 import ../rules/warmup { Warmup }
@@ -97,6 +97,58 @@ test "a break that's backwards or too long is refused, and nothing changes" {
   tab = open_calendar(twice_weekly())
   add_break(tab, first, last)
   expect problems(tab) == [problem] and tab.stored(:unsent, "warm-up") == saved_text(twice_weekly())
+}
+
+fn add_mailing(tab: BrowserTab, day: Str, total: Str) {
+  tab.click("Add a special mailing")
+  tab.type("Day", day)
+  tab.type("Messages in all", total)
+  tab.click("Save mailing")
+}
+
+test "a special mailing goes on a Saturday in a break, until it's taken back" {
+  tab = open_calendar(twice_weekly(breaks: [Break { first: march(2), last: march(9) }]))
+  add_mailing(tab, "2027-03-06", "30,000")
+  expect plan_day(tab) == "Sat, Mar 6" and split(tab) == ["20,250", "9,750", "30,000"]
+  expect completion(tab) == "Tue, Mar 23"
+  expect forecast_days(tab)[..2]
+    == ["Sat, Mar 6 20,250 9,750 30,000", "Thu, Mar 11 30,375 69,625 100,000"]
+
+  match each("undo", "remove", "blank") {
+    "undo" => tab.click("Undo")
+    "remove" => tab.click("Remove the special mailing of 30,000 on Sat, Mar 6")
+    else => {
+      tab.click("Change total")
+      expect tab.has_text(css(".form-dialog"), "Leave it blank to send nothing")
+      tab.type("Messages in all", "")
+      tab.click("Save total")
+    }
+  }
+
+  expect plan_day(tab) == "Thu, Mar 11" and tab.is_visible("There are no special mailings.")
+}
+
+test "a special mailing is for any day up to a year ahead, and a day has only one" {
+  tab = open_calendar(twice_weekly())
+  for (day, total, problem) in [
+    ("", "500", "Choose the day that the mail goes."),
+    ("2028-03-02", "500", "That's more than a year ahead."),
+    ("2028-03-01", "", "The total has to be a whole number from 1 to 100,000,000."),
+  ] {
+    add_mailing(tab, day, total)
+    expect problems(tab) == [problem]
+    tab.click("Cancel")
+  }
+
+  for (day, total) in [("2028-03-01", "500"), ("2027-02-20", "600"), ("2028-03-01", "700")] {
+    add_mailing(tab, day, total)
+  }
+
+  expect tab.texts(css(".mailings li > div"))
+    == ["Sat, Feb 20 600 in all", "Wed, Mar 1, 2028 700 in all"]
+  tab.click("Add a special mailing")
+  tab.type("Day", "2027-02-20")
+  expect tab.is_visible("This replaces that day's special mailing of 600.")
 }
 
 test "a long forecast has pages, and gives the years of other years' days" {
