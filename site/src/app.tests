@@ -62,7 +62,7 @@ test "a move that's over says so" {
   expect split(tab) == ["1,500", "0", "1,500"]
 }
 
-test "a page that's left open moves on to the next day, but no volume rises by waiting" {
+test "a page that's left open moves on to the next day, but waiting doesn't lift what's over a limit" {
   tab = open_with(three_providers())
   wait(24h + 1m)
   expect tab.texts(css(".summary h2"))[0] == "Send today Tue, Mar 2"

@@ -22,13 +22,13 @@ pub fn read(text: Str, today: Date) -> Warmup {
   warmup
 }
 
-pub fn log_as_csv(warmup: Warmup) -> Text {
+pub fn log_as_csv(warmup: Warmup, planned: Date) -> Text {
   var writer = csv.Writer.for_people(',')
   writer.write_row([
     "Sent on", "Provider", "Allowed", "Sent", "Delayed", "Bounced", "Complaints", "Of which late",
     "Standing",
   ])
-  for row in log_rows(warmup) {
+  for row in log_rows(warmup, planned) {
     counts = [row.allowed, row.sent, row.delayed, row.bounced, row.complaints, row.late]
     writer.write_cell("{row.date}")
     writer.write_cell(row.provider)

@@ -24,20 +24,17 @@ pub LogRow is fields.Fields
 
 pub data LateRow { provider: Text, sent_on: Date, report: LateReport }
 
-// The latest day comes first.
-pub fn log_rows(warmup: Warmup) -> List<LogRow> {
+// The latest day comes first. Each is judged as it is by the plan for `planned`.
+pub fn log_rows(warmup: Warmup, planned: Date) -> List<LogRow> {
   var rows = warmup.providers.flat_map(provider => {
-    entries = provider.history.entries
-    entries.map(
-      entry => row_of(provider.name, entry, entries[entries.size - 1].date, warmup.policy)
-    )
+    provider.history.entries.map(entry => row_of(provider.name, entry, planned, warmup.policy))
   })
 
   rows.sort_by(row => -row.date.day_number())
   rows
 }
 
-fn row_of(provider: Str, entry: Entry, latest: Date, policy: Policy) -> LogRow {
+fn row_of(provider: Str, entry: Entry, planned: Date, policy: Policy) -> LogRow {
   LogRow {
     date: entry.date,
     provider,
@@ -47,7 +44,7 @@ fn row_of(provider: Str, entry: Entry, latest: Date, policy: Policy) -> LogRow {
     bounced: entry.count(:bounced),
     complaints: entry.count(:complaints),
     late: entry.late_complaints(),
-    standing: standing_text(worst_standing(entry, latest, policy)),
+    standing: standing_text(worst_standing(entry, planned, policy)),
   }
 }
 

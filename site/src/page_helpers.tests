@@ -49,8 +49,12 @@ pub fn three_providers() -> Warmup {
 pub fn four_rises(name: Str, dates: [Date; 4], bounced: Count = 0) -> Provider {
   var history = History()
   for i, sent in [4000, 6000, 9000, 13_500] {
-    history.record(dates[i], sent, Figures { sent, bounced: if i == 3 { bounced } else { 0 } })
-      catch _ { panic("the day is new") }
+    history.record(dates[i], sent, Figures {
+      sent,
+      bounced: if i == 3 { bounced } else { 0 },
+    }) catch _ {
+      panic("the day is new")
+    }
   }
 
   Provider { name, daily_total: 100_000, first_volume: 4000, history }

@@ -55,6 +55,7 @@ test "a day has to have come, and to have had mail" {
   fill_day(tab)
   for (date, problem) in [
     ("2027-03-02", "That day hasn't come yet."),
+    ("9999-12-31", "That day hasn't come yet."),
     ("", "Choose the day that the mail was sent."),
     ("0027-03-01", "Choose the day that the mail was sent."),  // This is a half-typed year.
     ("1027-03-01", "That's more than a year before the warm-up began. Check the date."),

@@ -1,7 +1,9 @@
 // One provider's fields in the day's form, and the decision that they lead to.
 import time { Date }
 import ../views/badges { VerdictBadge }
+import ../rules/dates { day_after, year_after }
 import ./day_draft { Column, DraftLine }
+import ../rules/forecast { next_date }
 import ../rules/plan { Share, plan_for }
 import ../state
 
@@ -50,7 +52,12 @@ pub view LineFields(
 
 // What the provider's next allowance would be if the line were saved as it stands.
 fn preview(line: DraftLine, date: Date) -> Share? {
+  // A mistyped year may have no sending day after it.
+  if date > year_after(state.today) { return none }
   var warmup = copy state.warmup
   warmup.log_day(date, [line.read()]) catch _ { return none }
-  plan_for(warmup, date).shares.first_where(share => share.provider == line.provider)
+
+  // Even if this line has no mail, another's will put the day in the log.
+  next = next_date(warmup, max(state.today, day_after(date)))
+  plan_for(warmup, next).shares.first_where(share => share.provider == line.provider)
 }

@@ -82,8 +82,8 @@ view Effect(provider: Provider, entry: Entry, count: Volume?) {
     </p>
     if with_complaints(provider, entry.date, count) is some(after) {
       changed = after.history.on(entry.date) else return
-      was = provider.allowance(state.warmup.policy)
-      next = after.allowance(state.warmup.policy)
+      was = provider.allowance(state.plan.date, state.warmup.policy)
+      next = after.allowance(state.plan.date, state.warmup.policy)
       <p>"These make it {sample_of(changed, :complaints).rate()}%."</p>
       <p>
         <VerdictBadge verdict={after.verdict(next, state.warmup.policy)}/>

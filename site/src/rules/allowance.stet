@@ -39,18 +39,20 @@ pub spec fn Reason.says_all_is_well(self) -> Bool {
 
 pub data Allowance { volume: Volume, reason: Reason }
 
-// `first_volume` is where the warm-up starts, and `daily_total` is where it ends.
+// `first_volume` is where the warm-up starts, and `daily_total` is where it ends. `date` is the day
+// being planned or logged.
 pub fn decide(
   history: History,
   first_volume: Volume,
   daily_total: Volume,
+  date: Date,
   policy: Policy,
 ) -> Allowance {
   claim result.volume <= daily_total
-  claim decision_table.is_followed(history, first_volume, daily_total, policy, result.volume)
-  claim result.reason.says_all_is_well() == is_all_well(history, policy)
+  claim decision_table.is_followed(history, first_volume, daily_total, date, policy, result.volume)
+  claim result.reason.says_all_is_well() == is_all_well(history, date, policy)
   claim (result.reason is :whole_list)
-    == (is_all_well(history, policy) and result.volume == daily_total)
+    == (is_all_well(history, date, policy) and result.volume == daily_total)
   claim promises.never_rises_when_over(history, policy, result.volume)
   claim promises.heeds_every_late_complaint(history, policy, result.volume)
   claim promises.never_leaps(history, policy, result.volume)
@@ -75,7 +77,7 @@ pub fn decide(
     return Allowance { volume: min(steady, cut.volume), reason: cut.reason }
   }
 
-  if latest_finding(judged, :over, last.date, policy) is some(finding) {
+  if latest_finding(judged, :over, date, policy) is some(finding) {
     return Allowance { volume: steady, reason: :maybe_chance(finding) }
   }
 
@@ -86,27 +88,27 @@ pub fn decide(
     }
   }
 
-  if latest_finding(judged, :heading_over, last.date, policy) is some(finding) {
+  if latest_finding(judged, :heading_over, date, policy) is some(finding) {
     return Allowance { volume: steady, reason: :heading_over(finding) }
   }
 
   // No judged day is over a limit, or one of the returns above would have been taken.
   prove every entry in judged { not promises.exceeds(entry, policy, 1, 0) }
   prove judged == decision_table.judged_days(history, policy)
-  prove every entry in judged { not decision_table.is_heading_over(entry, last.date, policy) }
-  prove not decision_table.calls_for_a_hold(history, last.date, policy)
-  prove is_all_well(history, policy)
+  prove every entry in judged { not decision_table.is_heading_over(entry, date, policy) }
+  prove not decision_table.calls_for_a_hold(history, last.date, date, policy)
+  prove is_all_well(history, date, policy)
   rise(judged, level, last.allowed, daily_total, policy)
 }
 
-fn latest_finding(judged: [Entry], wanted: Standing, latest: Date, policy: Policy) -> Finding? {
+fn latest_finding(judged: [Entry], wanted: Standing, date: Date, policy: Policy) -> Finding? {
   claim (result is none) == every entry in judged {
-    every signal: Signal { standing(entry, signal, latest, policy) != wanted }
+    every signal: Signal { standing(entry, signal, date, policy) != wanted }
   }
 
   for entry in reverse judged {
     for signal in Signal.all {
-      if standing(entry, signal, latest, policy) == wanted { return Finding { entry, signal } }
+      if standing(entry, signal, date, policy) == wanted { return Finding { entry, signal } }
     }
   }
 

@@ -1,13 +1,18 @@
+import ./dates { day_after }
 import ./entry { Figures, LateReport }
 import ./helpers { history_of, january }
 
-fn after(history: History) -> Allowance { decide(history, 200, 50_000, Policy {}) }
+// The allowance for the day after the last one logged.
+fn after(history: History, daily_total: Volume = 50_000) -> Allowance {
+  date = history.entries.last().map(last => day_after(last.date)) else january(1)
+  decide(history, 200, daily_total, date, Policy {})
+}
 
 fn clean(sent: Volume) -> Figures { Figures { sent } }
 
 test "the first day has the starting volume, unless the whole list is smaller" {
   expect after(History()) == Allowance { volume: 200, reason: :first_day }
-  expect decide(History(), 200, 80, Policy {}).volume == 80
+  expect after(History(), daily_total: 80).volume == 80
 }
 
 test "a clean day earns a full step, rounded up, as far as the whole list" {
@@ -66,6 +71,15 @@ test "complaints that are heading over hold the volume until enough of them are 
   next = after(history_of([close]))
   expect next.volume == 10_000 and next.reason is :heading_over(_)
   expect after(history_of([close, clean(10_000)])).volume == 15_000
+}
+
+test "the share of complaints that's still to come shrinks up to the day before the plan's" {
+  (complaints, first_rise) = each((60, 2), (61, 3), (84, 3), (85, 4), (94, 4), (95, 5), (99, 6))
+  history = history_of([Figures { sent: 100_000, complaints }])
+  for day in 2..=7 {
+    volume = decide(history, 200, 500_000, january(day), Policy {}).volume
+    expect volume == if day < first_rise { 100_000 } else { 150_000 }
+  }
 }
 
 test "late complaints take back the rises that were built on their day" {
@@ -158,7 +172,7 @@ test "every kind of hold keeps the level reached, as far as the whole list" {
       else => next.reason is :old_day_over(_)
     }
 
-    expect next.volume == 10_000 and decide(history, 200, 8000, Policy {}).volume == 8000
+    expect next.volume == 10_000 and after(history, daily_total: 8000).volume == 8000
   }
 }
 

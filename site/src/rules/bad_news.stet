@@ -36,16 +36,19 @@ pub proof fn more_trouble_never_earns_more(
   after: History,
   first_volume: Volume,
   daily_total: Volume,
+  date: Date,
   policy: Policy,
 ) {
   require are_as_bad(before.entries, after.entries)
-  claim if decide(before, first_volume, daily_total, policy) returns was {
-    if decide(after, first_volume, daily_total, policy) returns now { now.volume <= was.volume }
+  claim if decide(before, first_volume, daily_total, date, policy) returns was {
+    if decide(after, first_volume, daily_total, date, policy) returns now {
+      now.volume <= was.volume
+    }
   }
 
-  earlier = decide(before, first_volume, daily_total, policy).volume
-  later = decide(after, first_volume, daily_total, policy).volume
-  table_gives_no_more(before, after, first_volume, daily_total, policy, earlier, later)
+  earlier = decide(before, first_volume, daily_total, date, policy).volume
+  later = decide(after, first_volume, daily_total, date, policy).volume
+  table_gives_no_more(before, after, first_volume, daily_total, date, policy, earlier, later)
 }
 
 // Every cut and hold that was called for still is, and a rise doesn't depend on the trouble.
@@ -54,13 +57,14 @@ proof fn table_gives_no_more(
   after: History,
   first_volume: Int,
   daily_total: Int,
+  date: Date,
   policy: Policy,
   was: Int,
   now: Int,
 ) {
   require are_as_bad(before.entries, after.entries)
-  require is_followed(before, first_volume, daily_total, policy, was)
-  require is_followed(after, first_volume, daily_total, policy, now)
+  require is_followed(before, first_volume, daily_total, date, policy, was)
+  require is_followed(after, first_volume, daily_total, date, policy, now)
   claim now <= was
 
   last = before.entries.last() else return
@@ -68,7 +72,7 @@ proof fn table_gives_no_more(
   prove is_as_bad(last, after.entries[after.entries.size - 1])
   cuts_stay(judged, worse, policy)
   floods_stay(before, after, policy)
-  holds_stay(before, after, last.date, policy)
+  holds_stay(before, after, last.date, date, policy)
   rises_match(judged, worse, last, policy)
 }
 
@@ -201,9 +205,11 @@ pub proof fn stays_beyond_chance(count: Int, more: Int, sent: Int, limit: Int) {
   claim if is_beyond_chance(count, sent, limit) { is_beyond_chance(more, sent, limit) }
 }
 
-proof fn holds_stay(before: History, after: History, latest: Date, policy: Policy) {
+proof fn holds_stay(before: History, after: History, latest: Date, date: Date, policy: Policy) {
   require are_as_bad(before.entries, after.entries)
-  claim if calls_for_a_hold(before, latest, policy) { calls_for_a_hold(after, latest, policy) }
+  claim if calls_for_a_hold(before, latest, date, policy) {
+    calls_for_a_hold(after, latest, date, policy)
+  }
 }
 
 proof fn rises_match(before: [Entry], after: [Entry], last: Entry, policy: Policy) {

@@ -1,5 +1,6 @@
 // Late complaints cut the volume once. This compares one morning's log with the next, which no
 // claim about one allowance can do.
+import time { Date }
 import ./allowance { decide }
 import ./bad_news { stays_beyond_chance }
 import ./decision_table {
@@ -27,20 +28,21 @@ pub proof fn no_batch_cuts_twice(
   before: History,
   after: History,
   day: Entry,
+  next: Date,
   first_volume: Volume,
   daily_total: Volume,
   policy: Policy,
 ) {
   require follows_a_cut(before, after, day)
   require not calls_for_a_cut(judged_days(after, policy), policy)
-  claim if decide(before, first_volume, daily_total, policy) returns was {
-    if decide(after, first_volume, daily_total, policy) returns now {
+  claim if decide(before, first_volume, daily_total, day.date, policy) returns was {
+    if decide(after, first_volume, daily_total, next, policy) returns now {
       was.volume != day.allowed or now.volume >= was.volume
     }
   }
 
-  earlier = decide(before, first_volume, daily_total, policy).volume
-  later = decide(after, first_volume, daily_total, policy).volume
+  earlier = decide(before, first_volume, daily_total, day.date, policy).volume
+  later = decide(after, first_volume, daily_total, next, policy).volume
   if earlier != day.allowed { return }
   prove heeds_every_cut(earlier, before, policy)
   prove every i, entry in after.entries {

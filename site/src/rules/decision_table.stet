@@ -45,8 +45,9 @@ pub spec fn still_to_come(late_percent: Int, age: Int) -> Int {
   if age <= 0 { late_percent } else { still_to_come(late_percent, age - 1) * late_percent / 100 }
 }
 
-pub spec fn is_heading_over(entry: Entry, latest: Date, policy: Policy) -> Bool {
-  arrived = 100 - still_to_come(policy.late_percent, time.days_between(entry.date, latest))
+// The share that's still to come shrinks up to the day before `date`.
+pub spec fn is_heading_over(entry: Entry, date: Date, policy: Policy) -> Bool {
+  arrived = 100 - still_to_come(policy.late_percent, time.days_between(entry.date, date) - 1)
   count_of(entry, :complaints) * 10_000 * 100
     > entry.figures.sent * limit_of(policy, :complaints) * arrived
 }
@@ -193,8 +194,8 @@ pub spec fn heeds_every_cut(volume: Int, history: History, policy: Policy) -> Bo
     }
 }
 
-// Whether one of the table's next three rows fits.
-pub spec fn calls_for_a_hold(history: History, latest: Date, policy: Policy) -> Bool {
+// Whether one of the table's next three rows fits. `latest` is the last day logged.
+pub spec fn calls_for_a_hold(history: History, latest: Date, date: Date, policy: Policy) -> Bool {
   judged = judged_days(history, policy)
   (any entry in judged {
     any signal: Signal { is_over(entry, signal, policy) }
@@ -202,7 +203,7 @@ pub spec fn calls_for_a_hold(history: History, latest: Date, policy: Policy) -> 
     or (any entry in history.entries {
       is_over(entry, :complaints, policy) and any report in entry.late { report.arrived >= latest }
     })
-    or (any entry in judged { is_heading_over(entry, latest, policy) })
+    or (any entry in judged { is_heading_over(entry, date, policy) })
 }
 
 // The step that the table's last two rows give. A sample is too small if one bad message in it
@@ -222,6 +223,7 @@ pub spec fn is_followed(
   history: History,
   first_volume: Int,
   daily_total: Int,
+  date: Date,
   policy: Policy,
   volume: Int,
 ) -> Bool {
@@ -234,23 +236,29 @@ pub spec fn is_followed(
       and (volume == held or is_a_cut(volume, history, policy))
   }
 
-  if calls_for_a_hold(history, last.date, policy) { return volume == held }
+  if calls_for_a_hold(history, last.date, date, policy) { return volume == held }
   volume == min(risen(judged, level_of(judged, last), policy), daily_total)
 }
 
 // Whether one of the table's last two rows fits.
-pub spec fn is_all_well(history: History, policy: Policy) -> Bool {
+pub spec fn is_all_well(history: History, date: Date, policy: Policy) -> Bool {
   last = history.entries.last() else return false
   not calls_for_a_cut(judged_days(history, policy), policy)
     and not has_a_flood(history, policy)
-    and not calls_for_a_hold(history, last.date, policy)
+    and not calls_for_a_hold(history, last.date, date, policy)
 }
 
 // Rise is measured from the last allowance, and Fall from the level reached. A provider has only
 // moved if all is well.
-pub spec fn label_for(history: History, daily_total: Int, policy: Policy, volume: Int) -> Verdict {
+pub spec fn label_for(
+  history: History,
+  daily_total: Int,
+  date: Date,
+  policy: Policy,
+  volume: Int,
+) -> Verdict {
   last = history.entries.last() else return :start
   if volume > last.allowed { return :rise }
   if volume < min(level_of(judged_days(history, policy), last), daily_total) { return :fall }
-  if volume == daily_total and is_all_well(history, policy) { :moved } else { :hold }
+  if volume == daily_total and is_all_well(history, date, policy) { :moved } else { :hold }
 }

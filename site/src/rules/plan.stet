@@ -35,9 +35,9 @@ pub fn plan_for(warmup: Warmup, date: Date) -> Plan {
     share = result.shares[i]
     share.provider == provider.name
       and share.on_new == min(share.total, share.allowance.volume)
-      and share.allowance == provider.allowance(warmup.policy)
+      and share.allowance == provider.allowance(date, warmup.policy)
       and decision_table.is_followed(
-        provider.history, provider.first_volume, provider.daily_total, warmup.policy,
+        provider.history, provider.first_volume, provider.daily_total, date, warmup.policy,
         share.allowance.volume,
       )
       and promises.keeps_all(
@@ -48,8 +48,9 @@ pub fn plan_for(warmup: Warmup, date: Date) -> Plan {
 
   claim every i, it in warmup.providers {
     share = result.shares[i]
-    share.verdict
-      == decision_table.label_for(it.history, it.daily_total, warmup.policy, share.allowance.volume)
+    share.verdict == decision_table.label_for(
+      it.history, it.daily_total, date, warmup.policy, share.allowance.volume,
+    )
   }
 
   // A provider's part of the day is within one message of its usual proportion.
@@ -66,7 +67,10 @@ pub fn plan_for(warmup: Warmup, date: Date) -> Plan {
 
   total = warmup.total_on(date)
   totals = apportion(total, warmup.providers)
-  shares = List.filled_by(totals.size, i => share_of(warmup.providers[i], totals[i], warmup.policy))
+  shares = List.filled_by(totals.size, i => {
+    share_of(warmup.providers[i], totals[i], date, warmup.policy)
+  })
+
   Plan {
     date,
     total,
@@ -76,8 +80,8 @@ pub fn plan_for(warmup: Warmup, date: Date) -> Plan {
   }
 }
 
-fn share_of(provider: Provider, total: Int, policy: Policy) -> Share {
-  allowance = provider.allowance(policy)
+fn share_of(provider: Provider, total: Int, date: Date, policy: Policy) -> Share {
+  allowance = provider.allowance(date, policy)
   on_new = min(total, allowance.volume)
   verdict = provider.verdict(allowance, policy)
   Share { provider: provider.name, allowance, verdict, total, on_new, on_old: total - on_new }

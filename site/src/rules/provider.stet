@@ -20,8 +20,8 @@ pub table Verdict | label: Str {
   moved           | "Moved"
 }
 
-pub fn Provider.allowance(self, policy: Policy) -> Allowance {
-  allowance.decide(@history, @first_volume, @daily_total, policy)
+pub fn Provider.allowance(self, date: Date, policy: Policy) -> Allowance {
+  allowance.decide(@history, @first_volume, @daily_total, date, policy)
 }
 
 pub fn Provider.before(self, date: Date) -> Provider {

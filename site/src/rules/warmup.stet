@@ -189,16 +189,16 @@ pub fn Warmup.allowed_on(self, provider: Provider, date: Date) -> Volume {
   }
 
   claim if every entry in provider.history.entries { entry.date != date } {
-    result == provider.before(date).allowance(@policy).volume
+    result == provider.before(date).allowance(date, @policy).volume
   }
 
   // If nothing has happened since, it's the allowance that the plan shows.
   claim if bookkeeping.is_all_before(provider.history, date) {
-    result == provider.allowance(@policy).volume
+    result == provider.allowance(date, @policy).volume
   }
 
   if provider.history.on(date) is some(entry) { return entry.allowed }
-  provider.before(date).allowance(@policy).volume
+  provider.before(date).allowance(date, @policy).volume
 }
 
 pub spec fn are_for_different_providers(lines: [Line]) -> Bool {

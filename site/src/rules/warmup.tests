@@ -28,7 +28,7 @@ test "complaints that arrive the morning after don't change what yesterday was a
   warmup.add_late("Gmail", january(1), LateReport { arrived: january(3), count: 20 })
   warmup.log_day(january(2), [sent("Gmail", 3000)])
   expect allowances(warmup, "Gmail") == [2000, 3000]
-  expect warmup.providers[0].allowance(warmup.policy).volume == 1000
+  expect warmup.providers[0].allowance(january(3), warmup.policy).volume == 1000
 }
 
 test "a day is logged whole or not at all" {

@@ -10,7 +10,8 @@ fn save_backup() {
 }
 
 fn download_log() {
-  Files.download(File([backup.log_as_csv(state.warmup)], "warm-up-{state.today}.csv"))
+  text = backup.log_as_csv(state.warmup, state.plan.date)
+  Files.download(File([text], "warm-up-{state.today}.csv"))
 }
 
 pub view FilesPanel() {

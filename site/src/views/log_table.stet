@@ -23,7 +23,7 @@ const columns = [
 ]
 
 pub view LogTable() {
-  live rows = log_rows(state.warmup)
+  live rows = log_rows(state.warmup, state.plan.date)
   live future = state.warmup.future_dates(state.today)
   live table = data_table.table(@rows, row => "{row.date} {row.provider}", columns)
 

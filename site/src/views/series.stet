@@ -62,11 +62,12 @@ pub fn provider_volume(warmup: Warmup, position: Size, forecast: Forecast) -> Se
   volume_series(past + future, provider.daily_total)
 }
 
-// Values are in hundredths of a percent. The days that are no longer judged are faded.
-pub fn provider_rates(provider: Provider, signal: Signal, policy: Policy) -> Series {
+// Values are in hundredths of a percent. The days are judged as they are by the plan for `planned`,
+// and those that are no longer judged are faded.
+pub fn provider_rates(provider: Provider, signal: Signal, planned: Date, policy: Policy) -> Series {
   entries = provider.history.entries
   bars = List.filled_by(entries.size, i => Bar {
-    ..rate_bar(entries[i], signal, entries[entries.size - 1].date, policy),
+    ..rate_bar(entries[i], signal, planned, policy),
     is_faded: i < entries.size - policy.judged_days,
   })
 
@@ -74,9 +75,9 @@ pub fn provider_rates(provider: Provider, signal: Signal, policy: Policy) -> Ser
   series_of(bars, limit.units, "Limit {limit}%", limit.units * 3 / 2)
 }
 
-fn rate_bar(entry: Entry, signal: Signal, latest: Date, policy: Policy) -> Bar {
+fn rate_bar(entry: Entry, signal: Signal, planned: Date, policy: Policy) -> Bar {
   sample = sample_of(entry, signal)
-  judged = standing(entry, signal, latest, policy)
+  judged = standing(entry, signal, planned, policy)
   late = if signal == :complaints { entry.late_complaints() } else { 0 }
   aside = if late > 0 { ", {late.with_commas()} late" } else { "" }
   Bar {

@@ -32,7 +32,7 @@ pub view Trends() {
             <h3>{signal.label}</h3>
             <Chart
               id="rate-{signal.name}-{position}"
-              series={provider_rates(provider, signal, state.warmup.policy)}
+              series={provider_rates(provider, signal, state.plan.date, state.warmup.policy)}
               label="{provider.name} {signal.name}"
             />
           </div>
