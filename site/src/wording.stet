@@ -9,6 +9,7 @@ import ./rules/plan { Plan }
 import ./rules/policy { Policy }
 import ./rules/provider { Verdict }
 import ./rules/rates { Sample }
+import ./rules/silence { Silence }
 import ./rules/standing { Standing, sample_of }
 import ./rules/warmup { Refusal, Warmup }
 
@@ -76,7 +77,14 @@ pub fn explain(reason: Reason, verdict: Verdict, policy: Policy) -> Text {
         + "{limit(finding, policy)}.{cut(finding, verdict, policy)}"
     }
     :flooded(flood) => explain_flood(flood, verdict, policy)
+    :silent(silence) => explain_silence(silence, verdict, policy)
   }
+}
+
+fn explain_silence(silence: Silence, verdict: Verdict, policy: Policy) -> Text {
+  effect = if verdict == :fall { "is cut from {silence.level.with_commas()}" } else { "holds" }
+  "This comes {days(silence.gap)} after its last logged mail, on {short_date(silence.last_mail)}. "
+    + "That's beyond the longest gap of {days(policy.longest_gap)}, so the volume {effect}."
 }
 
 fn explain_flood(flood: Flood, verdict: Verdict, policy: Policy) -> Text {

@@ -1,5 +1,5 @@
 // The team's policy while it's being typed.
-import ../rules/policy { CutPercent, JudgedDays, LatePercent, Limit, Percent, Policy, RisePercent }
+import ../rules/policy { CutPercent, JudgedDays, LatePercent, Limit, LongestGap, Percent, Policy, RisePercent }
 import ./typed
 
 pub table Setting | label: Str                  | unit: Str | range: Str {
@@ -10,12 +10,13 @@ pub table Setting | label: Str                  | unit: Str | range: Str {
   cut_percent     | "Cut"                       | "%"       | "10 to 90"
   judged_days     | "Days judged"               | "days"    | "2 to 14"
   late_percent    | "Complaints that come late" | "%"       | "0 to 80"
+  longest_gap     | "Longest gap"               | "days"    | "7 to 90"
 }
 
 pub data OutOfRange { setting: Setting }
 
 // There's a text for each Setting.
-pub type Draft = [Text; 7]
+pub type Draft = [Text; 8]
 
 pub fn draft_of(policy: Policy) -> Draft {
   [
@@ -26,6 +27,7 @@ pub fn draft_of(policy: Policy) -> Draft {
     "{policy.cut_percent}",
     "{policy.judged_days}",
     "{policy.late_percent}",
+    "{policy.longest_gap}",
   ]
 }
 
@@ -38,6 +40,7 @@ pub fn read(draft: Draft) -> Policy fails OutOfRange {
     cut_percent: whole(draft, :cut_percent, n => CutPercent.of(n)),
     judged_days: whole(draft, :judged_days, n => JudgedDays.of(n)),
     late_percent: whole(draft, :late_percent, n => LatePercent.of(n)),
+    longest_gap: whole(draft, :longest_gap, n => LongestGap.of(n)),
   }
 }
 

@@ -3,8 +3,8 @@
 import time { Date }
 import ./decision_table {
   are_clearly_over_together, calls_for_a_cut, count_of, cut_of, has_a_flood, heeds_every_cut,
-  is_a_clear_day, is_a_cut, is_all_well, is_deepest_cut, is_over_together_at, risen, up_to,
-  volume_of, within_together,
+  is_a_clear_day, is_a_cut, is_all_well, is_deepest_cut, is_over_together_at, is_untroubled, risen,
+  up_to, volume_of, within_together,
 }
 import ./entry { Entry, Signal, Volume, max_messages }
 import ./flood { Flood, worst_flood }
@@ -12,6 +12,7 @@ import ./history { History }
 import ./policy { Policy }
 import ./promises
 import ./rates { Sample }
+import ./silence { Silence, silence_on }
 import ./standing { Standing, sample_of, standing }
 
 // The day and the rate that a decision rests on.
@@ -31,10 +32,19 @@ pub type Reason =
   // The judged days are clearly over when they're added up.
   | over_together(Finding, Sample)
   | flooded(Flood)
+  | silent(Silence)
 
 // The page words these as "Every rate is within its limit", or the like.
 pub spec fn Reason.says_all_is_well(self) -> Bool {
   self is :clean | :small_sample(_, _) | :unused(_) | :whole_list
+}
+
+fn Reason.is_trouble(self) -> Bool {
+  match self {
+    :heading_over(_) | :maybe_chance(_) | :old_day_over(_) => true
+    :clearly_over(_) | :over_together(_, _) | :flooded(_) => true
+    else => false
+  }
 }
 
 pub data Allowance { volume: Volume, reason: Reason }
@@ -53,6 +63,32 @@ pub fn decide(
   claim result.reason.says_all_is_well() == is_all_well(history, date, policy)
   claim (result.reason is :whole_list)
     == (is_all_well(history, date, policy) and result.volume == daily_total)
+  claim promises.keeps_all(history, first_volume, daily_total, date, policy, result.volume)
+  claim promises.keeps_what_was_earned(history, policy, daily_total, result.volume)
+    or is_a_cut(result.volume, history, policy)
+    or promises.is_left_by_silence(history, first_volume, date, policy, result.volume)
+
+  usual = usual_allowance(history, first_volume, daily_total, date, policy)
+  silence = silence_on(history, first_volume, date, policy) else return usual
+
+  // The lower wins, so cuts don't stack. On a tie, trouble gives the reason.
+  if usual.volume <= silence.ceiling and usual.reason.is_trouble() { return usual }
+  Allowance { volume: min(usual.volume, silence.ceiling), reason: :silent(silence) }
+}
+
+// The allowance that the rates call for, before any silence.
+fn usual_allowance(
+  history: History,
+  first_volume: Volume,
+  daily_total: Volume,
+  date: Date,
+  policy: Policy,
+) -> Allowance {
+  claim result.volume <= daily_total
+  claim decision_table.is_usual(history, first_volume, daily_total, date, policy, result.volume)
+  claim result.reason.says_all_is_well() == is_untroubled(history, date, policy)
+  claim (result.reason is :whole_list)
+    == (is_untroubled(history, date, policy) and result.volume == daily_total)
   claim promises.never_rises_when_over(history, policy, result.volume)
   claim promises.heeds_every_late_complaint(history, policy, result.volume)
   claim promises.never_leaps(history, policy, result.volume)
@@ -97,7 +133,7 @@ pub fn decide(
   prove judged == decision_table.judged_days(history, policy)
   prove every entry in judged { not decision_table.is_heading_over(entry, date, policy) }
   prove not decision_table.calls_for_a_hold(history, last.date, date, policy)
-  prove is_all_well(history, date, policy)
+  prove is_untroubled(history, date, policy)
   rise(judged, level, last.allowed, daily_total, policy)
 }
 
@@ -133,7 +169,7 @@ fn deepest_cut_of_all(history: History, policy: Policy) -> Allowance? {
       and heeds_every_cut(cut.volume, history, policy)
   }
 
-  // `decide` proves its promises from these.
+  // `usual_allowance` proves its promises from these.
   claim if result is some(cut) { promises.never_collapses(history, policy, 0, cut.volume) }
   claim promises.falls_when_flooded(history, policy, result?.volume else max_messages)
   claim if result is not none {

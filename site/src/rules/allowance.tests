@@ -1,4 +1,4 @@
-import ./dates { day_after }
+import ./dates { day_after, shifted }
 import ./entry { Figures, LateReport }
 import ./helpers { history_of, january }
 
@@ -132,6 +132,45 @@ test "a pause doesn't wash out a bad day" {
   var history = history_of([Figures { sent: 4000, bounced: 400 }])
   history.record(january(30), 2000, clean(2000))
   expect after(history).volume == 2000
+}
+
+fn after_gap(history: History, gap: Int, first_volume: Volume, daily_total: Volume) -> Allowance {
+  last = history.entries[history.entries.size - 1].date
+  decide(history, first_volume, daily_total, shifted(last, gap), Policy {})
+}
+
+test "a silence holds, and then cuts once for each longest gap, rounding down each time" {
+  for (gap, volume) in [
+    (14, 15_005), (15, 10_003), (28, 10_003), (29, 5001), (42, 5001), (43, 2500), (56, 2500),
+    (57, 1250), (71, 1000), (2_000_000, 1000),
+  ] {
+    expect after_gap(history_of([clean(10_003)]), gap, 1000, 50_000).volume == volume
+  }
+}
+
+test "a silence doesn't lift a level that's below the first day's volume" {
+  expect after_gap(history_of([clean(300)]), 90, 1000, 50_000).volume == 300
+}
+
+test "a silent provider hasn't moved, even if its ceiling is above its whole list" {
+  next = after_gap(history_of([clean(9000)]), each(15, 29), 1000, 4000)
+  expect next.volume == 4000 and next.reason is :silent(_)
+}
+
+test "trouble that only holds gives the reason until the silence cuts" {
+  history = history_of([Figures { sent: 10_000, bounced: 201 }])
+  expect after_gap(history, 28, 1000, 50_000).reason is :maybe_chance(_)
+  expect after_gap(history, 29, 1000, 50_000).reason is :silent(_)
+}
+
+test "a flood during a silence shares its cut, that morning and the next" {
+  var history = history_of([clean(8000); 6])
+  date = shifted(january(6), 29)
+  history.add_late(january(1), LateReport { arrived: date, count: 400 })
+  next = after_gap(history, 29, 1000, 50_000)
+  expect next.volume == 4000 and next.reason is :flooded(_)
+  history.record(date, 4000, clean(4000))
+  expect after(history).volume == 4000
 }
 
 test "the volume never falls to nothing, and can climb back from one" {

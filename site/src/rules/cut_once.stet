@@ -1,5 +1,5 @@
-// Late complaints cut the volume once. This compares one morning's log with the next, which no
-// claim about one allowance can do.
+// Late complaints cut the volume once, and so does a silence. This compares one morning's log with
+// the next, which no claim about one allowance can do.
 import time { Date }
 import ./allowance { decide }
 import ./bad_news { stays_beyond_chance }
@@ -23,8 +23,9 @@ spec fn follows_a_cut(before: History, after: History, day: Entry) -> Bool {
     }
 }
 
-// Once a cut has been made, only the judged days or newer complaints can bring another.
-pub proof fn no_batch_cuts_twice(
+// Once a cut has been made, for whatever reason, only the judged days, newer complaints or a new
+// silence that's long enough for a cut of its own can bring another.
+pub proof fn nothing_cuts_twice(
   before: History,
   after: History,
   day: Entry,
@@ -34,6 +35,7 @@ pub proof fn no_batch_cuts_twice(
   policy: Policy,
 ) {
   require follows_a_cut(before, after, day)
+  require time.days_between(day.date, next) <= 2 * policy.longest_gap
   require not calls_for_a_cut(judged_days(after, policy), policy)
   claim if decide(before, first_volume, daily_total, day.date, policy) returns was {
     if decide(after, first_volume, daily_total, next, policy) returns now {

@@ -1,5 +1,6 @@
-// The table in README.md, "How it decides", which fixes each allowance from below as well as from
-// above. It's written from the logged numbers, and shares no helper with the code that it judges.
+// The tables in README.md, "How it decides", which fix each allowance from below as well as from
+// above. They're written from the logged numbers, and share no helper with the code that they
+// judge.
 import time { Date }
 import ./entry { Entry, Signal }
 import ./history { History }
@@ -219,7 +220,7 @@ pub spec fn risen(judged: [Entry], level: Int, policy: Policy) -> Int {
 }
 
 // The first row that fits decides.
-pub spec fn is_followed(
+pub spec fn is_usual(
   history: History,
   first_volume: Int,
   daily_total: Int,
@@ -240,8 +241,62 @@ pub spec fn is_followed(
   volume == min(risen(judged, level_of(judged, last), policy), daily_total)
 }
 
-// Whether one of the table's last two rows fits.
+// With nothing logged, there's no gap.
+pub spec fn gap_of(history: History, date: Date) -> Int {
+  last = history.entries.last() else return 0
+  time.days_between(last.date, date)
+}
+
+pub spec fn is_silent(history: History, date: Date, policy: Policy) -> Bool {
+  gap_of(history, date) > policy.longest_gap
+}
+
+// There's one cut beyond twice the longest gap, another beyond three times, and so on.
+pub spec fn cut_for_gap(volume: Int, gap: Int, policy: Policy) -> Int {
+  require volume >= 1
+  claim 1 <= result <= volume
+
+  if gap <= 2 * policy.longest_gap { return volume }
+  cut_for_gap(after_a_cut(volume, policy), gap - policy.longest_gap, policy)
+}
+
+// The most that a silent provider may have.
+pub spec fn ceiling_of(history: History, first_volume: Int, date: Date, policy: Policy) -> Int {
+  last = history.entries.last() else return first_volume
+  level = level_of(judged_days(history, policy), last)
+  max(cut_for_gap(level, gap_of(history, date), policy), min(first_volume, level))
+}
+
+// A silent provider has the lower of its ceiling and its usual allowance, which is never below the
+// level reached unless it's cut.
+pub spec fn is_followed(
+  history: History,
+  first_volume: Int,
+  daily_total: Int,
+  date: Date,
+  policy: Policy,
+  volume: Int,
+) -> Bool {
+  if not is_silent(history, date, policy) {
+    return is_usual(history, first_volume, daily_total, date, policy, volume)
+  }
+
+  most = min(ceiling_of(history, first_volume, date, policy), daily_total)
+  if calls_for_a_cut(judged_days(history, policy), policy) or has_a_flood(history, policy) {
+    return volume <= most
+      and heeds_every_cut(volume, history, policy)
+      and (volume == most or is_a_cut(volume, history, policy))
+  }
+
+  volume == most
+}
+
 pub spec fn is_all_well(history: History, date: Date, policy: Policy) -> Bool {
+  is_untroubled(history, date, policy) and not is_silent(history, date, policy)
+}
+
+// Whether one of the first table's last two rows fits.
+pub spec fn is_untroubled(history: History, date: Date, policy: Policy) -> Bool {
   last = history.entries.last() else return false
   not calls_for_a_cut(judged_days(history, policy), policy)
     and not has_a_flood(history, policy)

@@ -41,7 +41,8 @@ pub fn plan_for(warmup: Warmup, date: Date) -> Plan {
         share.allowance.volume,
       )
       and promises.keeps_all(
-        provider.history, warmup.policy, provider.daily_total, share.allowance.volume,
+        provider.history, provider.first_volume, provider.daily_total, date, warmup.policy,
+        share.allowance.volume,
       )
       and promises.never_rises_when_over(provider.history, warmup.policy, share.on_new)
   }

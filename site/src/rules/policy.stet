@@ -8,6 +8,7 @@ pub type RisePercent = Int where 10 <= it <= 100
 pub type CutPercent = Int where 10 <= it <= 90
 pub type JudgedDays = Int where 2 <= it <= 14
 pub type LatePercent = Int where 0 <= it <= 80
+pub type LongestGap = Int where 7 <= it <= 90
 
 pub data Policy {
   complaint_limit: Limit = 0.10,
@@ -19,6 +20,8 @@ pub data Policy {
   judged_days: JudgedDays = 5,
   // The share of a day's complaints that are still to come when it's logged.
   late_percent: LatePercent = 40,
+  // The most days that a provider can go without mail, and still rise.
+  longest_gap: LongestGap = 14,
 }
 
 pub Policy is Json

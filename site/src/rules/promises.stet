@@ -1,5 +1,6 @@
 // What every allowance is proved to keep to. These are written from the logged numbers, and share
 // no helper with the code that they judge, so that one slip can't change both.
+import time { Date }
 import ./entry { Entry }
 import ./history { History }
 import ./policy { Policy }
@@ -172,13 +173,55 @@ pub spec fn rises_when_within(
   }
 }
 
-pub spec fn keeps_all(history: History, policy: Policy, daily_total: Int, volume: Int) -> Bool {
+// Whether every logged day is more than `times` the longest gap before `date`.
+pub spec fn is_long_ago(history: History, date: Date, policy: Policy, times: Int) -> Bool {
+  last = history.entries.last() else return false
+  time.days_between(last.date, date) > times * policy.longest_gap
+}
+
+pub spec fn never_rises_when_silent(
+  history: History,
+  date: Date,
+  policy: Policy,
+  volume: Int,
+) -> Bool {
+  not is_long_ago(history, date, policy, 1) or is_no_rise(history, policy, volume)
+}
+
+// Silence takes nothing away until it's beyond twice the longest gap, and even then it leaves the
+// first day's volume.
+pub spec fn is_left_by_silence(
+  history: History,
+  first_volume: Int,
+  date: Date,
+  policy: Policy,
+  volume: Int,
+) -> Bool {
+  is_long_ago(history, date, policy, 2) and volume >= first_volume
+}
+
+// No silence excuses any of these.
+pub spec fn is_never_too_high(history: History, policy: Policy, volume: Int) -> Bool {
   never_rises_when_over(history, policy, volume)
     and heeds_every_late_complaint(history, policy, volume)
     and never_leaps(history, policy, volume)
     and falls_when_far_over(history, policy, volume)
     and falls_when_flooded(history, policy, volume)
-    and never_falls_when_within(history, policy, daily_total, volume)
-    and never_collapses(history, policy, daily_total, volume)
-    and rises_when_within(history, policy, daily_total, volume)
+}
+
+pub spec fn keeps_all(
+  history: History,
+  first_volume: Int,
+  daily_total: Int,
+  date: Date,
+  policy: Policy,
+  volume: Int,
+) -> Bool {
+  is_never_too_high(history, policy, volume)
+    and never_rises_when_silent(history, date, policy, volume)
+    and (is_left_by_silence(history, first_volume, date, policy, volume)
+      or (never_falls_when_within(history, policy, daily_total, volume)
+        and never_collapses(history, policy, daily_total, volume)))
+    and (is_long_ago(history, date, policy, 1)
+      or rises_when_within(history, policy, daily_total, volume))
 }

@@ -43,5 +43,11 @@ pub view RulesPanel() {
         "themselves. The volume then drops once, to {100 - policy.cut_percent}% of the last allowance before they came."
       </dd>
     </dl>
+    <p>
+      "The longest gap is {policy.longest_gap} days. A provider that has gone longer without logged "
+      "mail is silent, and holds. Beyond {2 * policy.longest_gap} days its volume drops to "
+      "{100 - policy.cut_percent}%, and again for each {policy.longest_gap} more, as far as its "
+      "starting volume. If trouble calls for a cut too, only the deeper is made."
+    </p>
   </section>
 }
