@@ -1,5 +1,11 @@
+import json
 import test_tabs { BrowserTab, css, open_tab }
-import ../page_helpers { fill_day, fill_late, open_with, reasons, split, three_providers }
+import ../page_helpers {
+  fill_day, fill_late, march, open_with, plan_day, reasons, saved_text, split, three_providers,
+  twice_weekly,
+}
+import ../rules/calendar { Break }
+import ../rules/warmup { Warmup }
 
 with test_tabs
 
@@ -22,6 +28,69 @@ test "a backup takes the whole warm-up to another browser" {
   restore(other, tab.downloads()[0].text())
   other.click("Allowances")
   expect split(other) == ["2,375", "12,625", "15,000"] and reasons(other) == expected
+}
+
+// This is as the page wrote it before there was a calendar.
+const older_warmup = `{"new_address":"news@new.example","old_address":"news@old.example",`
+  + `"started":"2027-01-01","providers":[{"name":"Gmail","daily_total":100000,"first_volume":4000,`
+  + `"history":{"entries":[{"date":"2027-02-25","allowed":4000,`
+  + `"figures":{"sent":4000,"delayed":0,"bounced":0,"complaints":0},"late":[]},`
+  + `{"date":"2027-02-26","allowed":6000,`
+  + `"figures":{"sent":6000,"delayed":0,"bounced":0,"complaints":0},"late":[]},`
+  + `{"date":"2027-02-27","allowed":9000,`
+  + `"figures":{"sent":9000,"delayed":0,"bounced":0,"complaints":0},"late":[]},`
+  + `{"date":"2027-02-28","allowed":13500,`
+  + `"figures":{"sent":13500,"delayed":0,"bounced":0,"complaints":0},"late":[]}]}}],`
+  + `"policy":{"complaint_limit":0.10,"bounce_limit":2.00,"delay_limit":5.00,"rise_percent":50,`
+  + `"cut_percent":50,"judged_days":5,"late_percent":40},`
+  + `"mailings":[{"date":"2027-03-01","total":30000}],"is_example":false}`
+
+test "an older log or backup opens with the defaults, and its total is a special mailing" {
+  tab = open_tab("/")
+  tab.click("Settings")
+  if each(true, false) {
+    restore(tab, older_warmup)
+  } else {
+    tab.store(:unsent, "warm-up", "\{\"warmup\":{older_warmup}}")
+  }
+
+  expect split(tab) == ["20,250", "9,750", "30,000"] and plan_day(tab) == "Mon, Mar 1"
+  expect tab.has_text(css(".rules"), "The longest gap is 14 days.")
+  tab.click("Calendar")
+  expect tab.is_visible("Mail goes on all seven weekdays.")
+    and tab.is_visible("There are no breaks.")
+  expect tab.texts(css(".mailings li > div")) == ["Mon, Mar 1 30,000 in all"]
+}
+
+fn with_whole_calendar() -> Warmup {
+  var warmup = twice_weekly(breaks: [Break { first: march(2), last: march(9) }])
+  warmup.set_mailing(march(6), 30_000)
+  warmup.policy.longest_gap = 30
+  warmup
+}
+
+test "a backup restores the whole calendar, and the longest gap" {
+  tab = open_with(with_whole_calendar())
+  tab.click("Settings")
+  tab.click("Save a backup")
+
+  other = open_tab("/", browser: "teammate")
+  other.click("Settings")
+  restore(other, tab.downloads()[0].text())
+  expect other.stored(:unsent, "warm-up") == saved_text(with_whole_calendar())
+  expect plan_day(other) == "Sat, Mar 6" and split(other) == ["20,250", "9,750", "30,000"]
+}
+
+test "a backup is refused if its calendar or its longest gap breaks a rule" {
+  (good, bad) = each(
+    (`["tuesday","thursday"]`, "[]"),
+    ("2027-03-09", "2027-03-01"),
+    ("2027-03-09", "2028-03-02"),
+    (`"longest_gap":30`, `"longest_gap":6`),
+  )
+  text = json.encode(with_whole_calendar())
+  expect backup.read(text, march(1)) == with_whole_calendar()
+  expect backup.read(text.replace(good, bad), march(1)) fails BadBackup.unreadable
 }
 
 test "a file that's damaged or breaks a rule changes nothing" {
