@@ -1,5 +1,7 @@
 // The team's policy while it's being typed.
-import ../rules/policy { CutPercent, JudgedDays, LatePercent, Limit, LongestGap, Percent, Policy, RisePercent }
+import ../rules/policy {
+  CutPercent, JudgedDays, LatePercent, Limit, LongestGap, Percent, Policy, RisePercent,
+}
 import ./typed
 
 pub table Setting | label: Str                  | unit: Str | range: Str {
