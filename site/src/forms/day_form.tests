@@ -232,3 +232,11 @@ test "yesterday is filled in as it was planned, and not as this morning's compla
   tab.click("Fill in Sent as planned")
   expect allowances(tab)[0] == "1,000" and tab.value("Gmail Sent") == "6750"
 }
+
+test "Next allowance lines up with the other headings" {
+  tab = open_with(three_providers())
+  fill_day(tab)
+  boxes = tab.bounding_boxes(css(".line:first-child :is(label span, .heading)"))
+  expect tab.is_visible("Next allowance") and boxes.size == 5
+  expect boxes.all(box => box.y == boxes[0].y and box.height == boxes[0].height)
+}

@@ -15,13 +15,18 @@
   /* The first line's labels serve as the headings of the columns. */
   .line + .line label span { display: none }
   .line label span { text-align: end }
-  .line:first-child .preview { position: relative }
-  .line:first-child .preview::before { content: "Next allowance"; position: absolute; inset: auto 0 calc(100% + 0.35rem) auto; font-weight: 500 }
+
+  /* They share a row with the last heading, which has no field. */
+  .line:first-child :is(.who, label) { grid-row: 1 / 3 }
+  .line:first-child label { grid-template-rows: subgrid; align-items: end; row-gap: inherit }
+  .line:first-child .preview { grid-area: 2 / 6 }
+  .heading { grid-area: 1 / 6; text-align: end; font-weight: 500 }
 }
 
 @media (max-width: 46rem) {
   .line { grid-template-columns: repeat(4, minmax(0, 1fr)); padding-top: 0.5rem; border-top: 1px solid var(--border) }
   .line label span { font-size: 0.75rem }
+  .heading { display: none }
   .who { grid-area: 1 / 1 / 2 / 3 }
   .preview { grid-area: 1 / 3 / 2 / 5 }
   .mistake { grid-column: 1 / -1 }

@@ -40,6 +40,7 @@ pub view LineFields(
         />
       </label>
     }
+    if row == 0 { <span class="heading">"Next allowance"</span> }
     <div class="preview">
       if date is some(day) and preview(@line, day) is some(share) {
         <VerdictBadge verdict={share.verdict}/>

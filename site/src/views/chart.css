@@ -10,6 +10,7 @@
 .bar[data-tone=within] { --tone: var(--success-mark) }
 .bar[data-tone=doubtful] { --tone: var(--warning-mark) }
 .bar[data-tone=over] { --tone: var(--airmail-red) }
+.bar[data-tone=neutral] { --tone: var(--muted-foreground) }
 .faded { opacity: 0.35 }
 .late { display: block; height: 100%; background: repeating-linear-gradient(-45deg, var(--card) 0 1.5px, transparent 1.5px 5px) }
 

@@ -59,7 +59,7 @@ pub view Legend() {
     <li><span class="bar" data-tone="within"></span>"Within the limit"</li>
     <li><span class="bar" data-tone="doubtful"></span>"Just over, or heading over"</li>
     <li><span class="bar" data-tone="over"></span>"Clearly over"</li>
-    <li><span class="bar" data-tone="over"><span class="late"></span></span>"Came late"</li>
+    <li><span class="bar" data-tone="neutral"><span class="late"></span></span>"Came late"</li>
     <li><span class="bar faded" data-tone="within"></span>"No longer judged"</li>
   </ul>
 }

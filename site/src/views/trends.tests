@@ -72,6 +72,12 @@ test "late complaints are drawn on the day they were sent" {
   expect percent(tab.attribute(css(".day:first-child .late"), "style") else "") == 75
 }
 
+test "the key for late complaints is neutral, since they may be within the limit" {
+  tab = open_with(three_providers())
+  tab.click("Trends")
+  expect tab.texts(css(".legend li:has([data-tone=neutral] .late)")) == ["Came late"]
+}
+
 test "days that are no longer judged are faded, and a provider with no days has no rates" {
   tab = open_with(warmup_of([
     until_yesterday("Gmail", 9000, [Figures { sent: 1000 }; 7]),
