@@ -1,10 +1,11 @@
 import test_tabs { BrowserTab, css, open_blank_tab, open_tab, wait }
+import ./rules/calendar { Break }
 import ./rules/dates { shifted }
 import ./rules/entry { Figures }
 import ./rules/helpers { provider_of, warmup_of }
 import ./page_helpers {
-  allowances, decisions, february, fill_day, fill_late, open_with, reasons, split, three_providers,
-  until_yesterday,
+  allowances, decisions, february, fill_day, fill_late, march, open_with, reasons, split,
+  three_providers, until_yesterday,
 }
 
 with test_tabs
@@ -126,6 +127,21 @@ test "a year's log for eight providers still works" {
   expect split(tab) == ["7,500", "500", "8,000"]
   tab.click("Log")
   expect tab.has_text(css("main"), "of 2,920")
+}
+
+test "ten years of breaks, after a year of special mailings, still work" {
+  set_time_limit(2m)
+  var warmup = warmup_of(List.filled_by(8, i => provider_of("Provider {i}", 100_000)))
+  for day in 0..366 { warmup.set_mailing(shifted(march(1), day), 1) }
+  for year in 0..10 {
+    first = shifted(march(1), year * 366)
+    warmup.add_break(Break { first, last: shifted(first, 365) })
+  }
+
+  tab = open_with(warmup)
+  tab.click("Calendar")
+  expect split(tab) == ["1", "0", "1"] and tab.count(css(".mailings li")) == 366
+  expect tab.has_text(css(".completion"), "That's in 3,")
 }
 
 fn adds_up(tab: BrowserTab) -> Bool {

@@ -77,6 +77,7 @@ test "a team that follows the plan and stays clean gets just the days that were 
   yahoo: FewDays,
   late: u8,
   mailing: (Bounces, Volume),
+  calendar: (Weekdays, FewBreaks)?,
 ) {
   var warmup = warmup_of([
     provider_of(
@@ -92,12 +93,14 @@ test "a team that follows the plan and stays clean gets just the days that were 
   }
 
   warmup.set_mailing(january(10 + mailing.0 % 5), mailing.1)
-  forecast = forecast_from(warmup, january(10))
+  if calendar is some((weekdays, breaks)) { set_calendar(edit warmup, weekdays, breaks) }
+  forecast = forecast_from(warmup, next_date(warmup, january(10)))
 
-  var first_rises: List<Date?> = [none, none]
+  var first_rises: List<Date?> = [none, none], today = january(10)
   for expected in forecast.days {
-    plan = plan_for(warmup, expected.date)
+    plan = plan_for(warmup, next_date(warmup, today))
     expect plan == expected
+    today = day_after(plan.date)
 
     var lines = List<Line>()
     for i, share in plan.shares {
@@ -142,19 +145,22 @@ type Offset = Int where 0 <= it <= 60
 type FewOffsets = List<Offset> where it.size <= 4
 type FewBreaks = List<(Offset, Offset)> where it.size <= 4
 
+// Each break has its days from January 1, and then its days from first to last.
+fn set_calendar(edit warmup: Warmup, weekdays: Weekdays, breaks: FewBreaks) {
+  warmup.set_weekdays(weekdays)
+  for (offset, length) in breaks {
+    first = shifted(january(1), offset)
+    warmup.add_break(Break { first, last: shifted(first, length) })
+  }
+}
+
 test "on any calendar the forecast ends, and has just the sending days until then" (
   weekdays: Weekdays,
   breaks: FewBreaks,
   mailings: FewOffsets,
 ) {
-  var warmup = Warmup { ..warmup_of([provider_of("Gmail", 20_000)]), weekdays }
-  for (first, length) in breaks {
-    warmup.breaks.push(Break {
-      first: shifted(january(1), first),
-      last: shifted(january(1), first + length),
-    })
-  }
-
+  var warmup = warmup_of([provider_of("Gmail", 20_000)])
+  set_calendar(edit warmup, weekdays, breaks)
   for day in mailings { warmup.set_mailing(shifted(january(1), day), 9000) }
   forecast = forecast_from(warmup, next_date(warmup, january(1)))
   span = time.days_between(january(1), forecast.finish) + 1
