@@ -25,7 +25,7 @@ reloaded or another tab saves. A form won't save over what another tab has chang
 use the plan, or it will hold, and then cut, a provider that has been getting its mail all along.
 
     stet run --watch    # serves the page
-    stet test           # runs the tests, of which two need Chromium
+    stet test           # runs the tests, of which a few need Chromium
     stet prove          # proves the claims
     stet release        # writes the site to site/dist
 
@@ -92,7 +92,8 @@ forecast, completion and "It can rise again on" use only those.
   still goes if a break is added over it.
 - Mail that was sent off the calendar can be logged, and counts like any other.
 - The "isn't logged" notice is about the first sending day after the log, if that's past. Log a day
-  opens on that day, or else on today.
+  opens on that day, or else on today. Its "Next allowance" is for the sending day that would be planned
+  next, and is blank for a date that's more than a year ahead.
 - The flawless run begins on the first day logged, and then follows the weekdays and breaks, without the
   special mailings. Days lost are days of the year, and not just sending days.
 - Older logs and backups have all seven weekdays and no breaks, and their totals are special mailings.
@@ -112,7 +113,10 @@ Rise or Moved. One with nothing logged isn't silent.
 - These cuts stop at the provider's starting volume, or the level reached if that's less.
 - The lower of the ceiling and the first table's allowance wins, so cuts don't stack. On a tie, trouble
   gives the reason, if there's any. A silence's reason gives the gap and any number that was cut.
-- The forecast foresees what a coming break costs, until every whole list is allowed.
+- A flood is still paid once. If its day was judged when it came, and a silence took that date's
+  allowance down to that day's own cut or below, it only holds the volume afterward.
+- The forecast foresees what a coming break costs. It ends once every whole list is allowed, so it
+  doesn't look at a break after that.
 - The longest gap is one of the team's limits, so it goes on to their next warm-up. The calendar doesn't.
 
 ## The rules that it keeps
@@ -120,9 +124,11 @@ Rise or Moved. One with nothing logged isn't silent.
 These are proved for every log and every setting, for calls that return.
 
 **The plan.** It's the first day of the forecast, and is worked out from the whole log as it stands.
-Its day is today or the day after the last one logged, whichever is later. With nothing logged, the
-warm-up's first day takes the place of the latter.
+Its day is the first sending day on or after today or the day after the last one logged, whichever is
+later. With nothing logged, the warm-up's first day takes the place of the latter.
 
+- **Mail is planned only on sending days, and the forecast skips none.** Each of its later days is the
+  first sending day after the one before.
 - **Volume never rises for a provider that's over a limit.** If any rate on any of its judged days is
   over, by however little, it gets no more than its last allowance, and no more than was both sent and
   allowed on one of its judged days, whatever the other providers did. So does one with an older day
@@ -130,16 +136,19 @@ warm-up's first day takes the place of the latter.
 - **The old and new addresses add up exactly to the day's total,** overall and for each provider, and
   neither is negative. The total is the one set for that day, or else the usual one, and each
   provider's part is within one message of its usual proportion.
-- Each allowance is just what the table above gives, including the line between chance and a cut, the
-  complaints still to come and the size of a rise. So a judged day that's clearly over always brings
-  the full cut from its own volume.
+- Each allowance is just what the tables above give, including the line between chance and a cut, the
+  complaints still to come, the size of a rise and a silence's ceiling. So a judged day that's clearly
+  over always brings at least the full cut from its own volume.
+- **A silent provider never rises,** in the same sense as one that's over a limit, and is never Moved.
+- **No calendar and no wait earns more for a provider that's silent or over a limit.** With the same
+  log, its allowance on that day is no more than on any earlier day.
 - **Bad news never earns more mail.** With more complaints, bounces or delays on any of its days, late
   or not, a provider's allowance is the same or less. Moving a late complaint to another date can
   break up a flood, so that doesn't count as more.
-- **One batch of late complaints cuts the volume once.** When a provider has used an allowance that
-  fell, the next is no lower, unless the judged days call for a cut or complaints have come since that
-  day.
-- Apart from the table, after the first day, and with the whole list as a ceiling throughout:
+- **One batch of late complaints cuts the volume once, and so does one silence.** When a provider has
+  used an allowance that fell, the next is no lower, unless the judged days call for a cut, complaints
+  have come since that day, or there's a new gap of more than twice the longest.
+- Apart from the tables, after the first day, and with the whole list as a ceiling throughout:
   - An allowance is at most one step, rounded up, above the last allowance and above something that
     was both sent and allowed on a judged day.
   - A judged day that's more than two messages past twice its limit always brings the full cut, or a
@@ -148,11 +157,14 @@ warm-up's first day takes the place of the latter.
   - An allowance is never more than one cut, rounded down, below the smallest judged day.
   - Only a cut takes an allowance below the level reached, and there's none while every judged rate is
     within its limit, unless one date's fresh complaints about an older day are over by themselves.
-  - A provider that used its allowance does rise if every judged rate is within its limit, its
-    complaints leave room for the share that comes late, and no older day that's over has just had more.
+  - The one exception to those two is a gap of more than twice the longest, and it leaves at least the
+    starting volume.
+  - A provider that used its allowance does rise if it isn't silent, every judged rate is within its
+    limit, its complaints leave room for the share that comes late, and no older day that's over has
+    just had more.
 - Rise means more than was last allowed, and Fall less than the level reached, unless the list has
-  shrunk to that. Moved, or a reason that says all is well, is never given when the table calls for a
-  hold or a cut.
+  shrunk to that. Moved, or a reason that says all is well, is never given when either table calls
+  for a hold or a cut.
 - If the plan doesn't yet allow every whole list, the completion date is the forecast's first day
   that does.
 
@@ -163,12 +175,15 @@ warm-up's first day takes the place of the latter.
   would have more complaints than messages, which no day ever has. Taking one back removes just it,
   and putting a wrong date right changes nothing else.
 - A new day gets each provider's own figures, and the allowance that was due going by the earlier days
-  and the complaints that had come by then. That's the plan's allowance, if no later day or complaint is
-  in the log.
+  and the complaints that had come by then. That's what a plan for that day allows, if no later day or
+  complaint is in the log.
 - A correction keeps the day's allowance and its late complaints. A day is refused only if it names an
   unknown provider, or would leave late complaints with too few messages, and then none of it is kept.
 - Logging, correcting or deleting a day changes no other day. Changing, adding or removing a provider
   changes no other, and one that's changed keeps its history.
+- **Changing the calendar never changes a logged day.** Setting the weekdays, or adding or removing a
+  break or a special mailing, changes only that.
+- The day that the log is waiting for is the first sending day after it.
 - Giving the example another new address empties its log. Changing a real warm-up's addresses changes
   nothing else.
 - Each of the day's cells becomes its own figure, and a blank never counts as 0 on a day with mail. A
@@ -184,29 +199,32 @@ taken straight through the rules. After every event they check that the page's p
 
 These are only tested too:
 
-- The forecast's later days, and that it ends. So are "It can rise again on", the days lost, and the
-  completion date once the plan allows every whole list.
-- Which day and rate a reason names, and all of its wording.
+- The volumes on the forecast's later days, and that it ends. So are "It can rise again on", the
+  flawless run and the days lost, and the completion date once the plan allows every whole list.
+- Which day and rate a reason names, whether trouble or silence gives it, and all of its wording.
+- The "isn't logged" notice, the advice to check again, the Calendar tab and its year's limit on a special
+  mailing, and that Trends, Log and the forms' previews go by the right day.
 - Reading a typed number, the charts, the log's table, Undo, storage, backups and the CSV file.
 - That one tab never erases another's change, that the page puts right the complaints that a wrong
   clock dated, and that it reports the days in the future.
 
-Checked at run time: there's at least one provider, and no two share a name. A saved log or a backup is
-refused if it breaks that, has days out of order, or has a count above what was sent. A backup is also
-refused if it has a day or a complaint later than tomorrow.
+Checked at run time: there's at least one provider, and no two share a name. There's at least one
+weekday, and no break is backwards or too long. A saved log or a backup is refused if it breaks that,
+has days out of order, or has a count above what was sent. A backup is also refused if it has a day or a
+complaint later than tomorrow.
 
 ## The code
 
 In site/src, rules/ has the decisions, with no views or vars. Begin with allowance.stet. What's
-proved of it is in promises.stet, decision_table.stet, bad_news.stet and cut_once.stet, and what's
-proved of a change to the log is in bookkeeping.stet. Those restate the code on purpose, so don't merge
-them with it. state.stet saves the log, forms/ changes it and views/ shows it.
+proved of it is in promises.stet, decision_table.stet, bad_news.stet, cut_once.stet and waiting.stet,
+and what's proved of a change to the log is in bookkeeping.stet. Those restate the code on purpose, so
+don't merge them with it. state.stet saves the log, forms/ changes it and views/ shows it.
 
 The page uses Stet's look, data_table, dialog, toasts, tabs, menus, tooltips, list_keys, icons, uploads
 and undo. It leaves two parts that might have fitted:
 
 - **data_table's grid,** for the day's form. A grid checks each cell as it's left, but a day's cells
   depend on each other, start out blank and are saved together. The form does use its clipboard reader.
-- **combobox,** since the lists to pick from are short enough for a plain select.
+- **combobox,** since the lists to pick from are short enough for a plain select, or seven checkboxes.
 
 Stet has no part for charts here, so those are plain HTML.

@@ -173,6 +173,15 @@ test "a flood during a silence shares its cut, that morning and the next" {
   expect after(history).volume == 4000
 }
 
+test "a silence that stopped at the first day's volume still pays for a flood about a judged day" {
+  var history = history_of([clean(8000), clean(3000), clean(3000), clean(3000), clean(3000)])
+  date = shifted(january(5), 29)
+  history.add_late(january(1), LateReport { arrived: date, count: 400 })
+  expect after_gap(history, 29, 2500, 50_000).volume == 2500
+  history.record(date, 2500, clean(2500))
+  expect after(history).volume == 2500 and after(history).reason is :old_day_over(_)
+}
+
 test "the volume never falls to nothing, and can climb back from one" {
   expect after(history_of([Figures { sent: 2, complaints: 2 }])).volume == 1
   expect after(history_of([clean(1)])).volume == 2
