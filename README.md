@@ -140,8 +140,8 @@ later. With nothing logged, the warm-up's first day takes the place of the latte
   complaints still to come, the size of a rise and a silence's ceiling. So a judged day that's clearly
   over always brings at least the full cut from its own volume.
 - **A silent provider never rises,** in the same sense as one that's over a limit, and is never Moved.
-- **No calendar and no wait earns more for a provider that's silent or over a limit.** With the same
-  log, its allowance on that day is no more than on any earlier day.
+- **No calendar and no wait earns more for a provider that's silent or over a limit.** On a day when
+  it's either, its allowance is no more than the same log gives for any earlier day.
 - **Bad news never earns more mail.** With more complaints, bounces or delays on any of its days, late
   or not, a provider's allowance is the same or less. Moving a late complaint to another date can
   break up a flood, so that doesn't count as more.
