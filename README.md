@@ -7,6 +7,13 @@ address, and forecasts when the move will be complete.
 It's a page with no server, and keeps its log in the browser. It's written in Stet, whose pages are
 experimental, and it has only been tried in Chromium.
 
+## Open question
+
+**Should a hold, a cut or a silence ever finish a list?** The ticket on slivers speaks of any allowance,
+but lets the list go past only a step, a half step or the starting volume. So today none of them does,
+even if it leaves just one message on the old address. Finishing there would raise a provider that's over
+a limit or silent, or soften a cut. It would also lift the hold for complaints that are heading over.
+
 ## Using it
 
 The first visit shows an example to play with. Choose **Start your own**, and then each morning:
@@ -71,7 +78,7 @@ first row that fits decides, except that of several cuts, the deepest is made.
   afternoon, or new limits, can make it differ from that morning's plan.
 - A backup's allowances are taken on trust, since the limits that set them may have changed. An inflated
   one can soften a flood's cut. But it can't lift a provider that's over a limit above what was sent on
-  a judged day, or any other more than a step above that.
+  a judged day, or any other more than a step and a sliver above that.
 - Changing a real warm-up's new address keeps its allowances, so that a typo can be mended. The form
   says that a different sender needs a new warm-up.
 - A day that's later than tomorrow was logged while the clock was ahead. It's never moved or deleted
@@ -79,6 +86,21 @@ first row that fits decides, except that of several cuts, the deepest is made.
   there are, and Log shows their years. A backup that has one is refused, with its date.
 - The completion date is the first on which every whole list is allowed. It assumes that mail goes
   on every sending day and that each from here is clean, so it's a best case.
+
+### Finishing a list
+
+A *sliver* is 5% or less of a provider's whole list. If a step, a half step or the starting volume would
+leave just a sliver on the old address, the whole list is allowed instead. So a step to 20,250 finishes a
+list of up to 21,315.
+
+- Exactly 5% counts, and nothing is rounded. It isn't a setting.
+- Each provider goes by its own usual list, and not by a special mailing's total.
+- Nothing is added to a hold or a cut in the table above, or to a silent provider's allowance.
+- A step from an allowance that wasn't used can finish the list too.
+- The reason says how many messages were added.
+- The forecast, completion, the flawless run and the forms' previews all follow, and a newly logged day
+  stores this allowance. Days that are already logged keep theirs, so an older log that left a sliver may
+  now be a sending day behind the flawless run.
 
 ### The calendar
 
@@ -117,6 +139,8 @@ Rise or Moved. One with nothing logged isn't silent.
   allowance down to that day's own cut or below, it only holds the volume afterward.
 - The forecast foresees what a coming break costs. It ends once every whole list is allowed, so it
   doesn't look at a break after that.
+- Calendar marks each of the forecast's days on which a provider is silent, and names the provider. It
+  does so whether the silence holds or cuts, and even if trouble gives the reason.
 - The longest gap is one of the team's limits, so it goes on to their next warm-up. The calendar doesn't.
 
 ## The rules that it keeps
