@@ -6,7 +6,7 @@ import ./decision_table {
   is_a_clear_day, is_a_cut, is_all_well, is_deepest_cut, is_over_together_at, is_untroubled, risen,
   up_to, volume_of, within_together,
 }
-import ./entry { Entry, Signal, Volume, max_messages }
+import ./entry { Count, Entry, Signal, Volume, max_messages }
 import ./flood { Flood, worst_flood }
 import ./history { History }
 import ./policy { Policy }
@@ -47,7 +47,11 @@ fn Reason.is_trouble(self) -> Bool {
   }
 }
 
-pub data Allowance { volume: Volume, reason: Reason }
+// `added` is the part of `volume` that's only there to finish the list.
+pub data Allowance { volume: Volume, reason: Reason, added: Count = 0 }
+
+// So small a part of a list isn't worth a second campaign on the old address.
+pub const sliver_percent = 5
 
 // `first_volume` is where the warm-up starts, and `daily_total` is where it ends. `date` is the day
 // being planned or logged.
@@ -63,6 +67,14 @@ pub fn decide(
   claim result.reason.says_all_is_well() == is_all_well(history, date, policy)
   claim (result.reason is :whole_list)
     == (is_all_well(history, date, policy) and result.volume == daily_total)
+  claim result.added * 20 <= daily_total
+  claim result.added
+    == if decision_table.is_silent(history, date, policy) {
+      0
+    } else {
+      decision_table.added_to(history, first_volume, daily_total, date, policy)
+    }
+
   claim promises.keeps_all(history, first_volume, daily_total, date, policy, result.volume)
   claim promises.keeps_what_was_earned(history, policy, daily_total, result.volume)
     or is_a_cut(result.volume, history, policy)
@@ -89,22 +101,27 @@ fn usual_allowance(
   claim result.reason.says_all_is_well() == is_untroubled(history, date, policy)
   claim (result.reason is :whole_list)
     == (is_untroubled(history, date, policy) and result.volume == daily_total)
+  claim result.added == decision_table.added_to(history, first_volume, daily_total, date, policy)
   claim promises.never_rises_when_over(history, policy, result.volume)
   claim promises.heeds_every_late_complaint(history, policy, result.volume)
-  claim promises.never_leaps(history, policy, result.volume)
+  claim promises.never_leaps(history, policy, daily_total, result.volume)
   claim promises.falls_when_far_over(history, policy, result.volume)
   claim promises.falls_when_flooded(history, policy, result.volume)
   claim promises.never_falls_when_within(history, policy, daily_total, result.volume)
   claim promises.never_collapses(history, policy, daily_total, result.volume)
   claim promises.rises_when_within(history, policy, daily_total, result.volume)
+  claim promises.starts_gently(history, first_volume, daily_total, result.volume)
+  claim promises.leaves_no_sliver(history, daily_total, result.volume)
 
   // Only a cut takes away what was earned, and then it takes no more than its own share.
   claim promises.keeps_what_was_earned(history, policy, daily_total, result.volume)
     or is_a_cut(result.volume, history, policy)
 
   judged = history.latest(policy.judged_days)
-  last = judged.last()
-    else return Allowance { volume: min(first_volume, daily_total), reason: :first_day }
+  last = judged.last() else {
+    added = sliver(first_volume, daily_total)
+    return Allowance { volume: min(first_volume + added, daily_total), reason: :first_day, added }
+  }
 
   level = history.level_reached(policy.judged_days)
   steady = min(level, daily_total)
@@ -331,7 +348,9 @@ fn rise(
   daily_total: Volume,
   policy: Policy,
 ) -> Allowance {
-  claim result.volume == min(risen(judged, level, policy), daily_total)
+  claim result.volume == decision_table.finished(risen(judged, level, policy), daily_total)
+  claim result.added == max(0, result.volume - risen(judged, level, policy))
+  claim promises.is_within_a_step(promises.to_earn(result.volume, daily_total), level, policy)
   claim result.reason.says_all_is_well()
   claim (result.reason is :whole_list) == (result.volume == daily_total)
 
@@ -340,8 +359,9 @@ fn rise(
 
   percent = if sent < needed { policy.rise_percent / 2 } else { policy.rise_percent }
   volume = level + (level * percent).ceil_div(100)
-  if volume >= daily_total {
-    return Allowance { volume: daily_total, reason: :whole_list }
+  added = sliver(volume, daily_total)
+  if volume + added >= daily_total {
+    return Allowance { volume: daily_total, reason: :whole_list, added }
   }
 
   reason: Reason = if volume <= last_allowed {
@@ -353,4 +373,11 @@ fn rise(
   }
 
   Allowance { volume, reason }
+}
+
+// What a volume would leave on the old address, if that's just a sliver. It's added only to a start
+// or a step, since a provider that's in trouble or silent mustn't rise, and a cut is made in full.
+fn sliver(volume: Int, daily_total: Volume) -> Count {
+  left = daily_total - volume
+  if left > 0 and left * 100 <= daily_total * sliver_percent { left } else { 0 }
 }

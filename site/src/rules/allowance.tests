@@ -26,6 +26,59 @@ test "too few messages to judge earn half a step" {
   expect after(history_of([clean(400), clean(600)])).volume == 900
 }
 
+test "a step that would leave 5% of the list or less takes all of it" {
+  for (list, volume, added) in [
+    (20_249, 20_249, 0), (20_250, 20_250, 0), (20_251, 20_251, 1), (21_315, 21_315, 1065),
+    (21_316, 20_250, 0),
+  ] {
+    next = after(history_of([clean(13_500)]), daily_total: list)
+    expect next.volume == volume and next.added == added
+  }
+}
+
+test "exactly 5% counts, for a start, a half step and a step" {
+  expect decide(History(), 3800, 4000, january(1), Policy {})
+    == Allowance { volume: 4000, reason: :first_day, added: 200 }
+  expect after(history_of([clean(304)]), daily_total: 400)
+    == Allowance { volume: 400, reason: :whole_list, added: 20 }
+  expect after(history_of([clean(3800)]), daily_total: 6000)
+    == Allowance { volume: 6000, reason: :whole_list, added: 300 }
+}
+
+test "one message is a sliver of a list of 20, but not of 19" {
+  expect decide(History(), 19, 20, january(1), Policy {}).volume == 20
+  expect decide(History(), 18, 19, january(1), Policy {}).volume == 18
+}
+
+test "a step from an allowance that wasn't used can finish the list" {
+  var history = history_of([clean(13_500)])
+  history.record(january(2), each(20_250, 21_000), clean(100))
+  expect after(history, daily_total: 21_000)
+    == Allowance { volume: 21_000, reason: :whole_list, added: 750 }
+}
+
+test "no hold finishes a list" {
+  // These put a judged day just over, send it heading over, and put an old day over.
+  (day, count) = each((6, 11), (6, 9), (1, 11))
+  var history = history_of([clean(10_000); 6])
+  history.add_late(january(day), LateReport { arrived: january(7), count })
+  next = after(history, daily_total: 10_001)
+  expect next.volume == 10_000 and next.added == 0
+}
+
+test "no cut finishes a list that has shrunk to just above it" {
+  var history = history_of([clean(10_000); 6])
+  flood(edit history, each(1, 6), 7)
+  next = after(history, daily_total: 5001)
+  expect next.volume == 5000 and next.added == 0
+}
+
+test "no silence finishes a list, even if it stops at the starting volume" {
+  (gap, volume) = each((15, 10_000), (29, 5000), (90, 1000))
+  next = after_gap(history_of([clean(10_000)]), gap, 1000, volume + 1)
+  expect next.volume == volume and next.added == 0
+}
+
 test "one complaint in a small sample holds the volume, and doesn't cut it" {
   next = after(history_of([Figures { sent: 200, complaints: 1 }]))
   expect next.volume == 200 and next.reason is :maybe_chance(_)

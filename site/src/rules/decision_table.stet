@@ -219,6 +219,27 @@ pub spec fn risen(judged: [Entry], level: Int, policy: Policy) -> Int {
   (level * (100 + step_percent(judged, policy))).ceil_div(100)
 }
 
+// A start or a step that comes to 95% of the list or more takes all of it.
+pub spec fn finished(volume: Int, daily_total: Int) -> Int {
+  if volume * 20 >= daily_total * 19 { daily_total } else { volume }
+}
+
+// How far finishing the list takes the usual allowance past the starting volume or the step.
+pub spec fn added_to(
+  history: History,
+  first_volume: Int,
+  daily_total: Int,
+  date: Date,
+  policy: Policy,
+) -> Int {
+  last =
+    history.entries.last() else return max(0, finished(first_volume, daily_total) - first_volume)
+  if not is_untroubled(history, date, policy) { return 0 }
+  judged = judged_days(history, policy)
+  step = risen(judged, level_of(judged, last), policy)
+  max(0, finished(step, daily_total) - step)
+}
+
 // The first row that fits decides.
 pub spec fn is_usual(
   history: History,
@@ -228,7 +249,7 @@ pub spec fn is_usual(
   policy: Policy,
   volume: Int,
 ) -> Bool {
-  last = history.entries.last() else return volume == min(first_volume, daily_total)
+  last = history.entries.last() else return volume == finished(first_volume, daily_total)
   judged = judged_days(history, policy)
   held = min(level_of(judged, last), daily_total)
   if calls_for_a_cut(judged, policy) or has_a_flood(history, policy) {
@@ -238,7 +259,7 @@ pub spec fn is_usual(
   }
 
   if calls_for_a_hold(history, last.date, date, policy) { return volume == held }
-  volume == min(risen(judged, level_of(judged, last), policy), daily_total)
+  volume == finished(risen(judged, level_of(judged, last), policy), daily_total)
 }
 
 // With nothing logged, there's no gap.

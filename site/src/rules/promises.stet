@@ -53,18 +53,41 @@ pub spec fn is_bad_news(entry: Entry, last: Entry, policy: Policy) -> Bool {
     and all_complaints(entry) * 10_000 > entry.figures.sent * policy.complaint_limit.units
 }
 
-spec fn is_within_a_step(volume: Int, from: Int, policy: Policy) -> Bool {
+pub spec fn is_within_a_step(volume: Int, from: Int, policy: Policy) -> Bool {
   (volume - 1) * 100 < from * (100 + policy.rise_percent)
 }
 
-// The volume is at most one step above the last allowance, and at most one step above something
-// that was both sent and allowed on a judged day.
-pub spec fn never_leaps(history: History, policy: Policy, volume: Int) -> Bool {
+// The part of a volume that has to be earned. That's all of it, but for the last 5% of a whole
+// list.
+pub spec fn to_earn(volume: Int, daily_total: Int) -> Int {
+  if volume == daily_total { volume - daily_total / 20 } else { volume }
+}
+
+// That part is at most one step above the last allowance, and at most one step above something that
+// was both sent and allowed on a judged day.
+pub spec fn never_leaps(history: History, policy: Policy, daily_total: Int, volume: Int) -> Bool {
   last = history.entries.last() else return true
-  is_within_a_step(volume, last.allowed, policy) and any i, entry in history.entries {
+  earned = to_earn(volume, daily_total)
+  is_within_a_step(earned, last.allowed, policy) and any i, entry in history.entries {
     is_judged(history, policy, i)
-      and is_within_a_step(volume, min(entry.figures.sent, entry.allowed), policy)
+      and is_within_a_step(earned, min(entry.figures.sent, entry.allowed), policy)
   }
+}
+
+// On the first day, it's at most the starting volume.
+pub spec fn starts_gently(
+  history: History,
+  first_volume: Int,
+  daily_total: Int,
+  volume: Int,
+) -> Bool {
+  not history.entries.is_empty() or to_earn(volume, daily_total) <= first_volume
+}
+
+// Nobody who starts or rises has to set up a second campaign for 5% of a list or less.
+pub spec fn leaves_no_sliver(history: History, daily_total: Int, volume: Int) -> Bool {
+  left = daily_total - volume
+  left == 0 or left * 20 > daily_total or volume <= (history.entries.last()?.allowed else 0)
 }
 
 // The allowance for small samples never excuses a day that's two messages past twice its limit.
@@ -201,10 +224,15 @@ pub spec fn is_left_by_silence(
 }
 
 // No silence excuses any of these.
-pub spec fn is_never_too_high(history: History, policy: Policy, volume: Int) -> Bool {
+pub spec fn is_never_too_high(
+  history: History,
+  policy: Policy,
+  daily_total: Int,
+  volume: Int,
+) -> Bool {
   never_rises_when_over(history, policy, volume)
     and heeds_every_late_complaint(history, policy, volume)
-    and never_leaps(history, policy, volume)
+    and never_leaps(history, policy, daily_total, volume)
     and falls_when_far_over(history, policy, volume)
     and falls_when_flooded(history, policy, volume)
 }
@@ -217,7 +245,10 @@ pub spec fn keeps_all(
   policy: Policy,
   volume: Int,
 ) -> Bool {
-  is_never_too_high(history, policy, volume)
+  volume <= daily_total
+    and is_never_too_high(history, policy, daily_total, volume)
+    and starts_gently(history, first_volume, daily_total, volume)
+    and leaves_no_sliver(history, daily_total, volume)
     and never_rises_when_silent(history, date, policy, volume)
     and (is_left_by_silence(history, first_volume, date, policy, volume)
       or (never_falls_when_within(history, policy, daily_total, volume)
