@@ -29,6 +29,8 @@ fn latest_in_log(tab: BrowserTab) -> Text {
 test "a step finishes the list, and the day is stored with that allowance" {
   tab = open_rising(21_000)
   expect decisions(tab) == ["Rise"] and split(tab) == ["21,000", "0", "21,000"]
+  expect reasons(tab)
+    == ["Every rate is within its limit. 750 messages were added to finish the list."]
   expect completion(tab) == "Mon, Mar 1"
 
   tab.click("Log a day")
@@ -49,19 +51,27 @@ test "one more subscriber makes it more than a sliver" {
   tab = open_rising(list)
   expect decisions(tab) == ["Rise"] and split(tab)[..2] == [on_new, on_old]
   expect completion(tab) == finish
+  expect reasons(tab)[0].contains(" 1,065 messages were added") == (list == 21_315)
 }
 
 test "the starting volume can finish the list" {
-  (first_volume, on_new, on_old) = each((3800, "4,000", "0"), (3799, "3,799", "201"))
+  (first_volume, on_new, on_old, ending) = each(
+    (4000, "4,000", "0", "so this is the starting volume."),
+    (3999, "4,000", "0", "is nearly enough. 1 message was added to finish the list."),
+    (3800, "4,000", "0", "is nearly enough. 200 messages were added to finish the list."),
+    (3799, "3,799", "201", "so this is the starting volume."),
+  )
   gmail = Provider { ..provider_of("Gmail", 4000), first_volume }
   tab = open_with(Warmup { ..warmup_of([gmail]), started: march(1) })
   expect decisions(tab) == ["Start"] and split(tab) == [on_new, on_old, "4,000"]
+  expect reasons(tab)[0].ends_with(ending)
 }
 
 test "half a step can finish the list" {
   gmail = Provider { ..until_yesterday("Gmail", 260, [Figures { sent: 200 }]), first_volume: 200 }
   tab = open_with(warmup_of([gmail]))
   expect decisions(tab) == ["Rise"] and split(tab) == ["260", "0", "260"]
+  expect reasons(tab)[0].ends_with(" 10 messages were added to finish the list.")
 }
 
 test "the forecast and the flawless run both end a sending day sooner" {
@@ -104,6 +114,7 @@ test "each provider goes by its own list, and Copy plan says the same" {
 test "a provider that's over a limit leaves its sliver until it can rise" {
   tab = open_rising(14_000, bounced: 280)
   expect decisions(tab) == ["Hold"] and split(tab) == ["13,500", "500", "14,000"]
+  expect not reasons(tab)[0].contains("added")
   expect completion(tab) == "Sat, Mar 6"
 }
 
@@ -127,4 +138,10 @@ test "a day that was logged with a sliver left keeps its allowance, even if it's
   fill_line(tab, "Gmail", "20000 0 0 0")
   tab.click("Save day")
   expect latest_in_log(tab).starts_with("Mon, Mar 1 Gmail Within limits 20,250 20,000 ")
+}
+
+test "the page's account of its rules has this one" {
+  tab = open_rising(21_000)
+  tab.click("Settings")
+  expect tab.has_text(css(".rules"), "would leave 5% or less of a provider's usual list")
 }

@@ -1,7 +1,7 @@
 // How dates, rates and decisions are put into words.
 import locale
 import time { Date }
-import ./rules/allowance { Finding, Reason }
+import ./rules/allowance { Allowance, Finding }
 import ./rules/calendar { Break }
 import ./rules/entry { Signal, max_messages }
 import ./rules/flood { Flood }
@@ -48,10 +48,14 @@ pub fn counted(count: Int, signal: Signal) -> Text {
   "{count.with_commas()} {if count == 1 { signal.one } else { signal.many }}"
 }
 
-pub fn explain(reason: Reason, verdict: Verdict, policy: Policy) -> Text {
-  match reason {
+pub fn explain(allowance: Allowance, verdict: Verdict, policy: Policy) -> Text {
+  match allowance.reason {
+    :first_day if allowance.added > 0 => {
+      "Nothing is logged yet, and the starting volume is nearly enough. {addition(allowance)}"
+    }
     :first_day => "Nothing is logged yet, so this is the starting volume."
     :clean => "Every rate is within its limit."
+    :whole_list if allowance.added > 0 => "Every rate is within its limit. {addition(allowance)}"
     :whole_list => "Every rate is within its limit, and the whole list can go."
     :small_sample(sent, needed) => {
       "Clean so far, but it takes {needed.with_commas()} messages to tell and there are only "
@@ -79,6 +83,11 @@ pub fn explain(reason: Reason, verdict: Verdict, policy: Policy) -> Text {
     :flooded(flood) => explain_flood(flood, verdict, policy)
     :silent(silence) => explain_silence(silence, verdict, policy)
   }
+}
+
+fn addition(allowance: Allowance) -> Text {
+  noun = if allowance.added == 1 { "message was" } else { "messages were" }
+  "{allowance.added.with_commas()} {noun} added to finish the list."
 }
 
 fn explain_silence(silence: Silence, verdict: Verdict, policy: Policy) -> Text {

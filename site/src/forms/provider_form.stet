@@ -1,5 +1,6 @@
 // Adds a provider, or changes or removes one.
 import unicode
+import ../rules/allowance { sliver_percent }
 import ./dialogs { FormDialog }
 import ../state
 import ./typed
@@ -65,7 +66,7 @@ pub view ProviderForm(editing: Text?) {
     </div>
     <p class="hint">
       "Messages a day counts both addresses together. The starting volume is the allowance for the "
-      "provider's first day."
+      "provider's first day, unless it would leave {sliver_percent}% or less on the old address."
     </p>
     if editing is some(name) {
       <div>

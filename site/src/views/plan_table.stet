@@ -35,7 +35,7 @@ live rows = List.filled_by(state.plan.shares.size, i => {
 })
 
 fn row_for(provider: Provider, share: Share, outlook: Outlook) -> Row {
-  var why = explain(share.allowance.reason, share.verdict, state.warmup.policy)
+  var why = explain(share.allowance, share.verdict, state.warmup.policy)
   if share.verdict is :hold | :fall and outlook.next_rise is some(date) {
     why += " It can rise again on {short_date(date)}."
   }

@@ -1,5 +1,6 @@
 // Says how the page decides, with the team's own numbers in it.
 import ./badges { VerdictBadge }
+import ../rules/allowance { sliver_percent }
 import ../forms/dialogs
 import ../rules/rates { smallest_fair_sample }
 import ../state
@@ -43,6 +44,11 @@ pub view RulesPanel() {
         "themselves. The volume then drops once, to {100 - policy.cut_percent}% of the last allowance before they came."
       </dd>
     </dl>
+    <p>
+      "If a step up or the starting volume would leave {sliver_percent}% or less of a provider's "
+      "usual list on the old address, the whole list is allowed instead. Nothing is added when "
+      "trouble or silence holds or cuts the volume."
+    </p>
     <p>
       "The longest gap is {policy.longest_gap} days. A provider that has gone longer without logged "
       "mail is silent, and holds. Beyond {2 * policy.longest_gap} days its volume drops to "
