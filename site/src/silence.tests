@@ -67,12 +67,43 @@ test "the forecast foresees what a coming break costs" {
   expect forecast_days(tab)[..4] == [
     "Tue, Mar 2 20,250 79,750 100,000",
     "Thu, Mar 4 30,375 69,625 100,000",
-    "Tue, Apr 6 15,187 84,813 100,000",
+    "Tue, Apr 6 Gmail is silent 15,187 84,813 100,000",
     "Thu, Apr 8 22,781 77,219 100,000",
   ]
 
+  expect tab.count(css(".forecast .silence")) == 1
+
   // The flawless run has the same break.
   expect completion(tab) == "Thu, Apr 22" and tab.texts(css(".slip")) == ["No days lost."]
+}
+
+fn marked_days(tab: BrowserTab) -> List<Text> {
+  tab.click("Calendar")
+  forecast_days(tab).filter(row => row.contains("silent"))
+}
+
+test "Calendar marks a silence that only holds, and one whose reason is trouble" {
+  expect marked_days(open_with_break(march(10))).is_empty()
+  expect marked_days(open_with_break(march(11)))
+    == ["Fri, Mar 12 Gmail is silent 13,500 86,500 100,000"]
+  expect marked_days(open_with_break(march(25), bounced: 600))
+    == ["Fri, Mar 26 Gmail is silent 6,750 93,250 100,000"]
+}
+
+test "Calendar names just the providers that are silent, until each has had mail" {
+  long_ago = [january(28), january(29), january(30), january(31)]
+  var warmup = warmup_of([
+    four_rises("Gmail", long_ago),
+    provider_of("New", 100_000),
+    four_rises("Yahoo", long_ago),
+  ])
+
+  // This one message goes to Yahoo.
+  warmup.set_mailing(march(1), 1)
+  expect marked_days(open_with(warmup)) == [
+    "Mon, Mar 1 Gmail and Yahoo are silent 1 0 1",
+    "Tue, Mar 2 Gmail is silent 17,875 282,125 300,000",
+  ]
 }
 
 test "cuts for bounces and for silence don't stack, and the bounces win a tie" {

@@ -132,6 +132,12 @@ pub fn reminder(plan: Plan, today: Date) -> Text? {
   "Check again that morning, since late complaints can lower this plan."
 }
 
+pub fn who_is_silent(plan: Plan) -> Text? {
+  names = plan.shares.filter(share => share.is_silent).map(share => share.provider)
+  if names.is_empty() { return none }
+  "{locale.list(names)} {if names.size == 1 { "is" } else { "are" }} silent"
+}
+
 // The plan as a message to whoever sends the mail.
 pub fn plan_text(plan: Plan, warmup: Warmup, today: Date) -> Text {
   var text = "{weekday_date(plan.date)}: {plan.on_new.with_commas()} from {warmup.new_address}, "

@@ -12,6 +12,7 @@ pub data Share {
   provider: Text,
   allowance: Allowance,
   verdict: Verdict,
+  is_silent: Bool,
   total: Int,
   on_new: Int,
   on_old: Int,
@@ -54,6 +55,10 @@ pub fn plan_for(warmup: Warmup, date: Date) -> Plan {
     )
   }
 
+  claim every i, it in warmup.providers {
+    result.shares[i].is_silent == decision_table.is_silent(it.history, date, warmup.policy)
+  }
+
   // A provider's part of the day is within one message of its usual proportion.
   spec usual_total = warmup.providers.sum(it => Int(it.daily_total))
   claim every i, provider in warmup.providers {
@@ -85,7 +90,8 @@ fn share_of(provider: Provider, total: Int, date: Date, policy: Policy) -> Share
   allowance = provider.allowance(date, policy)
   on_new = min(total, allowance.volume)
   verdict = provider.verdict(allowance, policy)
-  Share { provider: provider.name, allowance, verdict, total, on_new, on_old: total - on_new }
+  is_silent = provider.is_silent(date, policy)
+  Share { provider: provider.name, allowance, verdict, is_silent, total, on_new, on_old: total - on_new }
 }
 
 // Shares a mailing out in proportion to the providers' usual totals. What's left over from rounding

@@ -6,6 +6,7 @@ import ./bookkeeping
 import ./entry { Volume }
 import ./history { History }
 import ./policy { Policy }
+import ./silence { silence_on }
 
 // `daily_total` is how many messages it gets on a usual day, from both addresses together.
 pub data Provider { name: Text, daily_total: Volume, first_volume: Volume, history: History }
@@ -22,6 +23,11 @@ pub table Verdict | label: Str {
 
 pub fn Provider.allowance(self, date: Date, policy: Policy) -> Allowance {
   allowance.decide(@history, @first_volume, @daily_total, date, policy)
+}
+
+// The allowance's reason can't tell this, since trouble may give the reason during a silence.
+pub fn Provider.is_silent(self, date: Date, policy: Policy) -> Bool {
+  silence_on(@history, @first_volume, date, policy) is not none
 }
 
 pub fn Provider.before(self, date: Date) -> Provider {

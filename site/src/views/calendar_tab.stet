@@ -7,7 +7,7 @@ import ../rules/calendar { Break, Weekday }
 import ../forms/dialogs
 import ../state
 import ../rules/warmup { Mailing }
-import ../wording { break_dates, calendar_date, days }
+import ../wording { break_dates, calendar_date, days, who_is_silent }
 
 pub view CalendarTab() {
   <div class="columns calendar">
@@ -107,7 +107,8 @@ view Item(title: Str, detail: Str, name: Str, on.remove: Text) {
   </li>
 }
 
-data Row { date: Date, on_new: Int, on_old: Int, total: Int }
+// `silence` names the providers that are silent that day, if any are.
+data Row { date: Date, silence: Text?, on_new: Int, on_old: Int, total: Int }
 
 Row is fields.Fields
 
@@ -120,7 +121,13 @@ const columns = [
 
 view ForecastDays() {
   live rows = state.forecast.days.map(plan => {
-    Row { date: plan.date, on_new: plan.on_new, on_old: plan.on_old, total: plan.total }
+    Row {
+      date: plan.date,
+      silence: who_is_silent(plan),
+      on_new: plan.on_new,
+      on_old: plan.on_old,
+      total: plan.total,
+    }
   })
 
   live table = data_table.table(@rows, row => "{row.date}", columns)
@@ -131,7 +138,10 @@ view ForecastDays() {
     <data_table.Table table={@table} label="Forecast" class="forecast">
       view cell(row, field) {
         match field {
-          "date" => "{calendar_date(row.date, state.today)}"
+          "date" => {
+            "{calendar_date(row.date, state.today)}"
+            if row.silence is some(words) { <small class="silence">{words}</small> }
+          }
           "on_new" => <strong class="on-new">{row.on_new.with_commas()}</strong>
           "on_old" => "{row.on_old.with_commas()}"
           else => "{row.total.with_commas()}"
