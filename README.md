@@ -98,9 +98,9 @@ list of up to 21,315.
 - Nothing is added to a hold or a cut in the table above, or to a silent provider's allowance.
 - A step from an allowance that wasn't used can finish the list too.
 - The reason says how many messages were added.
-- The forecast, completion, the flawless run and the forms' previews all follow, and a newly logged day
-  stores this allowance. Days that are already logged keep theirs, so an older log that left a sliver may
-  now be a sending day behind the flawless run.
+- The forecast, completion, the flawless run, Copy plan and the forms' previews all follow, and a newly
+  logged day stores this allowance. Days that are already logged keep theirs, so an older log that left a
+  sliver may now be a sending day behind the flawless run.
 
 ### The calendar
 
@@ -160,9 +160,13 @@ later. With nothing logged, the warm-up's first day takes the place of the latte
 - **The old and new addresses add up exactly to the day's total,** overall and for each provider, and
   neither is negative. The total is the one set for that day, or else the usual one, and each
   provider's part is within one message of its usual proportion.
-- Each allowance is just what the tables above give, including the line between chance and a cut, the
-  complaints still to come, the size of a rise and a silence's ceiling. So a judged day that's clearly
-  over always brings at least the full cut from its own volume.
+- Each allowance is just what the tables above and the rule for slivers give, including the line between
+  chance and a cut, the complaints still to come, the size of a rise and a silence's ceiling. So a judged
+  day that's clearly over always brings at least the full cut from its own volume.
+- **Finishing a list adds at most 5% of it, and no allowance is above the whole list.** The number that
+  counts as added is just how far the allowance is past the step or the starting volume, and is 0 for a
+  provider that trouble or silence holds or cuts.
+- No Start or Rise allows all but a sliver of a list.
 - **A silent provider never rises,** in the same sense as one that's over a limit, and is never Moved.
 - **No calendar and no wait earns more for a provider that's silent or over a limit.** On a day when
   it's either, its allowance is no more than the same log gives for any earlier day.
@@ -174,7 +178,7 @@ later. With nothing logged, the warm-up's first day takes the place of the latte
   have come since that day, or there's a new gap of more than twice the longest.
 - Apart from the tables, after the first day, and with the whole list as a ceiling throughout:
   - An allowance is at most one step, rounded up, above the last allowance and above something that
-    was both sent and allowed on a judged day.
+    was both sent and allowed on a judged day. Only the whole list may be further, by up to 5% of it.
   - A judged day that's more than two messages past twice its limit always brings the full cut, or a
     fall to one message. So does one report of that many complaints about a day of any age, if it came
     after the last day logged.
@@ -226,6 +230,7 @@ These are only tested too:
 - The volumes on the forecast's later days, and that it ends. So are "It can rise again on", the
   flawless run and the days lost, and the completion date once the plan allows every whole list.
 - Which day and rate a reason names, whether trouble or silence gives it, and all of its wording.
+- Calendar's marks for silence. Which providers are silent is proved only for the plan's own day.
 - The "isn't logged" notice, the advice to check again, the Calendar tab and its year's limit on a special
   mailing, and that Trends, Log and the forms' previews go by the right day.
 - Reading a typed number, the charts, the log's table, Undo, storage, backups and the CSV file.
