@@ -91,7 +91,15 @@ fn share_of(provider: Provider, total: Int, date: Date, policy: Policy) -> Share
   on_new = min(total, allowance.volume)
   verdict = provider.verdict(allowance, policy)
   is_silent = provider.is_silent(date, policy)
-  Share { provider: provider.name, allowance, verdict, is_silent, total, on_new, on_old: total - on_new }
+  Share {
+    provider: provider.name,
+    allowance,
+    verdict,
+    is_silent,
+    total,
+    on_new,
+    on_old: total - on_new,
+  }
 }
 
 // Shares a mailing out in proportion to the providers' usual totals. What's left over from rounding
