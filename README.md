@@ -145,78 +145,81 @@ Rise or Moved. One with nothing logged isn't silent.
 
 ## The rules that it keeps
 
-These are proved for every log and every setting, for calls that return.
+These are proved for every log and every setting, except where a rule says that only part of it is. The
+proofs don't rule out a crash or a hang. REVIEWS.md has the known bugs.
 
-**The plan.** It's the first day of the forecast, and is worked out from the whole log as it stands.
-Its day is the first sending day on or after today or the day after the last one logged, whichever is
-later. With nothing logged, the warm-up's first day takes the place of the latter.
+**The plan** is the forecast's first day, and is worked out from the whole log as it stands. It's for the
+first sending day that's after the log and isn't past. With nothing logged, it's no earlier than the
+warm-up's first day.
 
-- **Mail is planned only on sending days, and the forecast skips none.** Each of its later days is the
-  first sending day after the one before.
-- **Volume never rises for a provider that's over a limit.** If any rate on any of its judged days is
-  over, by however little, it gets no more than its last allowance, and no more than was both sent and
-  allowed on one of its judged days, whatever the other providers did. So does one with an older day
-  that's over on complaints and has just had more.
+- **Mail is planned only on sending days, and the forecast skips none.**
+- **Volume never rises for a provider that's over a limit,** whatever the other providers did. It gets no
+  more than the level reached, though that can be far more than a small last mailing. *Over a limit* means
+  that a rate on a judged day is over, by however little, or that an older day is over on complaints and
+  has just had more.
+- **A silent provider never rises** above the level reached either, and is never Moved.
 - **The old and new addresses add up exactly to the day's total,** overall and for each provider, and
-  neither is negative. The total is the one set for that day, or else the usual one, and each
-  provider's part is within one message of its usual proportion.
-- Each allowance is just what the tables above and the rule for slivers give, including the line between
-  chance and a cut, the complaints still to come, the size of a rise and a silence's ceiling. So a judged
-  day that's clearly over always brings at least the full cut from its own volume.
-- **Finishing a list adds at most 5% of it, and no allowance is above the whole list.** The number that
-  counts as added is just how far the allowance is past the step or the starting volume, and is 0 for a
-  provider that trouble or silence holds or cuts.
-- No Start or Rise allows all but a sliver of a list.
-- **A silent provider never rises,** in the same sense as one that's over a limit, and is never Moved.
-- **No calendar and no wait earns more for a provider that's silent or over a limit.** On a day when
-  it's either, its allowance is no more than the same log gives for any earlier day.
-- **Bad news never earns more mail.** With more complaints, bounces or delays on any of its days, late
-  or not, a provider's allowance is the same or less. Moving a late complaint to another date can
-  break up a flood, so that doesn't count as more.
-- **One batch of late complaints cuts the volume once, and so does one silence.** When a provider has
-  used an allowance that fell, the next is no lower, unless the judged days call for a cut, complaints
-  have come since that day, or there's a new gap of more than twice the longest.
-- Apart from the tables, after the first day, and with the whole list as a ceiling throughout:
-  - An allowance is at most one step, rounded up, above the last allowance and above something that
-    was both sent and allowed on a judged day. Only the whole list may be further, by up to 5% of it.
-  - A judged day that's more than two messages past twice its limit always brings the full cut, or a
-    fall to one message. So does one report of that many complaints about a day of any age, if it came
-    after the last day logged.
+  neither is negative. The total is the one set for that day, or else the usual one. Each provider's part
+  is within one message of its usual proportion, and the new address takes as much of that as is allowed.
+- **Finishing a list adds at most 5% of it, and no allowance is above the whole list.** Nothing is added
+  when trouble or silence holds or cuts. The number reported as added is exact.
+- A Start or a Rise never leaves just a sliver of the usual list on the old address.
+- **Each allowance is just what the two tables and the rule for slivers give.** So a judged day that's
+  clearly over always brings at least the full cut from its own volume. The proof is looser than the words
+  above in one place: a flood that came while its day was judged counts as paid if that date's allowance
+  fell to that day's cut or below, whatever made it fall.
+- Rise means more than was last allowed. Fall means less than both the level reached and the whole list.
+  Moved, or a reason that says all is well, is never given when either table calls for a hold or a cut.
+- If the plan doesn't yet allow every whole list, the completion date is the forecast's first day that does.
+
+Three rules compare one plan with another. They're proved with the same list, starting volume and limits
+for both.
+
+- **No calendar and no wait earns more for a provider that's silent or over a limit.** On a day when it's
+  either, it gets no more than the same log gives for any earlier day.
+- **Bad news never earns more mail.** This is proved for the next plan only: add complaints, bounces or
+  delays to any logged day, and the allowance is the same or less. It isn't proved once further days are
+  logged, and there it can fail (bug 1 in REVIEWS.md).
+- **One batch of late complaints cuts the volume once, and so does one silence.** What's proved is that
+  after a provider has sent all of an allowance that fell, the next is no lower, unless the judged days call
+  for a cut, newer complaints have come, or there's a new gap of more than twice the longest. So a batch
+  about a day that's still judged can bring a second cut, when the days are added up.
+
+These are proved separately, in case the tables have a mistake. They apply after the first day, and never
+take an allowance above the whole list.
+
+- An allowance is at most one step, rounded up, above the level reached. Only finishing a list goes further.
+- A judged day that's more than two messages past twice its limit always brings the full cut, or a fall to
+  one message. So does one report of that many complaints about a day of any age, if it came after the last
+  day logged.
+- A provider that used its allowance does rise if it isn't silent or over a limit, and its complaints leave
+  room for the share that comes late.
+- A gap of more than twice the longest can cut as far as the starting volume, but no further. Without one:
   - An allowance is never more than one cut, rounded down, below the smallest judged day.
-  - Only a cut takes an allowance below the level reached, and there's none while every judged rate is
-    within its limit, unless one date's fresh complaints about an older day are over by themselves.
-  - The one exception to those two is a gap of more than twice the longest, and it leaves at least the
-    starting volume.
-  - A provider that used its allowance does rise if it isn't silent, every judged rate is within its
-    limit, its complaints leave room for the share that comes late, and no older day that's over has
-    just had more.
-- Rise means more than was last allowed, and Fall less than the level reached, unless the list has
-  shrunk to that. Moved, or a reason that says all is well, is never given when either table calls
-  for a hold or a cut.
-- If the plan doesn't yet allow every whole list, the completion date is the forecast's first day
-  that does.
+  - Only a cut takes an allowance below the level reached. There's none while every judged rate is within its
+    limit, unless one date's fresh complaints about an older day are over by themselves.
 
 **The log.**
 
 - **A late complaint counts against the day its message was sent.** It's added once to that day of that
-  provider, and nothing else changes. It's refused only if that provider has no such day, or the day
-  would have more complaints than messages, which no day ever has. Taking one back removes just it,
-  and putting a wrong date right changes nothing else.
-- A new day gets each provider's own figures, and the allowance that was due going by the earlier days
-  and the complaints that had come by then. That's what a plan for that day allows, if no later day or
-  complaint is in the log.
+  provider, and nothing else changes. It's refused only if that provider has no such day, or the day would
+  have more complaints than messages. Taking one back removes just it.
+- A new day gets each provider's own figures. Its allowance goes by the earlier days, the complaints that
+  had come by its date, and the lists and limits as they are when it's logged. So it matches that morning's
+  plan if none of those has changed since.
 - A correction keeps the day's allowance and its late complaints. A day is refused only if it names an
-  unknown provider, or would leave late complaints with too few messages, and then none of it is kept.
+  unknown provider, or would have more complaints than messages, and then none of it is kept.
 - Logging, correcting or deleting a day changes no other day. Changing, adding or removing a provider
   changes no other, and one that's changed keeps its history.
+- A provider can have any name that's free, and any but the last can be removed.
 - **Changing the calendar never changes a logged day.** Setting the weekdays, or adding or removing a
   break or a special mailing, changes only that.
 - The day that the log is waiting for is the first sending day after it.
 - Giving the example another new address empties its log. Changing a real warm-up's addresses changes
   nothing else.
-- Each of the day's cells becomes its own figure, and a blank never counts as 0 on a day with mail. A
-  valid line with mail, a provider with a free name, and the removal of any provider but the last are accepted.
-- The days that count as in the future are just the logged ones after tomorrow, once each and in order.
+- In the day's form, each cell becomes its own figure, and a valid line with mail is accepted. A blank never
+  counts as 0 on a day with mail.
+- The days that count as in the future are just the logged ones after tomorrow.
 - Rates are rounded up, so one that's over a limit never looks equal to it.
 
 **Where the proofs stop.** They cover the rules, and not the page that calls them. So it's only
@@ -224,6 +227,10 @@ tested that each form passes on the right provider, day and numbers, that a day 
 provider (which the proofs about logging take as given), and that the plan reaches the screen. The
 page tests compare what's shown with answers worked out by hand, and with the same two weeks of steps
 taken straight through the rules. After every event they check that the page's plan is the log's.
+
+The proofs also trust the device's clock. Along with any change, the page saves a new date for each late
+complaint that seems to have come after tomorrow. That's proved to alter nothing but those dates. But if
+the clock is behind, it moves dates that were right, and old complaints can then cut again (bug 2).
 
 These are only tested too:
 
@@ -233,9 +240,11 @@ These are only tested too:
 - Calendar's marks for silence. Which providers are silent is proved only for the plan's own day.
 - The "isn't logged" notice, the advice to check again, the Calendar tab and its year's limit on a special
   mailing, and that Trends, Log and the forms' previews go by the right day.
-- Reading a typed number, the charts, the log's table, Undo, storage, backups and the CSV file.
-- That one tab never erases another's change, that the page puts right the complaints that a wrong
-  clock dated, and that it reports the days in the future.
+- Reading a typed or pasted number, the charts, the log's table, Undo, storage, backups and the CSV file.
+- That one tab never erases another's change. Setup isn't covered, and can erase a warm-up that has nothing
+  logged yet (bug 3).
+- That the page puts right the complaints that were dated while the clock was ahead, and reports the days
+  in the future.
 
 Checked at run time: there's at least one provider, and no two share a name. There's at least one
 weekday, and no break is backwards or too long. A saved log or a backup is refused if it breaks that,
