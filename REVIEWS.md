@@ -71,3 +71,72 @@ These follow README's rules, or fall in a gap that it names, but could hurt a us
 - **A sliver stays under any hold,** which is README's open question. With a list of 14,000 and 9 complaints
   on the last of the four days, which is within the limit, 500 stay on the old address.
 - At 800 pixels wide, Calendar's forecast shows a Total of 151,000 as "15" until it's scrolled sideways.
+
+## January 9, 2027, a second review, at cf52b79
+
+Three more bugs, each seen in the built page in Chromium, and numbered on from those above. The defaults are
+as above. "The six days" are the four days' volumes and then 20,250 and 30,375, on February 23 to 28, from a
+starting volume of 4,000.
+
+**Tried, with nothing found.** Real keys in the date fields, real pastes, Escape over and over, a held Enter,
+and double clicks and taps on Save at phone and laptop sizes. Full storage, a saved log that's cut short, a
+killed browser, and Undo in a tab that missed another's save. Counts of 100,000,000 on all of 14 judged days,
+five other browser languages, Log's search, and a forecast that shrinks while its third page is open. With
+the slowest rise and a late report on nearly every day, a year of 30 providers or three years of eight took
+under 3 seconds a step.
+
+### Bugs
+
+**4. After a backup from a time zone that's ahead, a flood's cut isn't stored, and the volume goes up by half.**
+
+- Input: the six days. At 17:00 UTC on March 1, a teammate in Sydney, where it's March 2, adds 30 late
+  complaints about February 23 and saves a backup. Restore it in Los Angeles. The plan for March 1 is Fall
+  to 15,187. The next morning, log a clean 15,187 for March 1.
+- Right answer: March 1 is stored as allowed 15,187, and March 2 is Hold at 15,187, as happens when both
+  people are in Los Angeles. README provides for such backups, and says that a day's allowance "matches that
+  morning's plan" if nothing has changed since. SPEC says that volume never rises while over a limit.
+- It did: the form says "45,563 allowed", and **Fill in Sent as planned** gives 45,563, three times the plan.
+  Log keeps that allowance. March 2 is "Fall" to 22,781, which "drops to 50% of 45,563". That's 50% more
+  than March 1, while the same flood is still the reason. Calendar forecasts the same, and nothing warns.
+
+**5. Replace erases a different warm-up from the one that it asked about.**
+
+- Input: the four days, in two tabs. In tab A, restore a backup, and leave "Replace the log for
+  n@new.example? It has 4 days" unanswered. In tab B, begin a warm-up for another address, and log a day.
+  Choose **Replace** in tab A. It's the same if A's question came from **New warm-up**.
+- Right answer: a refusal or a new question. README says "A form won't save over what another tab has changed
+  since it was opened", and excepts only a warm-up with nothing logged (bug 3).
+- It did: B's warm-up and its logged day were replaced, while the question still named the old address. B's
+  Undo was disabled. Only A's Undo brings them back, and nothing tells A so.
+
+**6. For up to a minute after a computer wakes, late complaints get the date on which it went to sleep.**
+
+- Input: the six days, with the page open on March 1. Move the clock on three days, which stood in for a real
+  sleep. At once, add 30 late complaints about February 23. A minute later, log March 1 to 3 as 45,563,
+  68,345 and 100,000.
+- Right answer: "Arrived Mar 4", since the clock is right and README says that a late complaint is dated
+  today. The plan is then Fall to 50,000, as it is if you wait a minute before adding them.
+- It did: "Arrived Mar 1", which stays. All three days are marked "too many", and the plan is Rise to 34,172,
+  since "Every rate is within its limit", on the morning that the flood came.
+
+### For the owner to decide
+
+- **One tiny bad mailing undoes a whole move.** With all 100,000 moved, log a test of 20 messages with 3
+  bounces. The plan is Fall to 10, and completion goes from February 24 to April 4.
+- **Five small mailings do too, and it's called Hold.** After the four days, log a clean 100 on five days.
+  The allowance goes from 20,250 to 125, as "Hold".
+- **Complaints entered as a correction to an older day do nothing.** After the six days, correct February
+  23 to 400 complaints in 4,000. The plan stays Rise to 45,563, and says "Every rate is within its limit".
+- **The correction form hides a day's late complaints, so they're easily counted twice.** After the four days,
+  add 12 about February 28. Log shows 12, but the form shows 0 and doesn't mention them. Typing 12 there
+  makes 24, and Hold at 13,500 becomes Fall to 6,750.
+- **Entering complaints promptly avoids a cut.** After the six days, with mail only on Thursdays, add 9 about
+  February 23 on each of March 1, 2 and 3. March 4 is Hold at 30,375. All 27 on March 3 make it Fall to 15,187.
+- **Fewer weekdays can hide the days lost.** In that case the cut moves completion from March 25 to April 8,
+  and the page still says "No days lost", since the flawless run takes today's weekdays for the past too.
+- **A mistyped year is hard to find.** After the four days, log March 1 as 2026. It's accepted, Log shows it
+  as "Sun, Mar 1" with no year, and the move is "368 days behind a flawless run".
+- **Copy plan leaves out the "isn't logged" warning,** so whoever sends the mail can get a Rise that rests on
+  a log that's days behind.
+- A break or a total that was tried on the example stays when it's given the team's own address, though the
+  form says only that the providers and limits do.
