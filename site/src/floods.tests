@@ -1,9 +1,7 @@
 // Late complaints about a day that's no longer judged cut the volume if they alone are clearly
 // over.
 import test_tabs { BrowserTab, css, wait }
-import ./page_helpers {
-  allowances, decisions, fill_late, fill_line, open_with, reasons, until_yesterday,
-}
+import ./page_helpers { decision, fill_late, fill_line, open_with, reasons, until_yesterday }
 import ./rules/entry { Figures }
 import ./rules/helpers { warmup_of }
 
@@ -25,8 +23,6 @@ fn log_clean(tab: BrowserTab, sent: Str) {
   fill_line(tab, "Gmail", "{sent} 0 0 0")
   tab.click("Save day")
 }
-
-fn decision(tab: BrowserTab) -> Text { "{decisions(tab)[0]} {allowances(tab)[0]}" }
 
 test "a flood of complaints about an older day cuts the volume once" {
   tab = open_six_days()

@@ -60,6 +60,12 @@ pub fn four_rises(name: Str, dates: [Date; 4], bounced: Count = 0) -> Provider {
   Provider { name, daily_total: 100_000, first_volume: 4000, history }
 }
 
+// One list of 100,000 that began at 4,000, and has risen on each of the last `days` days.
+pub fn rising_for(days: Size) -> Warmup {
+  clean = [4000, 6000, 9000, 13_500, 20_250, 30_375][..days].map(sent => Figures { sent })
+  warmup_of([Provider { ..until_yesterday("Gmail", 100_000, clean), first_volume: 4000 }])
+}
+
 // Mail goes on Tuesdays and Thursdays, and last went on Thursday, February 25.
 pub fn twice_weekly(bounced: Count = 0, breaks: List<Break> = []) -> Warmup {
   dates = [february(16), february(18), february(23), february(25)]
@@ -93,6 +99,9 @@ pub fn decisions(tab: BrowserTab) -> List<Text> { tab.texts(css(".allowances .ve
 
 pub fn allowances(tab: BrowserTab) -> List<Text> { tab.texts(css(".allowances .on-new")) }
 
+// The first provider's, as in "Hold 15,187".
+pub fn decision(tab: BrowserTab) -> Text { "{decisions(tab)[0]} {allowances(tab)[0]}" }
+
 pub fn reasons(tab: BrowserTab) -> List<Text> { tab.texts(css(".allowances .why")) }
 
 // `figures` has sent, delayed, bounced and complaints, with spaces between them.
@@ -120,4 +129,17 @@ pub fn fill_late(tab: BrowserTab, provider: Str, day: Str, count: Str) {
   tab.type("Provider", provider)
   tab.type("Sent on", day)
   tab.type("New complaints", count)
+}
+
+// The dates in the Log tab's list of late complaints, as in "Arrived Mar 1".
+pub fn arrivals(tab: BrowserTab) -> List<Text> {
+  tab.click("Log")
+  tab.texts(css(".late-list small"))
+}
+
+// Chooses a backup with this text, without answering any question.
+pub fn restore(tab: BrowserTab, text: Str) {
+  tab.click("Settings")
+  tab.add_file("backup.json", "application/json", text.bytes)
+  tab.type(css("input[type=file]"), "backup.json")
 }

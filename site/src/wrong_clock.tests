@@ -2,7 +2,9 @@
 import test_tabs { BrowserTab, css, open_tab, wait }
 import time { Date }
 import ./backup
-import ./page_helpers { decisions, february, open_with, saved_text, split, until_yesterday }
+import ./page_helpers {
+  decisions, february, open_with, restore, saved_text, split, until_yesterday,
+}
 import ./rules/dates { shifted }
 import ./rules/entry { Figures }
 import ./rules/helpers { provider_of, warmup_of }
@@ -23,12 +25,6 @@ fn log_with(ahead: [Int]) -> Warmup {
 fn from_today(days: Int) -> Date { shifted(february(28), 1 + days) }
 
 fn notices(tab: BrowserTab) -> List<Text> { tab.texts(css(".notice")) }
-
-fn restore(tab: BrowserTab, warmup: Warmup) {
-  tab.click("Settings")
-  tab.add_file("backup.json", "application/json", backup.write(warmup).bytes)
-  tab.type(css("input[type=file]"), "backup.json")
-}
 
 test "a day from a clock that was ahead has a notice, until it's deleted" {
   tab = open_with(log_with([364]))
@@ -61,7 +57,7 @@ test "the notice counts the days, and goes once they're no later than tomorrow" 
 
 test "a backup with such a day is refused with its date, and nothing changes" {
   tab = open_with(log_with([]))
-  restore(tab, log_with([364]))
+  restore(tab, backup.write(log_with([364])))
   expect tab.texts(css(".alert.danger")) == [
     "That backup has a day in the future, February 28, 2028, so nothing has changed. Check this device's clock. If it's right, delete that day in the log that the backup came from, and save another.",
   ]
@@ -95,7 +91,7 @@ test "whichever days are ahead, the notice and the refusal give the first, and n
   expect tab.stored(:unsent, "warm-up") == saved_text(warmup)
 
   other = open_tab("/", browser: "teammate")
-  restore(other, warmup)
+  restore(other, backup.write(warmup))
   refusals = other.texts(css(".alert.danger"))
   if future.first() is some(date) {
     expect told.size == 1 and told[0].contains("has {future.size} day") and told[0].contains(date)

@@ -1,18 +1,13 @@
 import json
-import test_tabs { BrowserTab, css, open_tab }
+import test_tabs { css, open_tab }
 import ../page_helpers {
-  fill_day, fill_late, march, open_with, plan_day, reasons, saved_text, split, three_providers,
-  twice_weekly,
+  fill_day, fill_late, march, open_with, plan_day, reasons, restore, saved_text, split,
+  three_providers, twice_weekly,
 }
 import ../rules/calendar { Break }
 import ../rules/warmup { Warmup }
 
 with test_tabs
-
-fn restore(tab: BrowserTab, text: Str) {
-  tab.add_file("backup.json", "application/json", text.bytes)
-  tab.type(css("input[type=file]"), "backup.json")
-}
 
 test "a backup takes the whole warm-up to another browser" {
   tab = open_with(three_providers())
@@ -24,7 +19,6 @@ test "a backup takes the whole warm-up to another browser" {
   expect tab.downloads()[0].name == "warm-up-2027-03-01.json"
 
   other = open_tab("/", browser: "teammate")
-  other.click("Settings")
   restore(other, tab.downloads()[0].text())
   other.click("Allowances")
   expect split(other) == ["2,375", "12,625", "15,000"] and reasons(other) == expected
@@ -75,7 +69,6 @@ test "a backup restores the whole calendar, and the longest gap" {
   tab.click("Save a backup")
 
   other = open_tab("/", browser: "teammate")
-  other.click("Settings")
   restore(other, tab.downloads()[0].text())
   expect other.stored(:unsent, "warm-up") == saved_text(with_whole_calendar())
   expect plan_day(other) == "Sat, Mar 6" and split(other) == ["20,250", "9,750", "30,000"]
@@ -108,7 +101,6 @@ test "a file that's damaged or breaks a rule changes nothing" {
     (good.replace(`"bounced": 90`, `"bounced": 9000`), unreadable),
   ] {
     tab = open_with(three_providers())
-    tab.click("Settings")
     restore(tab, bad)
     expect tab.is_visible(refusal)
     expect split(tab) == ["8,125", "6,875", "15,000"]
