@@ -4,7 +4,7 @@ import json
 import time { Date }
 import ./rules/dates { day_after }
 import ./log_rows { late_rows, log_rows }
-import ./rules/warmup { Warmup }
+import ./rules/warmup { Warmup, is_after_the_log }
 
 pub fn write(warmup: Warmup) -> Text { json.pretty(json.encode(warmup)) }
 
@@ -12,6 +12,17 @@ pub type BadBackup = unreadable | future_day(Date)
 
 // A backup may come from a time zone that's a day ahead, but a later day than that can't be real.
 pub fn read(text: Str, today: Date) -> Warmup {
+  // Any day that's planned from the restored log is stored with the allowance that its plan gave.
+  claim if succeeds {
+    every date: Date {
+      if date >= today and is_after_the_log(result, date) {
+        every provider in result.providers {
+          result.allowed_on(provider, date) == provider.allowance(date, result.policy).volume
+        }
+      }
+    }
+  }
+
   warmup = json.try_decode<Warmup>(text) else fail BadBackup.unreadable
   if warmup.future_dates(today).first() is some(date) { fail BadBackup.future_day(date) }
   if late_rows(warmup).any(row => row.report.arrived > day_after(today)) {
