@@ -61,6 +61,10 @@ first row that fits decides, except that of several cuts, the deepest is made.
 - A late complaint is dated today, or on the provider's last logged day if that's later, as it can be
   after a backup from another time zone. One that a wrong clock dated after tomorrow gets that date
   too, once the clock is right.
+- When a backup is restored, its complaints that are dated tomorrow get that date as well. Only a restore
+  does this. If a laptop itself moves to a time zone that's behind, a complaint can stay dated tomorrow.
+  Today's plan then counts it, but the allowance that's stored for today doesn't, so the volume can rise
+  during a flood. The same can happen if a backup's day that's dated tomorrow is deleted.
 - Complaints are taken to come before the mail of their date, so a flood is cut from an earlier date's
   allowance.
 - A flood is paid once. If its day was still judged on the date that it came, and that date's allowance
@@ -207,6 +211,8 @@ take an allowance above the whole list.
 - A new day gets each provider's own figures. Its allowance goes by the earlier days, the complaints that
   had come by its date, and the lists and limits as they are when it's logged. So it matches that morning's
   plan if none of those has changed since.
+- **That holds after a restore too,** whichever time zone the backup came from. Restoring changes nothing in
+  a backup but the dates of the complaints that are dated tomorrow.
 - A correction keeps the day's allowance and its late complaints. A day is refused only if it names an
   unknown provider, or would have more complaints than messages, and then none of it is kept.
 - Logging, correcting or deleting a day changes no other day. Changing, adding or removing a provider

@@ -2,9 +2,10 @@
 import csv
 import json
 import time { Date }
+import ./rules/bookkeeping
 import ./rules/dates { day_after }
 import ./log_rows { late_rows, log_rows }
-import ./rules/warmup { Warmup, is_after_the_log }
+import ./rules/warmup { Warmup, differ_only_in_histories, is_after_the_log }
 
 pub fn write(warmup: Warmup) -> Text { json.pretty(json.encode(warmup)) }
 
@@ -17,10 +18,21 @@ pub fn read(text: Str, today: Date) -> Warmup {
     every date: Date {
       if date >= today and is_after_the_log(result, date) {
         every provider in result.providers {
-          result.allowed_on(provider, date) == provider.allowance(date, result.policy).volume
+          if provider.allowance(date, result.policy) returns planned {
+            if result.allowed_on(provider, date) returns stored { stored == planned.volume }
+          }
         }
       }
     }
+  }
+
+  // It's the log in the file, except that complaints which are dated after today have just come.
+  claim if succeeds {
+    json.try_decode<Warmup>(text) is some(written)
+      and differ_only_in_histories(written, result)
+      and every i, provider in written.providers {
+        bookkeeping.brings_back(provider.history, result.providers[i].history, today, today)
+      }
   }
 
   warmup = json.try_decode<Warmup>(text) else fail BadBackup.unreadable
@@ -30,7 +42,18 @@ pub fn read(text: Str, today: Date) -> Warmup {
   }
 
   if time.days_between(today, warmup.started) > 367 { fail BadBackup.unreadable }
-  warmup
+
+  // Today's plan would count complaints that are dated tomorrow, but logging today wouldn't.
+  restored = warmup.redated(today, today)
+
+  // So no complaint is dated after a day that can be planned.
+  prove every date: Date {
+    if date >= today and is_after_the_log(restored, date) {
+      every provider in restored.providers { bookkeeping.is_all_before(provider.history, date) }
+    }
+  }
+
+  restored
 }
 
 pub fn log_as_csv(warmup: Warmup, planned: Date) -> Text {

@@ -128,12 +128,16 @@ pub spec fn redates(was: Entry, now: Entry, limit: Date, date: Date) -> Bool {
     }
 }
 
-// Complaints that are dated after tomorrow move to today, or to the last logged day if that's
-// later.
-pub spec fn is_up_to_date(before: History, after: History, today: Date) -> Bool {
+// Complaints that are dated after `limit` move to today, or to the last logged day if that's later.
+pub spec fn brings_back(before: History, after: History, limit: Date, today: Date) -> Bool {
   last = before.entries.last() else return after.entries.is_empty()
-  tomorrow = today.plus_days(1) else return false
   after.entries.size == before.entries.size and every i, was in before.entries {
-    redates(was, after.entries[i], tomorrow, max(today, last.date))
+    redates(was, after.entries[i], limit, max(today, last.date))
   }
+}
+
+// It's the complaints that are dated after tomorrow that move.
+pub spec fn is_up_to_date(before: History, after: History, today: Date) -> Bool {
+  tomorrow = today.plus_days(1) else return false
+  brings_back(before, after, tomorrow, today)
 }

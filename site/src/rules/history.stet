@@ -2,7 +2,6 @@
 import json { Json }
 import time { Date }
 import ./bookkeeping
-import ./dates { day_after }
 import ./decision_table
 import ./entry { Entry, Figures, LateReport, TooManyComplaints, Volume }
 
@@ -82,12 +81,11 @@ pub fn History.fresh_report(self, count: Volume, today: Date) -> LateReport {
 
 fn History.arrival(self, today: Date) -> Date { max(today, @entries.last()?.date else today) }
 
-// A complaint that's dated after tomorrow was entered while the clock was wrong. It would hold the
-// volume until that date, so it's taken to have just come.
-pub fn History.as_of(self, today: Date) -> History {
-  claim bookkeeping.is_up_to_date(self, result, today)
+// Takes the complaints that are dated after `limit` to have just come.
+pub fn History.redated(self, limit: Date, today: Date) -> History {
+  claim bookkeeping.brings_back(self, result, limit, today)
 
-  (limit, date) = (day_after(today), @arrival(today))
+  date = @arrival(today)
   History { entries: @entries.map(entry => entry.redated(limit, date)) }
 }
 

@@ -172,13 +172,24 @@ pub fn Warmup.before(self, date: Date) -> Warmup {
 }
 
 // The warm-up with the dates put right on any complaints that a wrong clock sent into the future.
+// They would hold the volume until then.
 pub fn Warmup.as_of(self, today: Date) -> Warmup {
   claim differ_only_in_histories(self, result)
   claim every i, provider in @providers {
     bookkeeping.is_up_to_date(provider.history, result.providers[i].history, today)
   }
 
-  providers = @providers.map(it => Provider { ..it, history: it.history.as_of(today) })
+  @redated(day_after(today), today)
+}
+
+// Takes the complaints that are dated after `limit` to have just come.
+pub fn Warmup.redated(self, limit: Date, today: Date) -> Warmup {
+  claim differ_only_in_histories(self, result)
+  claim every i, provider in @providers {
+    bookkeeping.brings_back(provider.history, result.providers[i].history, limit, today)
+  }
+
+  providers = @providers.map(it => Provider { ..it, history: it.history.redated(limit, today) })
   Warmup { ..self, providers }
 }
 
