@@ -3,7 +3,8 @@
 import test_tabs { BrowserTab, css, open_tab }
 import ./backup
 import ./page_helpers {
-  february, fill_day, fill_late, march, problems, saved_text, three_providers,
+  february, fill_day, fill_late, fill_line, is_form_open, march, open_with, problems, restore,
+  rising_for, saved_text, three_providers,
 }
 import ./rules/calendar { Break, Weekday }
 import ./rules/dates { day_after }
@@ -167,10 +168,60 @@ test "no way to undo or redo erases another tab's change" {
 
 test "a backup only replaces the example without a question if it's still the example" {
   tab = open_tab("/")
-  tab.click("Settings")
   tab.store(:unsent, "warm-up", saved_text(three_providers()), is_heard: false)
-  text = backup.write(warmup_of([provider_of("Gmail", 1000)]))
-  tab.add_file("backup.json", "application/json", text.bytes)
-  tab.type(css("input[type=file]"), "backup.json")
+  restore(tab, backup.write(warmup_of([provider_of("Gmail", 1000)])))
   expect tab.is_visible("Replace the log for news@new.example?")
+}
+
+// Types a new warm-up, without beginning it.
+fn fill_setup(tab: BrowserTab, address: Str) {
+  open_and_type(tab, "New warm-up", "New address", address)
+  tab.type("Old address", "hello@old.example")
+  tab.type("Gmail", "2000")
+}
+
+fn address(tab: BrowserTab) -> Text { tab.texts(css("h1"))[0] }
+
+test "Replace doesn't erase a warm-up that another tab began while the question was open" {
+  (first, second) = (open_with(rising_for(4)), open_tab("/"))
+  text = backup.write(rising_for(6))
+  restore(first, text)
+  expect first.is_visible("Replace the log for news@new.example?")
+
+  fill_setup(second, "theirs@new.example")
+  for target in ["Begin", "Replace", "Log a day"] { second.click(target) }
+  fill_line(second, "Gmail", "200 0 0 0")
+  save(second)
+  theirs = saved(second)
+  first.click("Replace")
+  expect saved(first) == theirs
+  expect first.texts(css(".alert.danger")) == [
+    "Another tab saved while you were being asked, so nothing has changed. To replace what's there now, restore the backup again.",
+  ]
+
+  restore(first, text)
+  expect first.is_visible("Replace the log for theirs@new.example?")
+  expect first.is_visible("It has 1 day. To keep them, cancel and save a backup first.")
+  first.click("Replace")
+  expect saved(first) == saved_text(rising_for(6)) and first.texts(css(".alert.danger")) == []
+}
+
+test "Begin doesn't erase a warm-up that another tab began while the form was open" {
+  (first, second) = (open_tab("/"), open_tab("/"))
+  fill_setup(first, "mine@new.example")
+  fill_setup(second, "theirs@new.example")
+  second.click("Begin")
+  theirs = saved(second)
+  for _ in 0..2 {
+    first.click("Begin")
+    expect saved(first) == theirs
+    expect problems(first) == [
+      "Another tab has saved since this was opened, so nothing has changed. Close it and open it again.",
+    ]
+  }
+
+  first.click("Cancel")
+  fill_setup(first, "mine@new.example")
+  first.click("Begin")
+  expect address(second) == "mine@new.example" and not is_form_open(first)
 }
