@@ -83,8 +83,8 @@ fn do_here(edit warmup: Warmup, job: Job) {
 }
 
 // The other tab's work, with the same form but other figures.
-fn done_elsewhere(job: Job) -> Warmup {
-  var warmup = three_providers()
+fn done_elsewhere(job: Job, is_example: Bool = false) -> Warmup {
+  var warmup = Warmup { ..three_providers(), is_example }
   today = day_after(february(28))
   bad_day = [Line { provider: "Gmail", figures: Figures { sent: 3000, bounced: 900 } }]
   match job {
@@ -224,4 +224,66 @@ test "Begin doesn't erase a warm-up that another tab began while the form was op
   fill_setup(first, "mine@new.example")
   first.click("Begin")
   expect address(second) == "mine@new.example" and not is_form_open(first)
+}
+
+// There's one for each form or question that throws something away.
+type Eraser = begin | replace_by_setup | replace_by_backup | remove_provider | take_over_example
+
+// Goes as far as the last click, and returns its target.
+fn prepare(tab: BrowserTab, eraser: Eraser) -> Text {
+  match eraser {
+    :begin | :replace_by_setup => fill_setup(tab, "mine@new.example")
+    :replace_by_backup => restore(tab, backup.write(rising_for(6)))
+    :remove_provider => for target in ["Settings", "Change Gmail"] { tab.click(target) }
+    :take_over_example => {
+      tab.click("Settings")
+      open_and_type(tab, "Change addresses", "New address", "mine@new.example")
+    }
+  }
+
+  if eraser == :replace_by_setup { tab.click("Begin") }
+  match eraser {
+    :begin => "Begin"
+    :replace_by_setup | :replace_by_backup => "Replace"
+    :remove_provider => "Remove it and its log"
+    :take_over_example => "Save addresses"
+  }
+}
+
+// The other tab's jobs on the log and on a provider are all for Gmail.
+table would_erase(eraser: Eraser, theirs: Job) -> Bool {
+  :begin or :replace_by_setup or :replace_by_backup | _ => true
+  _                | :log or :correct or :complain      => true
+  _                | :set_addresses                     => true
+  :remove_provider | :change_provider                   => true
+  _                | _                                  => false
+}
+
+test "nothing throws away what another tab has saved since it was opened" {
+  (eraser, theirs, is_heard) = (each(Eraser.all), each(Job.all), each(true, false))
+  is_example = eraser is :begin | :take_over_example
+  tab = open_with(Warmup { ..three_providers(), is_example })
+  last_click = prepare(tab, eraser)
+  var expected = done_elsewhere(theirs, is_example: is_example)
+  tab.store(:unsent, "warm-up", saved_text(expected), is_heard: is_heard)
+  tab.click(last_click)
+
+  is_refused = would_erase(eraser, theirs)
+  if not is_refused and eraser == :remove_provider { expected.remove_provider("Gmail") }
+  if not is_refused and eraser == :take_over_example {
+    expected.set_addresses("mine@new.example", "news@old.example", march(1))
+  }
+
+  expect saved(tab) == saved_text(expected)
+  expect tab.count(css(".alert.danger")) == if is_refused { 1 } else { 0 }
+}
+
+test "what another tab saved before setup or a restore was begun doesn't stop it" {
+  tab = open_with(three_providers())
+  theirs = saved_text(done_elsewhere(:log))
+  tab.store(:unsent, "warm-up", theirs, is_heard: each(true, false))
+  last_click = prepare(tab, each(Eraser.replace_by_setup, Eraser.replace_by_backup))
+  expect tab.is_visible("It has 4 days. To keep them, cancel and save a backup first.")
+  tab.click(last_click)
+  expect saved(tab) != theirs and tab.count(css(".alert.danger")) == 0
 }
