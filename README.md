@@ -26,7 +26,12 @@ The first visit shows an example to play with. Choose **Start your own**, and th
 **Calendar** says when mail goes, and lists the forecast's days. **Trends** charts each provider, and the
 arrow keys go through a chart's days. **Log** has every figure, and is where you correct one. **Settings**
 has the limits, the providers, backups and a CSV export. Undo goes back 50 changes, until the page is
-reloaded or another tab saves. A form won't save over what another tab has changed since it was opened.
+reloaded or another tab saves.
+
+**No form or question erases what another tab saved after it was opened.** It changes nothing, and says
+why, and starting over then works as usual. Begin and Replace are refused if another tab has saved anything
+at all. Any other form is refused only if it would undo or erase that tab's work, or the new address is
+no longer the same.
 
 **Mail that isn't logged looks like silence, even after completion.** So keep logging for as long as you
 use the plan, or it will hold, and then cut, a provider that has been getting its mail all along.
@@ -247,8 +252,8 @@ These are only tested too:
 - The "isn't logged" notice, the advice to check again, the Calendar tab and its year's limit on a special
   mailing, and that Trends, Log and the forms' previews go by the right day.
 - Reading a typed or pasted number, the charts, the log's table, Undo, storage, backups and the CSV file.
-- That one tab never erases another's change. Setup isn't covered, and can erase a warm-up that has nothing
-  logged yet (bug 3).
+- That no form, question, Undo or Redo erases what another tab has saved meanwhile. A browser can't lock its
+  storage, so of two saves within a few milliseconds, one can still be lost.
 - That the page puts right the complaints that were dated while the clock was ahead, and reports the days
   in the future.
 

@@ -17,9 +17,12 @@ Saved is Json
 
 fn Saved.as_of(self, today: Date) -> Warmup { (@warmup else return example(today)).as_of(today) }
 
-live store = storage.slot("warm-up", Saved {}, area: :unsent, on.outside_change: forget_steps())
+live store = storage.slot("warm-up", Saved {}, area: :unsent, on.outside_change: note_outside_save())
 
 var steps = undo.History<Saved>.new(max_steps: 50)
+
+// How many times this tab has found that another has saved.
+pub var outside_saves = 0
 
 pub var today = local_today()
 
@@ -78,8 +81,10 @@ pub fn redo_change() {
 // A tab that was frozen may not have heard of another's save.
 pub fn catch_up() { @store.read_again() }
 
-// After another tab has saved, Undo here would erase its work.
-fn forget_steps() {
+fn note_outside_save() {
+  @outside_saves += 1
+
+  // Undo here would erase the other tab's work.
   announce.stop()
   @steps.clear()
 }

@@ -16,6 +16,8 @@ pub view AddressForm() {
       return
     }
 
+    empties_log = state.warmup.is_example and addresses.new_address != state.warmup.new_address
+    if empties_log and not dialogs.may_erase(_ => true) { return }
     today = state.today
     state.change("Saved the addresses.", warmup => {
       warmup.set_addresses(addresses.new_address, addresses.old_address, today)

@@ -2,6 +2,7 @@
 import router
 import time { Date }
 import widgets/dialog
+import ../rules/provider { Provider }
 import ../rules/warmup { Warmup }
 import ../state
 
@@ -22,10 +23,11 @@ pub type Form =
 // has changed in them since it was opened.
 fn Form.is_overtaken(self, was: Warmup, now: Warmup) -> Bool {
   // This may be another customer's warm-up.
-  if now.new_address != was.new_address and self != :setup { return true }
+  if now.new_address != was.new_address { return true }
 
   match self {
-    :log_day | :late_complaints | :provider(none) | :setup | :new_break | :new_mailing => false
+    :log_day | :late_complaints | :provider(none) | :new_break | :new_mailing => false
+    :setup => has_another_tab_saved()
     :correct_day(date) => was.providers.any(before => {
       after = now.provider(before.name) else return false
       after.history.on(date)?.figures != before.history.on(date)?.figures
@@ -45,14 +47,22 @@ fn Form.is_overtaken(self, was: Warmup, now: Warmup) -> Bool {
 
 const discard_question = "Discard what you've typed?"
 const overtaken = "This was changed meanwhile, perhaps in another tab. Close it and open it again."
+const setup_overtaken = "Another tab has saved since this was opened, so nothing has changed. "
+  + "Close it and open it again."
 
 pub var current: Form? = none
 var opened_on: Warmup? = none
+var saves_when_opened = 0
 var is_refused = false
 
+fn has_another_tab_saved() -> Bool { state.outside_saves != @saves_when_opened }
+
 pub fn open(form: Form) {
+  // Other forms are about the warm-up that was on the screen, but setup replaces whichever is saved.
+  if form == :setup { state.catch_up() }
   @current = form
   @opened_on = state.warmup
+  @saves_when_opened = state.outside_saves
   @is_refused = false
 }
 
@@ -66,6 +76,16 @@ pub fn may_save_as(form: Form) -> Bool {
   was = @opened_on else panic("a form is open")
   state.catch_up()
   @is_refused = form.is_overtaken(was, state.warmup)
+  not @is_refused
+}
+
+// The same, when it throws away the logs of the providers that `is_erased` picks.
+pub fn may_erase(is_erased: fn(Provider) -> Bool) -> Bool {
+  if not may_save() { return false }
+  was = @opened_on else panic("a form is open")
+  @is_refused = has_another_tab_saved()
+    and was.providers.filter(is_erased).flat_map(it => it.history.entries)
+      != state.warmup.providers.filter(is_erased).flat_map(it => it.history.entries)
   not @is_refused
 }
 
@@ -107,7 +127,8 @@ pub view FormDialog(
     <form novalidate on.submit={if may_save() { on.submit() }}>
       <h2 id="form-title">{title}</h2>
       children()
-      shown = if @is_refused { some(overtaken) } else { problem }
+      refusal = if @current == :setup { setup_overtaken } else { overtaken }
+      shown = if @is_refused { some(refusal) } else { problem }
       if shown is some(message) { <p class="alert danger problem" role="alert">{message}</p> }
       <footer>
         <button type="button" on.click={close()}>"Cancel"</button>

@@ -39,7 +39,7 @@ pub view ProviderForm(editing: Text?) {
   }
 
   fn remove(name: Str) {
-    if not dialogs.may_save() { return }
+    if not dialogs.may_erase(provider => provider.name == name) { return }
     state.change(
       "Removed {name} and its log.",
       warmup => warmup.remove_provider(name),

@@ -24,6 +24,9 @@ pub view SetupForm() {
 
     @problem = none
     if not await may_replace() { return }
+
+    // Another tab may have saved while the question was open.
+    if not dialogs.may_save() { return }
     state.change("Began the warm-up.", warmup => warmup = begun)
     dialogs.close()
   }
@@ -57,9 +60,8 @@ pub view SetupForm() {
   </FormDialog>
 }
 
-// Asks first if there's a real log to lose.
+// Asks first if there's a real log to lose. A yes only stands if no other tab saves meanwhile.
 pub fn may_replace() -> Bool {
-  state.catch_up()
   logged = state.warmup.logged_dates().size
   if state.warmup.is_example or logged == 0 { return true }
   await dialog.confirm(

@@ -14,22 +14,44 @@ fn download_log() {
   Files.download(File([text], "warm-up-{state.today}.csv"))
 }
 
+const overtaken = "Another tab saved while you were being asked, so nothing has changed. To "
+  + "replace what's there now, restore the backup again."
+
+fn refusal_text(problem: BadBackup) -> Text {
+  match problem {
+    :unreadable => "That file isn't a backup that this page can read, so nothing has changed."
+    :future_day(date) => {
+      "That backup has a day in the future, {long_date(date)}, so nothing has changed. Check "
+        + "this device's clock. If it's right, delete that day in the log that the backup came "
+        + "from, and save another."
+    }
+  }
+}
+
 pub view FilesPanel() {
-  var refusal: BadBackup? = none
+  var refusal: Text? = none
 
   action restore(file: File) {
     skip if running
 
     text = (await Files.read_text(file)) else ""
     restored = backup.read(text, state.today) catch problem {
-      @refusal = problem
+      @refusal = refusal_text(problem)
       return
     }
 
     @refusal = none
-    if await may_replace() {
-      state.change("Restored the backup.", warmup => warmup = restored)
+    state.catch_up()
+    saves_when_asked = state.outside_saves
+    if not await may_replace() { return }
+
+    state.catch_up()
+    if state.outside_saves != saves_when_asked {
+      @refusal = overtaken
+      return
     }
+
+    state.change("Restored the backup.", warmup => warmup = restored)
   }
 
   <section class="panel">
@@ -48,17 +70,6 @@ pub view FilesPanel() {
       </uploads.FileButton>
       <button on.click={download_log()}>"Download CSV"</button>
     </div>
-    if @refusal is some(refusal) {
-      <p class="alert danger" role="alert">
-        match refusal {
-          :unreadable => "That file isn't a backup that this page can read, so nothing has changed."
-          :future_day(date) => {
-            "That backup has a day in the future, {long_date(date)}, so nothing has changed. Check "
-            "this device's clock. If it's right, delete that day in the log that the backup came "
-            "from, and save another."
-          }
-        }
-      </p>
-    }
+    if @refusal is some(refusal) { <p class="alert danger" role="alert">{refusal}</p> }
   </section>
 }
