@@ -1,5 +1,7 @@
 import icons { Icon }
+import browser
 import widgets/dialog
+import ./backup
 import widgets/tabs
 import widgets/toasts
 import widgets/tooltips
@@ -22,6 +24,13 @@ import ./state
 import ./views/summary { Summary }
 import ./views/trends { Trends }
 import ./forms/weekdays_form { WeekdaysForm }
+
+// The computer may have just woken, so nothing is saved, restored or handed out by a date that was
+// read before the person asked for it.
+claim before Storage.set { Clock.now called }
+claim before backup.read { Clock.now called }
+claim before Clipboard.write { Clock.now called }
+claim before Files.download { Clock.now called }
 
 table Section | label: Str {
   plan        | "Allowances"

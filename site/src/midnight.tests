@@ -1,18 +1,25 @@
 // The page looks at the clock once a minute, so its date is old just after midnight, as it is just
 // after the computer wakes. A test's clock can't jump, so these cross midnight.
 import clock { FakeClock }
-import test_tabs { css, wait }
-import ./page_helpers { arrivals, decision, fill_late, fill_line, open_with, rising_for }
+import test_tabs { BrowserTab, css, open_tab, wait }
+import time { Date }
+import ./backup
+import ./page_helpers {
+  april, arrivals, decision, february, fill_late, fill_line, march, open_with, plan_day, rising_for,
+  saved_text,
+}
+import ./rules/entry { LateReport }
+import ./rules/warmup { Warmup }
 
 with test_tabs
 
-// 09:00:30 on March 1.
-const morning = 1_803_891_630_000
+// 23:59:30 on March 3.
+const late_on_wednesday = 1_804_118_370_000
 
 test "complaints that are added just after midnight get the new date"
-    with Clock = FakeClock { ms: morning } {
+    with Clock = FakeClock { ms: late_on_wednesday } {
   tab = open_with(rising_for(6))
-  wait(63h - 20s)
+  wait(40s)
   expect tab.texts(css(".summary h2"))[0] == "Send today Wed, Mar 3"
   fill_late(tab, "Gmail", "Tue, Feb 23", "30")
   tab.click("Add complaints")
@@ -28,4 +35,77 @@ test "complaints that are added just after midnight get the new date"
   expect tab.texts(css(".log tbody tr > :nth-child(5)"))[..3] == ["100,000", "68,345", "45,563"]
   tab.click("Allowances")
   expect decision(tab) == "Fall 50,000"
+}
+
+// Each step is a target to click, or a field and what to type in it.
+const errands: List<List<Text>> = [
+  ["Copy plan"],
+  ["Log a day"],
+  [
+    "Log a day", "Sent on: 2027-03-02", "Gmail Sent: 9000", "Gmail Delayed: 0", "Gmail Bounced: 0",
+    "Gmail Complaints: 0", "Save day",
+  ],
+  ["Late complaints", "Sent on: Wed, Feb 24", "New complaints: 5", "Add complaints"],
+  ["Change total", "Messages in all: 5000", "Save total"],
+  [
+    "New warm-up", "New address: a@new.example", "Old address: a@old.example", "Gmail: 900",
+    "Begin", "Replace",
+  ],
+  ["Calendar", "Add a special mailing", "Day: 2028-03-02", "Messages in all: 80", "Save mailing"],
+  ["Calendar", "Change weekdays", "Sunday", "Save weekdays"],
+  ["Log", "Change Feb 28 for Gmail", "Delete this day for every provider"],
+  ["Log", "Remove 30 complaints against Gmail on Feb 23"],
+  ["Settings", "Change Gmail", "Starting volume: 300", "Save provider"],
+  ["Settings", "Save a backup"],
+  ["Settings", "Download CSV"],
+  ["Settings", "Backup: backup.json", "Replace"],
+]
+
+fn take_step(tab: BrowserTab, step: Str) {
+  match step.cut_text(": ") {
+    ("Backup", some(name)) => tab.type(css("input[type=file]"), name)
+    (field, some(text)) => tab.type(field, text)
+    (target, none) => tab.click(target)
+  }
+}
+
+fn with_flood(arrived: Date) -> Warmup {
+  var warmup = rising_for(6)
+  warmup.add_late("Gmail", february(23), LateReport { arrived, count: 30 })
+  warmup
+}
+
+// The saved flood and the backup's are both dated ahead, so any save shows which date it went by.
+fn open_flooded(browser: Str) -> BrowserTab {
+  tab = open_tab("/", browser: browser)
+  tab.store(:unsent, "warm-up", saved_text(with_flood(april(1))))
+  tab.add_file("backup.json", "application/json", backup.write(with_flood(march(2))).bytes)
+  tab
+}
+
+fn outcome(tab: BrowserTab) -> (Text?, Text?, List<(Text, Text)>, Text) {
+  files = tab.downloads().map(file => (file.name, file.text()))
+  (tab.stored(:unsent, "warm-up"), tab.copied(), files, tab.screen())
+}
+
+// 23:59:05 on March 1.
+const late_on_monday = 1_803_945_545_000
+
+test "whenever midnight comes, a page does the same as one that has already noticed"
+    with Clock = FakeClock { ms: late_on_monday } {
+  steps = each(errands)
+  midnight = each(0..steps.size)
+  noticed = open_flooded("noticed")
+  wait(30s)
+  tab = open_flooded("tab")
+  for i, step in steps {
+    if i == midnight {
+      wait(35s)
+      expect plan_day(noticed) == "Tue, Mar 2" and plan_day(tab) == "Mon, Mar 1"
+    }
+
+    for it in [noticed, tab] { take_step(it, step) }
+  }
+
+  expect outcome(tab) == outcome(noticed)
 }
