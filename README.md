@@ -63,6 +63,8 @@ first row that fits decides, except that of several cuts, the deepest is made.
 - *Clearly over* means more than e + 2√e + 1, where e is the count that a sender right at the limit
   would expect. A small sample can turn a cut into a hold, but never into a rise.
 - A day's volume is what was both sent and allowed. Its rates and its sample count all that was sent.
+- Opening a form, saving, restoring, downloading and Copy plan go by the clock's date at that moment. A page
+  that's left alone can show the old date for up to a minute, after midnight or after the computer wakes.
 - A late complaint is dated today, or on the provider's last logged day if that's later, as it can be
   after a backup from another time zone. One that a wrong clock dated after tomorrow gets that date
   too, once the clock is right.
@@ -233,7 +235,10 @@ take an allowance above the whole list.
 - The days that count as in the future are just the logged ones after tomorrow.
 - Rates are rounded up, so one that's over a limit never looks equal to it.
 
-**Where the proofs stop.** They cover the rules, and not the page that calls them. So it's only
+**The page** reads the clock afresh before it saves, restores, copies or downloads anything. That it then goes
+by that date, and does so as a form opens, is only tested. That proof rests on Stet's experimental model of a page.
+
+**Where the proofs stop.** Otherwise they cover the rules, and not the page that calls them. So it's only
 tested that each form passes on the right provider, day and numbers, that a day has one line for each
 provider (which the proofs about logging take as given), and that the plan reaches the screen. The
 page tests compare what's shown with answers worked out by hand, and with the same two weeks of steps

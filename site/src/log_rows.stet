@@ -22,7 +22,8 @@ pub data LogRow {
 
 pub LogRow is fields.Fields
 
-pub data LateRow { provider: Text, sent_on: Date, report: LateReport }
+// `position` is the report's place among those of its day.
+pub data LateRow { provider: Text, sent_on: Date, position: Size, report: LateReport }
 
 // The latest day comes first. Each is judged as it is by the plan for `planned`.
 pub fn log_rows(warmup: Warmup, planned: Date) -> List<LogRow> {
@@ -53,8 +54,8 @@ pub fn late_rows(warmup: Warmup) -> List<LateRow> {
   var rows = List<LateRow>()
   for provider in warmup.providers {
     for entry in provider.history.entries {
-      for report in entry.late {
-        rows.push(LateRow { provider: provider.name, sent_on: entry.date, report })
+      for position, report in entry.late {
+        rows.push(LateRow { provider: provider.name, sent_on: entry.date, position, report })
       }
     }
   }

@@ -39,6 +39,7 @@ pub live can_redo = @steps.can_redo()
 
 // Saves a change as one step that can be undone, and announces it with `news`.
 pub fn change<E>(news: Str, make_change: pure fn(edit Warmup) fails E) fails E {
+  read_clock()
   (day, finish) = (@today, @forecast.finish)
   before = @store.change(saved => {
     var changed = saved.as_of(day)
@@ -78,8 +79,14 @@ pub fn redo_change() {
   if @steps.redo(edit saved) { @store.set(saved) }
 }
 
-// A tab that was frozen may not have heard of another's save.
-pub fn catch_up() { @store.read_again() }
+// A tab that was frozen may not have heard of another's save, or seen the date change.
+pub fn catch_up() {
+  read_clock()
+  @store.read_again()
+}
+
+// `today` can be days old for a minute after the computer wakes, so call this before acting on it.
+pub fn read_clock() { @today = local_today() }
 
 fn note_outside_save() {
   @outside_saves += 1
@@ -98,6 +105,6 @@ fn local_today() -> Date {
 task follow_the_calendar {
   loop {
     await sleep(1m)
-    @today = local_today()
+    read_clock()
   }
 }

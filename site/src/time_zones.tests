@@ -14,6 +14,7 @@ fn open_in(zone: Str) -> BrowserTab {
 }
 
 test "a flood in a backup from a day ahead cuts the allowance that's stored" {
+  set_time_limit(2m)
   sydney = open_in("Australia/Sydney")
   sydney.store(:unsent, "warm-up", saved_text(rising_for(6)))
   wait(8h)

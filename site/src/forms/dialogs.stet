@@ -58,6 +58,8 @@ var is_refused = false
 fn has_another_tab_saved() -> Bool { state.outside_saves != @saves_when_opened }
 
 pub fn open(form: Form) {
+  state.read_clock()
+
   // Other forms are about the warm-up that was on the screen, but setup replaces whichever is saved.
   if form == :setup { state.catch_up() }
   @current = form

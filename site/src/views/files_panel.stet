@@ -3,13 +3,16 @@ import uploads
 import ../backup { BadBackup }
 import ../forms/setup_form { may_replace }
 import ../state
+import ../rules/warmup { Warmup }
 import ../wording { long_date }
 
 fn save_backup() {
+  state.read_clock()
   Files.download(File([backup.write(state.warmup)], "warm-up-{state.today}.json"))
 }
 
 fn download_log() {
+  state.read_clock()
   text = backup.log_as_csv(state.warmup, state.plan.date)
   Files.download(File([text], "warm-up-{state.today}.csv"))
 }
@@ -31,21 +34,25 @@ fn refusal_text(problem: BadBackup) -> Text {
 pub view FilesPanel() {
   var refusal: Text? = none
 
+  fn read(text: Str) -> Warmup? {
+    state.catch_up()
+    @refusal = none
+    backup.read(text, state.today) catch problem {
+      @refusal = refusal_text(problem)
+      return none
+    }
+  }
+
   action restore(file: File) {
     skip if running
 
     text = (await Files.read_text(file)) else ""
-    restored = backup.read(text, state.today) catch problem {
-      @refusal = refusal_text(problem)
-      return
-    }
-
-    @refusal = none
-    state.catch_up()
+    if read(text) is none { return }
     saves_when_asked = state.outside_saves
     if not await may_replace() { return }
 
-    state.catch_up()
+    // While the question was open, the date may have changed, or another tab may have saved.
+    restored = read(text) else return
     if state.outside_saves != saves_when_asked {
       @refusal = overtaken
       return

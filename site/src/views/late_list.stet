@@ -32,7 +32,11 @@ fn describe(row: LateRow) -> Text {
 }
 
 fn remove(row: LateRow) {
+  // Complaints from a clock that was ahead go by today's date, which may no longer be the row's.
+  state.read_clock()
+  entry = state.warmup.provider(row.provider)?.history.on(row.sent_on) else return
+  report = entry.late.get(row.position) else return
   state.change("Removed {describe(row)}.", warmup => {
-    warmup.remove_late(row.provider, row.sent_on, row.report)
+    warmup.remove_late(row.provider, row.sent_on, report)
   })
 }

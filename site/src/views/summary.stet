@@ -41,7 +41,7 @@ view Split() {
       <p>
         "{if percent == 0 and plan.on_new > 0 { "Under 1" } else { "{percent}" }}% goes from the new address."
       </p>
-      <button class="ghost small" on.click={dialogs.open(:mailing(plan.date))}>
+      <button class="ghost small" on.click={change_total()}>
         <Icon name={icons.pencil}/>"Change total"
       </button>
       <button class="ghost small" on.click={copy_plan()}>
@@ -51,9 +51,15 @@ view Split() {
   </section>
 }
 
+fn change_total() {
+  state.read_clock()
+  dialogs.open(:mailing(state.plan.date))
+}
+
 action copy_plan() {
   skip if running
 
+  state.read_clock()
   if await Clipboard.write(plan_text(state.plan, state.warmup, state.today)) {
     toasts.show("Copied the plan.", kind: :success)
   } else {
