@@ -1,14 +1,16 @@
 // A day that was logged while the clock was ahead stays in the log, and the page says so.
+import clock { FakeClock }
 import test_tabs { BrowserTab, css, open_tab, wait }
 import time { Date }
 import ./backup
 import ./page_helpers {
-  decisions, february, open_with, restore, saved_text, split, until_yesterday,
+  arrivals, decision, decisions, february, open_with, restore, saved_text, split, until_yesterday,
 }
 import ./rules/dates { shifted }
-import ./rules/entry { Figures }
+import ./rules/entry { Figures, LateReport }
 import ./rules/helpers { provider_of, warmup_of }
-import ./rules/warmup { Warmup }
+import ./rules/provider { Provider }
+import ./rules/warmup { Line, Warmup }
 
 with test_tabs
 
@@ -100,4 +102,36 @@ test "whichever days are ahead, the notice and the refusal give the first, and n
   } else {
     expect told == [] and refusals == [] and other.stored(:unsent, "warm-up") == saved_text(warmup)
   }
+}
+
+fn untick_sunday(tab: BrowserTab) {
+  for target in ["Calendar", "Change weekdays", "Sunday", "Save weekdays"] { tab.click(target) }
+}
+
+// Ten late complaints had their cut on February 18, and every day since has gone as planned.
+fn recovered() -> Warmup {
+  var warmup = warmup_of([Provider { ..provider_of("Gmail", 100_000), first_volume: 4000 }])
+  for i, sent in [4000, 2000, 2000, 2000, 2000, 2000, 3000, 4500, 6750, 10_125, 15_188, 22_782] {
+    warmup.log_day(february(17 + i), [Line { provider: "Gmail", figures: Figures { sent } }])
+    if i == 0 {
+      warmup.add_late("Gmail", february(17), LateReport { arrived: february(18), count: 10 })
+    }
+  }
+
+  warmup
+}
+
+// 09:00 on March 1, 2026.
+const a_year_behind = 1_772_355_600_000
+
+test "saving while the clock is behind doesn't make old complaints cut again"
+    with Clock = FakeClock { ms: a_year_behind } {
+  behind = open_with(recovered())
+  untick_sunday(behind)
+  behind.close()
+
+  wait(24h * 365)
+  tab = open_tab("/")
+  expect tab.texts(css(".summary h2"))[0] == "Send today Mon, Mar 1" and notices(tab) == []
+  expect decision(tab) == "Rise 34,173" and arrivals(tab) == ["Arrived Feb 18"]
 }
