@@ -6,6 +6,7 @@ import ./backup
 import ./page_helpers {
   arrivals, decision, decisions, february, open_with, restore, saved_text, split, until_yesterday,
 }
+import ./rules/calendar { Weekday }
 import ./rules/dates { shifted }
 import ./rules/entry { Figures, LateReport }
 import ./rules/helpers { provider_of, warmup_of }
@@ -134,4 +135,28 @@ test "saving while the clock is behind doesn't make old complaints cut again"
   tab = open_tab("/")
   expect tab.texts(css(".summary h2"))[0] == "Send today Mon, Mar 1" and notices(tab) == []
   expect decision(tab) == "Rise 34,173" and arrivals(tab) == ["Arrived Feb 18"]
+}
+
+test "a day in the future at any provider keeps every complaint's date, shown and saved" {
+  (provider, day_ahead, complaint_ahead) = (each(0, 1), each(1, 2, 40), each(1, 2, 60))
+  complainer = each(0, 1)
+  var warmup = warmup_of(["Gmail", "Yahoo"].map(name => {
+    until_yesterday(name, 9000, [Figures { sent: 1000 }])
+  }))
+
+  warmup.providers[provider].history.record(from_today(day_ahead), 1500, Figures { sent: 1500 })
+  var expected = Warmup { ..warmup, weekdays: Weekday.all[..6] }
+  name = warmup.providers[complainer].name
+  warmup.add_late(name, february(28), LateReport { arrived: from_today(complaint_ahead), count: 9 })
+
+  // With no day after tomorrow, the complaint came today, or on its provider's last day.
+  is_kept = day_ahead > 1 or complaint_ahead == 1
+  last_day = if provider == complainer { 1 } else { 0 }
+  arrived = from_today(if is_kept { complaint_ahead } else { last_day })
+  expected.add_late(name, february(28), LateReport { arrived, count: 9 })
+
+  tab = open_with(warmup)
+  expect arrivals(tab) == ["Arrived {["Mar", "Apr"][arrived.month - 3]} {arrived.day}"]
+  untick_sunday(tab)
+  expect tab.stored(:unsent, "warm-up") == saved_text(expected)
 }

@@ -114,6 +114,12 @@ pub spec fn is_after_the_log(warmup: Warmup, date: Date) -> Bool {
   }
 }
 
+spec fn has_a_future_day(warmup: Warmup, today: Date) -> Bool {
+  any provider in warmup.providers {
+    any entry in provider.history.entries { time.days_between(today, entry.date) > 1 }
+  }
+}
+
 // Every day on which something was sent, oldest first.
 pub fn Warmup.logged_dates(self) -> List<Date> {
   claim every date: Date { result.has(date) == is_logged(self, date) }
@@ -174,6 +180,7 @@ pub fn Warmup.before(self, date: Date) -> Warmup {
 // The warm-up with the dates put right on any complaints that a wrong clock sent into the future.
 // They would hold the volume until then.
 pub fn Warmup.as_of(self, today: Date) -> Warmup {
+  claim if has_a_future_day(self, today) { identical(result, self) }
   claim differ_only_in_histories(self, result)
   claim every i, provider in @providers {
     bookkeeping.is_up_to_date(provider.history, result.providers[i].history, today)
