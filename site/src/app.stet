@@ -1,10 +1,10 @@
-import icons { Icon }
 import browser
+import icons { Icon }
 import widgets/dialog
-import ./backup
 import widgets/tabs
 import widgets/toasts
 import widgets/tooltips
+import ./backup
 import ./forms/address_form { AddressForm }
 import ./forms/break_form { BreakForm }
 import ./views/calendar_tab { CalendarTab }

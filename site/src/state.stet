@@ -17,7 +17,8 @@ Saved is Json
 
 fn Saved.as_of(self, today: Date) -> Warmup { (@warmup else return example(today)).as_of(today) }
 
-live store = storage.slot("warm-up", Saved {}, area: :unsent, on.outside_change: note_outside_save())
+live store =
+  storage.slot("warm-up", Saved {}, area: :unsent, on.outside_change: note_outside_save())
 
 var steps = undo.History<Saved>.new(max_steps: 50)
 

@@ -47,6 +47,7 @@ fn Form.is_overtaken(self, was: Warmup, now: Warmup) -> Bool {
 
 const discard_question = "Discard what you've typed?"
 const overtaken = "This was changed meanwhile, perhaps in another tab. Close it and open it again."
+
 const setup_overtaken = "Another tab has saved since this was opened, so nothing has changed. "
   + "Close it and open it again."
 
@@ -60,7 +61,8 @@ fn has_another_tab_saved() -> Bool { state.outside_saves != @saves_when_opened }
 pub fn open(form: Form) {
   state.read_clock()
 
-  // Other forms are about the warm-up that was on the screen, but setup replaces whichever is saved.
+  // Other forms are about the warm-up that was on the screen, but setup replaces whichever is
+  // saved.
   if form == :setup { state.catch_up() }
   @current = form
   @opened_on = state.warmup
