@@ -66,8 +66,16 @@ first row that fits decides, except that of several cuts, the deepest is made.
 - Opening a form, saving, restoring, downloading and Copy plan go by the clock's date at that moment. A page
   that's left alone can show the old date for up to a minute, after midnight or after the computer wakes.
 - A late complaint is dated today, or on the provider's last logged day if that's later, as it can be
-  after a backup from another time zone. One that a wrong clock dated after tomorrow gets that date
-  too, once the clock is right.
+  after a backup from another time zone. One that's dated after tomorrow is taken to come of a clock that
+  was ahead, and gets that date too. The page shows it at once, and stores it with the next change.
+- **While the log has a day later than tomorrow, every complaint keeps its date,** on the page and in what's
+  saved, since it may be today's clock that's wrong. That rule has limits:
+  - A clock that's behind goes unnoticed if no logged day is later than its tomorrow. Saving then still moves
+    the complaints that are, and they can cut again.
+  - A complaint from a clock that was ahead stays ahead until the days in the future are deleted or have
+    come. The forecast runs on to its date, which is slow if that's decades away.
+  - Until something is saved, one that's being put right moves on with each new day. So a day that's logged
+    the next morning can be stored without the cut that its plan had.
 - When a backup is restored, its complaints that are dated tomorrow get that date as well. Only a restore
   does this. If a laptop itself moves to a time zone that's behind, a complaint can stay dated tomorrow.
   Today's plan then counts it, but the allowance that's stored for today doesn't, so the volume can rise
@@ -245,8 +253,8 @@ page tests compare what's shown with answers worked out by hand, and with the sa
 taken straight through the rules. After every event they check that the page's plan is the log's.
 
 The proofs also trust the device's clock. Along with any change, the page saves a new date for each late
-complaint that seems to have come after tomorrow. That's proved to alter nothing but those dates. But if
-the clock is behind, it moves dates that were right, and old complaints can then cut again (bug 2).
+complaint that seems to have come after tomorrow. That's proved to alter nothing but those dates, and nothing
+at all while the log has a day later than tomorrow.
 
 These are only tested too:
 
@@ -259,8 +267,8 @@ These are only tested too:
 - Reading a typed or pasted number, the charts, the log's table, Undo, storage, backups and the CSV file.
 - That no form, question, Undo or Redo erases what another tab has saved meanwhile. A browser can't lock its
   storage, so of two saves within a few milliseconds, one can still be lost.
-- That the page puts right the complaints that were dated while the clock was ahead, and reports the days
-  in the future.
+- That the page puts right the complaints that were dated while the clock was ahead, leaves them alone while
+  there are days in the future, and reports those days.
 
 Checked at run time: there's at least one provider, and no two share a name. There's at least one
 weekday, and no break is backwards or too long. A saved log or a backup is refused if it breaks that,

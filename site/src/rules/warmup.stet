@@ -178,14 +178,18 @@ pub fn Warmup.before(self, date: Date) -> Warmup {
 }
 
 // The warm-up with the dates put right on any complaints that a wrong clock sent into the future.
-// They would hold the volume until then.
+// They would hold the volume until then. But if a logged day is in the future too, it may be this
+// clock that's wrong, and a date that's been changed can't be got back.
 pub fn Warmup.as_of(self, today: Date) -> Warmup {
   claim if has_a_future_day(self, today) { identical(result, self) }
   claim differ_only_in_histories(self, result)
-  claim every i, provider in @providers {
+  claim has_a_future_day(self, today) or every i, provider in @providers {
     bookkeeping.is_up_to_date(provider.history, result.providers[i].history, today)
   }
 
+  future = @future_dates(today)
+  prove future.is_empty() or future.has(future[0])
+  if not future.is_empty() { return self }
   @redated(day_after(today), today)
 }
 
