@@ -1,7 +1,7 @@
-import test_tabs { css, open_tab, wait }
+import test_tabs { BrowserTab, css, open_tab, wait }
 import ../page_helpers {
-  allowances, decisions, fill_day, fill_late, fill_line, is_form_open, open_with, problems, split,
-  three_providers,
+  allowances, decision, decisions, fill_day, fill_late, fill_line, is_form_open, open_with,
+  problems, rising_for, split, three_providers,
 }
 
 with test_tabs
@@ -239,4 +239,24 @@ test "Next allowance lines up with the other headings" {
   boxes = tab.bounding_boxes(css(".line:first-child :is(label span, .heading)"))
   expect tab.is_visible("Next allowance") and boxes.size == 5
   expect boxes.all(box => box.y == boxes[0].y and box.height == boxes[0].height)
+}
+
+fn open_correction(tab: BrowserTab, day: Str) {
+  for target in ["Log", "Change {day} for Gmail", "Correct this day"] { tab.click(target) }
+}
+
+test "a correction says that the day's late complaints are counted on top" {
+  tab = open_with(rising_for(4))
+  fill_late(tab, "Gmail", "Sun, Feb 28", "12")
+  tab.click("Add complaints")
+  open_correction(tab, "Feb 28")
+  expect tab.value("Gmail Complaints") == "0"
+  expect tab.texts(css(".line .late"))
+    == ["12 late complaints are counted on top of the Complaints typed here."]
+  tab.click("Save day")
+  tab.click("Allowances")
+  expect decision(tab) == "Hold 13,500"
+
+  open_correction(tab, "Feb 27")
+  expect is_form_open(tab) and not tab.has_text(css(".form-dialog"), "late complaint")
 }
