@@ -1,8 +1,9 @@
 import test_tabs { BrowserTab, css, open_tab, wait }
 import ../page_helpers {
-  allowances, decision, decisions, fill_day, fill_late, fill_line, is_form_open, open_with,
-  problems, rising_for, split, three_providers,
+  allowances, decision, decisions, february, fill_day, fill_late, fill_line, is_form_open,
+  march, open_with, problems, rising_for, saved_text, split, three_providers,
 }
+import ../rules/entry { LateReport, Volume }
 
 with test_tabs
 
@@ -259,4 +260,26 @@ test "a correction says that the day's late complaints are counted on top" {
 
   open_correction(tab, "Feb 27")
   expect is_form_open(tab) and not tab.has_text(css(".form-dialog"), "late complaint")
+}
+
+test "a correction accounts for each of the day's complaints, even those that come while it's open" {
+  batches: List<List<Volume>> = [[], [1], [4, 7]]
+  reports = [each(batches), each(batches), each(batches)]
+  var warmup = three_providers()
+  for i, name in ["Gmail", "Yahoo", "iCloud"] {
+    warmup.add_late(name, february(27), LateReport { arrived: march(1), count: 20 })
+    for count in reports[i] {
+      warmup.add_late(name, february(28), LateReport { arrived: march(1), count })
+    }
+  }
+
+  tab = open_with(each(warmup, three_providers()))
+  open_correction(tab, "Feb 28")
+  tab.store(:unsent, "warm-up", saved_text(warmup))
+  for i, (name, typed) in [("Gmail", "2"), ("Yahoo", "0"), ("iCloud", "1")] {
+    late = reports[i].sum(count => Int(count))
+    told = tab.texts(css(".line[aria-label={name}] .late")).map(it => Text(it.cut(' ').0))
+    expect told == if late == 0 { [] } else { ["{late}"] }
+    expect tab.value("{name} Complaints") == typed
+  }
 }
