@@ -80,6 +80,8 @@ first row that fits decides, except that of several cuts, the deepest is made.
   does this. If a laptop itself moves to a time zone that's behind, a complaint can stay dated tomorrow.
   Today's plan then counts it, but the allowance that's stored for today doesn't, so the volume can rise
   during a flood. The same can happen if a backup's day that's dated tomorrow is deleted.
+- A correction's Complaints is the figure that was logged. The form says how many late ones each provider has
+  that day, which are counted on top.
 - Complaints are taken to come before the mail of their date, so a flood is cut from an earlier date's
   allowance.
 - A flood is paid once. If its day was still judged on the date that it came, and that date's allowance

@@ -1,7 +1,7 @@
 import test_tabs { BrowserTab, css, open_tab, wait }
 import ../page_helpers {
-  allowances, decision, decisions, february, fill_day, fill_late, fill_line, is_form_open,
-  march, open_with, problems, rising_for, saved_text, split, three_providers,
+  allowances, decision, decisions, february, fill_day, fill_late, fill_line, is_form_open, march,
+  open_with, problems, rising_for, saved_text, split, three_providers,
 }
 import ../rules/entry { LateReport, Volume }
 

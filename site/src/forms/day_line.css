@@ -9,6 +9,7 @@
 .who { display: grid; line-height: 1.25; overflow-wrap: anywhere }
 .who small { color: var(--muted-foreground) }
 .preview { display: flex; align-items: center; justify-content: space-between; min-height: 2.25rem; padding-inline-start: 0.5rem; font-weight: 600 }
+.line .late { grid-column: 2 / -1 }
 .mistake { grid-column: 2 / -1; margin: 0; color: var(--destructive); font-size: 0.875rem }
 
 @media (min-width: 46.01rem) {
@@ -29,5 +30,5 @@
   .heading { display: none }
   .who { grid-area: 1 / 1 / 2 / 3 }
   .preview { grid-area: 1 / 3 / 2 / 5 }
-  .mistake { grid-column: 1 / -1 }
+  .line .late, .mistake { grid-column: 1 / -1 }
 }

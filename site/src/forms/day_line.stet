@@ -18,6 +18,9 @@ pub view LineFields(
 ) {
   live mistake = if shows_mistake { @line.mistake() } else { none }
 
+  // The draft's count is from when the form opened, and another tab may have added more.
+  live late = late_complaints(@line.provider, date) else 0
+
   <div class="line" role="group" aria-label={@line.provider}>
     <div class="who">
       <strong>{@line.provider}</strong>
@@ -47,8 +50,18 @@ pub view LineFields(
         <span>" {share.allowance.volume.with_commas()}"</span>
       }
     </div>
+    if @late > 0 {
+      <p class="hint late">
+        "{@late.with_noun("late complaint is", "late complaints are")} counted on top of the "
+        "Complaints typed here."
+      </p>
+    }
     if @mistake is some(it) { <p class="mistake" role="alert">{it.message}</p> }
   </div>
+}
+
+fn late_complaints(provider: Str, date: Date?) -> Int? {
+  state.warmup.provider(provider)?.history.on(try date)?.late_complaints()
 }
 
 // What the provider's next allowance would be if the line were saved as it stands.
