@@ -1,7 +1,7 @@
 import test_tabs { BrowserTab, css }
 import ../page_helpers {
-  completion, decisions, forecast_days, march, open_with, plan_day, problems, saved_text, split,
-  twice_weekly,
+  april, completion, decisions, forecast_days, march, open_with, plan_day, problems, saved_text,
+  split, twice_weekly,
 }
 import ../rules/calendar { Break, every_weekday }
 import ../rules/helpers { provider_of, warmup_of }
@@ -161,4 +161,20 @@ test "a long forecast has pages, and gives the years of other years' days" {
   expect forecast_days(tab).size == 25
   for _ in 0..4 { tab.click("Next page") }
   expect forecast_days(tab).last() == "Mon, Jun 25, 2029 100,000,000 0 100,000,000"
+}
+
+// Whether anything in the forecast is cut off, or has to be scrolled to.
+fn is_cut_off(tab: BrowserTab) -> Bool {
+  tab.overflows_horizontally(css("html, .calendar .panel, .forecast, .forecast td"))
+}
+
+test "the forecast's figures show whole on a phone, a tablet and a laptop" {
+  set_time_limit(2m)
+  tab = open_calendar(twice_weekly(breaks: [Break { first: march(5), last: april(5) }]))
+  for width in [390, 800, 1280] {
+    tab.resize(width, 800)
+    expect tab.texts(css(".forecast tbody tr:nth-child(3) td"))
+      == ["Tue, Apr 6 Gmail is silent", "15,187", "84,813", "100,000"]
+    expect not is_cut_off(tab)
+  }
 }
