@@ -1,11 +1,14 @@
 import test_tabs { BrowserTab, css }
 import ../page_helpers {
-  april, completion, decisions, forecast_days, march, open_with, plan_day, problems, saved_text,
-  split, twice_weekly,
+  april, completion, decisions, february, forecast_days, march, open_with, plan_day, problems,
+  saved_text, split, twice_weekly, until_yesterday,
 }
 import ../rules/calendar { Break, every_weekday }
+import ../rules/dates { year_after }
+import ../rules/entry { Figures }
 import ../rules/helpers { provider_of, warmup_of }
 import ../rules/policy { Policy }
+import ../rules/provider { Provider }
 import ../rules/warmup { Warmup }
 
 with test_tabs
@@ -177,4 +180,27 @@ test "the forecast's figures show whole on a phone, a tablet and a laptop" {
       == ["Tue, Apr 6 Gmail is silent", "15,187", "84,813", "100,000"]
     expect not is_cut_off(tab)
   }
+}
+
+// Its rows have years, six figures in each column and a long name that's silent, and it has pages.
+test "the widest forecast of under a million shows whole at any width" {
+  set_time_limit(3m)
+  name = "Mecklenburg-Vorpommern Universitätsrechenzentrum"
+  provider = until_yesterday(name, 999_999, [Figures { sent: 444_444 }])
+  tab = open_calendar(Warmup {
+    ..warmup_of([Provider { ..provider, first_volume: 80_000 }]),
+    policy: Policy { rise_percent: 10 },
+    weekdays: [:wednesday],
+    breaks: [Break { first: march(1), last: year_after(february(28)) }],
+  })
+
+  expect forecast_days(tab)[0] == "Wed, Mar 1, 2028 {name} is silent 80,000 919,999 999,999"
+  expect tab.is_visible("Next page")
+  var cut_off = List<Int>()
+  for width in 390..=1400 by 10 {
+    tab.resize(width, 800)
+    if is_cut_off(tab) { cut_off.push(width) }
+  }
+
+  expect cut_off == []
 }
