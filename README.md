@@ -139,6 +139,7 @@ forecast, completion and "It can rise again on" use only those.
   next, and is blank for a date that's more than a year ahead.
 - The flawless run begins on the first day logged, and then follows the weekdays and breaks, without the
   special mailings. Days lost are days of the year, and not just sending days.
+- The forecast's figures show whole, for totals under a million, in any window from 390 pixels wide.
 - Older logs and backups have all seven weekdays and no breaks, and their totals are special mailings.
 
 ### Silence
