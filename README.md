@@ -7,13 +7,6 @@ address, and forecasts when the move will be complete.
 It's a page with no server, and keeps its log in the browser. It's written in Stet, whose pages are
 experimental, and it has only been tried in Chromium.
 
-## Open question
-
-**Should a hold, a cut or a silence ever finish a list?** The ticket on slivers speaks of any allowance,
-but lets the list go past only a step, a half step or the starting volume. So today none of them does,
-even if it leaves just one message on the old address. Finishing there would raise a provider that's over
-a limit or silent, or soften a cut. It would also lift the hold for complaints that are heading over.
-
 ## Using it
 
 The first visit shows an example to play with. Choose **Start your own**, and then each morning:
@@ -84,8 +77,10 @@ first row that fits decides, except that of several cuts, the deepest is made.
   that day, which are counted on top.
 - Complaints are taken to come before the mail of their date, so a flood is cut from an earlier date's
   allowance.
-- A flood is paid once. If its day was still judged on the date that it came, and that date's allowance
-  fell by that day's own cut, it only holds the volume once the day is no longer judged.
+- A flood is paid once. One that came while its day was judged counts as paid if that date's allowance fell
+  to that day's cut or below, whatever made it fall. It then only holds the volume once the day is no longer
+  judged. So bad news never earns more in the next plan, but on rare occasions it can in a later one. That's
+  a known limit.
 - The share of complaints that's still to come shrinks each day, as in 40%, 16% and 6%, up to the day
   before the one being planned or logged. Trends, Log and the CSV file go by the plan's day. A plan for
   later than tomorrow says to check again that morning, since late complaints can lower it.
@@ -116,7 +111,8 @@ list of up to 21,315.
 
 - Exactly 5% counts, and nothing is rounded. It isn't a setting.
 - Each provider goes by its own usual list, and not by a special mailing's total.
-- Nothing is added to a hold or a cut in the table above, or to a silent provider's allowance.
+- A hold, a cut or a silence never finishes a list, even if it leaves just one message on the old address.
+  That includes the hold for complaints that are heading over.
 - A step from an allowance that wasn't used can finish the list too.
 - The reason says how many messages were added.
 - The forecast, completion, the flawless run, Copy plan and the forms' previews all follow, and a newly
@@ -168,7 +164,7 @@ Rise or Moved. One with nothing logged isn't silent.
 ## The rules that it keeps
 
 These are proved for every log and every setting, except where a rule says that only part of it is. The
-proofs don't rule out a crash or a hang. REVIEWS.md has the known bugs.
+proofs don't rule out a crash or a hang.
 
 **The plan** is the forecast's first day, and is worked out from the whole log as it stands. It's for the
 first sending day that's after the log and isn't past. With nothing logged, it's no earlier than the
@@ -187,9 +183,7 @@ warm-up's first day.
   when trouble or silence holds or cuts. The number reported as added is exact.
 - A Start or a Rise never leaves just a sliver of the usual list on the old address.
 - **Each allowance is just what the two tables and the rule for slivers give.** So a judged day that's
-  clearly over always brings at least the full cut from its own volume. The proof is looser than the words
-  above in one place: a flood that came while its day was judged counts as paid if that date's allowance
-  fell to that day's cut or below, whatever made it fall.
+  clearly over always brings at least the full cut from its own volume.
 - Rise means more than was last allowed. Fall means less than both the level reached and the whole list.
   Moved, or a reason that says all is well, is never given when either table calls for a hold or a cut.
 - If the plan doesn't yet allow every whole list, the completion date is the forecast's first day that does.
@@ -200,8 +194,8 @@ for both.
 - **No calendar and no wait earns more for a provider that's silent or over a limit.** On a day when it's
   either, it gets no more than the same log gives for any earlier day.
 - **Bad news never earns more mail.** This is proved for the next plan only: add complaints, bounces or
-  delays to any logged day, and the allowance is the same or less. It isn't proved once further days are
-  logged, and there it can fail (bug 1 in REVIEWS.md).
+  delays to any logged day, and the allowance is the same or less. Once further days are logged it can fail,
+  since one cut can count as paying for a flood too.
 - **One batch of late complaints cuts the volume once, and so does one silence.** What's proved is that
   after a provider has sent all of an allowance that fell, the next is no lower, unless the judged days call
   for a cut, newer complaints have come, or there's a new gap of more than twice the longest. So a batch
@@ -277,6 +271,8 @@ Checked at run time: there's at least one provider, and no two share a name. The
 weekday, and no break is backwards or too long. A saved log or a backup is refused if it breaks that,
 has days out of order, or has a count above what was sent. A backup is also refused if it has a day or a
 complaint later than tomorrow.
+
+REVIEWS.md has what two reviews found, as of their dates, and cases that the owner may want to decide.
 
 ## The code
 

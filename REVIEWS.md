@@ -1,5 +1,9 @@
 # Reviews
 
+Each review is as it was written. Since then, bugs 2 to 6 have been fixed, and so have the forecast at 800 pixels
+and the correction form's hidden complaints. Bug 1 is a known limit, and a sliver stays under any hold. README.md
+has those rules.
+
 ## January 9, 2027, at 7a385b1
 
 Three bugs, each seen in the built page in Chromium. Dates are in 2027. Unless a case says otherwise, the

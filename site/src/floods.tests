@@ -69,3 +69,14 @@ test "complaints that came on an earlier date aren't part of the batch" {
   complain(tab, "3")
   expect reasons(tab)[0].starts_with("Feb 23 has just had 12 late complaints in 4,000 (0.30%).")
 }
+
+test "a flood that comes the next morning doesn't change what yesterday was allowed" {
+  tab = open_six_days()
+  wait(24h + 1m)
+  complain(tab, "30")
+  log_clean(tab, "45563")
+  expect decision(tab) == "Fall 22,781"
+  tab.click("Log")
+  expect tab.texts(css(".log tbody tr:first-child > :is(:first-child, :nth-child(4))"))
+    == ["Mon, Mar 1", "45,563"]
+}

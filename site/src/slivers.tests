@@ -145,3 +145,11 @@ test "the page's account of its rules has this one" {
   tab.click("Settings")
   expect tab.has_text(css(".rules"), "would leave 5% or less of a provider's usual list")
 }
+
+test "the hold for complaints that are heading over doesn't finish a list" {
+  var warmup = warmup_of([rising("Gmail", 14_000)])
+  warmup.providers[0].history.record(february(28), 13_500, Figures { sent: 13_500, complaints: 9 })
+  tab = open_with(warmup)
+  expect decisions(tab) == ["Hold"] and split(tab) == ["13,500", "500", "14,000"]
+  expect reasons(tab)[0].contains("heading over")
+}
