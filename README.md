@@ -69,10 +69,11 @@ first row that fits decides, except that of several cuts, the deepest is made.
     come. The forecast runs on to its date, which is slow if that's decades away.
   - Until something is saved, one that's being put right moves on with each new day. So a day that's logged
     the next morning can be stored without the cut that its plan had.
-- When a backup is restored, its complaints that are dated tomorrow get that date as well. Only a restore
-  does this. If a laptop itself moves to a time zone that's behind, a complaint can stay dated tomorrow.
-  Today's plan then counts it, but the allowance that's stored for today doesn't, so the volume can rise
-  during a flood. The same can happen if a backup's day that's dated tomorrow is deleted.
+- When a backup is restored, complaints that are dated tomorrow count as having come today, or on the
+  provider's last logged day if that's later. Only a restore does this. So a complaint can stay dated
+  tomorrow if a laptop itself moves to a time zone that's behind, or if that last logged day is deleted.
+  Today's plan then counts it, but the allowance that's stored for today doesn't, and the volume can rise
+  during a flood.
 - A correction's Complaints is the figure that was logged. The form says how many late ones each provider has
   that day, which are counted on top.
 - Complaints are taken to come before the mail of their date, so a flood is cut from an earlier date's
@@ -223,8 +224,8 @@ take an allowance above the whole list.
 - A new day gets each provider's own figures. Its allowance goes by the earlier days, the complaints that
   had come by its date, and the lists and limits as they are when it's logged. So it matches that morning's
   plan if none of those has changed since.
-- **That holds after a restore too,** whichever time zone the backup came from. Restoring changes nothing in
-  a backup but the dates of the complaints that are dated tomorrow.
+- **That holds after a restore too,** whichever time zone the backup came from. Reading a backup changes
+  nothing in it but the dates of the complaints that are dated after today.
 - A correction keeps the day's allowance and its late complaints. A day is refused only if it names an
   unknown provider, or would have more complaints than messages, and then none of it is kept.
 - Logging, correcting or deleting a day changes no other day. Changing, adding or removing a provider
@@ -240,8 +241,9 @@ take an allowance above the whole list.
 - The days that count as in the future are just the logged ones after tomorrow.
 - Rates are rounded up, so one that's over a limit never looks equal to it.
 
-**The page** reads the clock afresh before it saves, restores, copies or downloads anything. That it then goes
-by that date, and does so as a form opens, is only tested. That proof rests on Stet's experimental model of a page.
+**The page** reads the clock afresh before it saves, restores, copies or downloads anything. That's proved on
+Stet's experimental model of a page. That it then goes by that date, and does so as a form opens, is only
+tested, and across midnight, since a test's clock can't jump as it does after a sleep.
 
 **Where the proofs stop.** Otherwise they cover the rules, and not the page that calls them. So it's only
 tested that each form passes on the right provider, day and numbers, that a day has one line for each
@@ -261,7 +263,9 @@ These are only tested too:
 - Calendar's marks for silence. Which providers are silent is proved only for the plan's own day.
 - The "isn't logged" notice, the advice to check again, the Calendar tab and its year's limit on a special
   mailing, and that Trends, Log and the forms' previews go by the right day.
-- Reading a typed or pasted number, the charts, the log's table, Undo, storage, backups and the CSV file.
+- Reading a typed or pasted number, the charts, the log's table, Undo, storage, the CSV file, writing a
+  backup, and that the page saves a backup just as it was read.
+- The correction form's count of late complaints, and that the forecast fits, at every tenth width up to 1,400.
 - That no form, question, Undo or Redo erases what another tab has saved meanwhile. A browser can't lock its
   storage, so of two saves within a few milliseconds, one can still be lost.
 - That the page puts right the complaints that were dated while the clock was ahead, leaves them alone while
