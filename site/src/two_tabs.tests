@@ -1,16 +1,16 @@
 // Whatever this tab is in the middle of, it never erases what another has saved. That holds even if
 // it didn't hear of it, as a frozen tab doesn't.
-import test_tabs { BrowserTab, css, open_tab }
+import test_tabs { BrowserTab, css, open_tab, wait }
 import ./backup
 import ./page_helpers {
-  february, fill_day, fill_late, fill_line, is_form_open, march, open_with, problems, restore,
-  rising_for, saved_text, three_providers,
+  arrivals, decision, february, fill_day, fill_late, fill_line, four_rises, is_form_open, march,
+  open_with, problems, restore, rising_for, saved_text, three_providers,
 }
 import ./rules/calendar { Break, Weekday }
 import ./rules/dates { day_after }
 import ./rules/entry { Figures, LateReport }
 import ./rules/helpers { provider_of, warmup_of }
-import ./rules/warmup { Line, Warmup }
+import ./rules/warmup { Line, Mailing, Warmup }
 
 with test_tabs
 
@@ -286,4 +286,69 @@ test "what another tab saved before setup or a restore was begun doesn't stop it
   expect tab.is_visible("It has 4 days. To keep them, cancel and save a backup first.")
   tab.click(last_click)
   expect saved(tab) != theirs and tab.count(css(".alert.danger")) == 0
+}
+
+test "a provider can be removed after another tab adds complaints about a different one" {
+  dates = [february(25), february(26), february(27), february(28)]
+  first = open_with(warmup_of([four_rises("Gmail", dates), four_rises("Yahoo", dates)]))
+  second = open_tab("/")
+  last_click = prepare(first, :remove_provider)
+  fill_late(second, "Yahoo", "Sun, Feb 28", "30")
+  second.click("Add complaints")
+
+  first.click(last_click)
+  expect not is_form_open(first) and arrivals(first) == ["Arrived Mar 1"]
+  first.click("Allowances")
+  expect providers(first) == ["Yahoo"] and decision(first) == "Fall 6,750"
+}
+
+fn providers(tab: BrowserTab) -> List<Text> {
+  tab.texts(css(".allowances tbody tr > :first-child"))
+}
+
+test "the example's log moves with the date, which isn't taken for another tab's work" {
+  tab = open_tab("/")
+  last_click = prepare(tab, :remove_provider)
+  wait(24h + 1m)
+  tab.click(last_click)
+  expect not is_form_open(tab)
+  tab.click("Allowances")
+  expect providers(tab) == ["Microsoft", "Yahoo", "iCloud", "Others"]
+}
+
+test "Replace is refused even if the other tab has undone what it saved" {
+  (first, second) = (open_with(rising_for(4)), open_tab("/"))
+  last_click = prepare(first, :replace_by_backup)
+  fill_late(second, "Gmail", "Sun, Feb 28", "1")
+  for target in ["Add complaints", "Undo"] { second.click(target) }
+  expect saved(first) == saved_text(rising_for(4))
+
+  first.click(last_click)
+  expect first.texts(css(".alert.danger"))[0].starts_with("Another tab saved while you were being")
+  first.click("Allowances")
+  expect decision(first) == "Rise 20,250"
+}
+
+// A toast can be clicked while a form or a question is open.
+test "this tab's own Undo of a new address stops setup, but not a restore" {
+  (eraser, is_refused) = each((Eraser.replace_by_setup, true), (Eraser.replace_by_backup, false))
+  tab = open_with(rising_for(4))
+  tab.click("Settings")
+  open_and_type(tab, "Change addresses", "New address", "typo@new.example")
+  save(tab)
+  last_click = prepare(tab, eraser)
+  tab.click("Undo")
+  tab.click(last_click)
+  expect saved(tab) == saved_text(rising_for(if is_refused { 4 } else { 6 }))
+  expect tab.count(css(".alert.danger")) == if is_refused { 1 } else { 0 }
+}
+
+test "a total isn't saved over a day's second special mailing, as an edited backup can have" {
+  mailings = [500, 600].map(total => Mailing { date: march(1), total })
+  tab = open_with(Warmup { ..three_providers(), mailings: mailings[..1] })
+  begin(tab, :set_total)
+  theirs = saved_text(Warmup { ..three_providers(), mailings })
+  tab.store(:unsent, "warm-up", theirs)
+  save(tab)
+  expect saved(tab) == theirs and problems(tab).size == 1
 }

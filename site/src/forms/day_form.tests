@@ -4,6 +4,7 @@ import ../page_helpers {
   open_with, problems, rising_for, saved_text, split, three_providers,
 }
 import ../rules/entry { LateReport, Volume }
+import ../rules/warmup { Warmup }
 
 with test_tabs
 
@@ -282,4 +283,16 @@ test "a correction accounts for each of the day's complaints, even those that co
     expect told == if late == 0 { [] } else { ["{late}"] }
     expect tab.value("{name} Complaints") == typed
   }
+}
+
+test "a day can be logged up to 366 days before the warm-up began" {
+  tab = open_with(Warmup { ..rising_for(0), started: march(1) })
+  tab.click("Log a day")
+  fill_line(tab, "Gmail", "4000 0 0 0")
+  tab.type("Sent on", "2026-02-27")
+  tab.click("Save day")
+  expect problems(tab) == ["That's more than a year before the warm-up began. Check the date."]
+  tab.type("Sent on", "2026-02-28")
+  tab.click("Save day")
+  expect not is_form_open(tab) and tab.has_text(css("body"), "Logged Sat, Feb 28.")
 }

@@ -1,6 +1,6 @@
 import test_tabs { BrowserTab }
 import ../page_helpers {
-  allowances, decisions, fill_day, open_with, problems, reasons, split, three_providers,
+  allowances, decisions, fill_day, open_with, problems, reasons, rising_for, split, three_providers,
 }
 
 with test_tabs
@@ -48,4 +48,12 @@ test "the plan can be copied as a message" {
     "Yahoo (fall): 1,125 new, 2,875 old",
     "iCloud (hold): 250 new, 750 old",
   ]
+}
+
+test "Undo goes back 50 changes, and no further" {
+  set_time_limit(2m)
+  tab = open_with(rising_for(4))
+  for total in 1..=51 { set_total(tab, "{total}") }
+  for _ in 0..50 { tab.click("Undo last change") }
+  expect tab.is_disabled("Undo last change") and split(tab)[2] == "1"
 }

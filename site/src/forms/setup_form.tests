@@ -113,3 +113,16 @@ test "the team's limits go on to its next warm-up, once the example has become i
     expect tab.texts(css(".rules .stats dd"))[1] == limit
   }
 }
+
+test "the first day can be up to 366 days from today, either way" {
+  (first_day, is_taken) =
+    each(("2026-02-27", false), ("2026-02-28", true), ("2028-03-01", true), ("2028-03-02", false))
+  tab = open_tab("/")
+  tab.click("Start your own")
+  fill_setup(tab)
+  tab.type("First day", first_day)
+  tab.click("Begin")
+  expect tab.is_visible("Start your own") == not is_taken
+  expect problems(tab)
+    == if is_taken { [] } else { ["The first day has to be within a year of today."] }
+}

@@ -1,7 +1,7 @@
 import test_tabs { BrowserTab, css }
 import ../page_helpers {
   april, completion, decisions, february, forecast_days, march, open_with, plan_day, problems,
-  saved_text, split, twice_weekly, until_yesterday,
+  rising_for, saved_text, split, twice_weekly, until_yesterday,
 }
 import ../rules/calendar { Break, every_weekday }
 import ../rules/dates { year_after }
@@ -203,4 +203,12 @@ test "the widest forecast of under a million shows whole at any width" {
   }
 
   expect cut_off == []
+}
+
+test "a double click removes only one special mailing" {
+  tab = open_calendar(rising_for(4))
+  add_mailing(tab, "2027-03-03", "500")
+  add_mailing(tab, "2027-03-04", "600")
+  tab.double_click(css(".mailings li:first-child button"))
+  expect tab.texts(css(".mailings li > div")) == ["Thu, Mar 4 600 in all"]
 }

@@ -1,8 +1,8 @@
 import json
 import test_tabs { css, open_tab }
 import ../page_helpers {
-  fill_day, fill_late, march, open_with, plan_day, reasons, restore, saved_text, split,
-  three_providers, twice_weekly,
+  decision, fill_day, fill_late, march, open_with, plan_day, reasons, restore, rising_for,
+  saved_text, split, three_providers, twice_weekly,
 }
 import ../rules/calendar { Break }
 import ../rules/warmup { Warmup }
@@ -132,4 +132,23 @@ test "the log can be downloaded for a spreadsheet" {
     "Sent on,Provider,Allowed,Sent,Delayed,Bounced,Complaints,Of which late,Standing"
   )
   expect lines[1] == "2027-02-28,Gmail,4500,4500,45,9,3,1,Heading over"
+}
+
+test "a warm-up with nothing logged is replaced without a question, and Undo brings it back" {
+  tab = open_with(rising_for(0))
+  restore(tab, backup.write(rising_for(6)))
+  expect not tab.is_visible("Replace")
+  tab.click("Allowances")
+  expect decision(tab) == "Rise 45,563"
+  tab.click("Undo")
+  expect decision(tab) == "Start 4,000"
+}
+
+test "a backup's first day can be one day later than setup's" {
+  (started, is_taken) = each(("2028-03-02", true), ("2028-03-03", false))
+  tab = open_tab("/")
+  restore(tab, backup.write(rising_for(0)).replace("2027-01-01", started))
+  expect tab.is_visible("Start your own") == not is_taken
+  expect tab.is_visible("That file isn't a backup that this page can read, so nothing has changed.")
+    == not is_taken
 }
