@@ -17,7 +17,7 @@ pub view AddressForm() {
     }
 
     empties_log = state.warmup.is_example and addresses.new_address != state.warmup.new_address
-    if empties_log and not dialogs.may_erase(_ => true) { return }
+    if empties_log and dialogs.refuse_if_overtaken(:addresses_and_every_log) { return }
     today = state.today
     state.change("Saved the addresses.", warmup => {
       warmup.set_addresses(addresses.new_address, addresses.old_address, today)

@@ -65,7 +65,7 @@ pub view NewMailingForm() {
     size = typed.volume(@total) else return refuse(not_a_volume("The total"))
 
     // Only now is it known which day's total this could put back.
-    if not dialogs.may_save_as(:mailing(day)) { return }
+    if dialogs.refuse_if_overtaken(:mailing(day)) { return }
     news = "Saved the special mailing on {calendar_date(day, state.today)}."
     state.change(news, warmup => warmup.set_mailing(day, size))
     dialogs.close()

@@ -39,7 +39,7 @@ pub view ProviderForm(editing: Text?) {
   }
 
   fn remove(name: Str) {
-    if not dialogs.may_erase(provider => provider.name == name) { return }
+    if dialogs.refuse_if_overtaken(:provider_and_its_log(name)) { return }
     state.change(
       "Removed {name} and its log.",
       warmup => warmup.remove_provider(name),

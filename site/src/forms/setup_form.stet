@@ -1,12 +1,10 @@
 // Begins a new warm-up in place of the one that's there.
-import widgets/dialog
 import ./address_form { AddressFields }
 import ./dialogs { FormDialog }
 import ../rules/policy { Policy }
 import ./setup { Setup }
 import ../state
 import ./weekdays_form { WeekdayFields }
-import ../wording { days }
 
 pub view SetupForm() {
   var draft = Setup { first_day: state.today }
@@ -23,12 +21,14 @@ pub view SetupForm() {
     }
 
     @problem = none
-    if not await may_replace() { return }
-
-    // Another tab may have saved while the question was open.
-    if not dialogs.may_save() { return }
-    state.change("Began the warm-up.", warmup => warmup = begun)
-    dialogs.close()
+    match await dialogs.watch().ask_to_replace(:setup) {
+      :canceled => {}
+      :refused(words) => @problem = words
+      :replace => {
+        state.change("Began the warm-up.", warmup => warmup = begun)
+        dialogs.close()
+      }
+    }
   }
 
   <FormDialog
@@ -58,16 +58,4 @@ pub view SetupForm() {
       "Leave out any that has no subscribers. You can add others, and set your limits, under Settings."
     </p>
   </FormDialog>
-}
-
-// Asks first if there's a real log to lose. A yes only stands if no other tab saves meanwhile.
-pub fn may_replace() -> Bool {
-  logged = state.warmup.logged_dates().size
-  if state.warmup.is_example or logged == 0 { return true }
-  await dialog.confirm(
-    "Replace the log for {state.warmup.new_address}?",
-    detail: "It has {days(logged)}. To keep them, cancel and save a backup first.",
-    accept: "Replace",
-    is_destructive: true,
-  )
 }

@@ -1,8 +1,8 @@
 import browser
 import uploads
 import ../backup { BadBackup }
-import ../forms/setup_form { may_replace }
 import ../state
+import ../two_tabs
 import ../rules/warmup { Warmup }
 import ../wording { long_date }
 
@@ -16,9 +16,6 @@ fn download_log() {
   text = backup.log_as_csv(state.warmup, state.plan.date)
   Files.download(File([text], "warm-up-{state.today}.csv"))
 }
-
-const overtaken = "Another tab saved while you were being asked, so nothing has changed. To "
-  + "replace what's there now, restore the backup again."
 
 fn refusal_text(problem: BadBackup) -> Text {
   match problem {
@@ -35,7 +32,6 @@ pub view FilesPanel() {
   var refusal: Text? = none
 
   fn read(text: Str) -> Warmup? {
-    state.catch_up()
     @refusal = none
     backup.read(text, state.today) catch problem {
       @refusal = refusal_text(problem)
@@ -47,18 +43,18 @@ pub view FilesPanel() {
     skip if running
 
     text = (await Files.read_text(file)) else ""
+    watch = two_tabs.start_watch(:everything(:backup))
     if read(text) is none { return }
-    saves_when_asked = state.outside_saves
-    if not await may_replace() { return }
+    answer = await watch.ask_to_replace(:backup)
+    if answer == :canceled { return }
 
-    // While the question was open, the date may have changed, or another tab may have saved.
+    // The date may have changed while the question was open.
     restored = read(text) else return
-    if state.outside_saves != saves_when_asked {
-      @refusal = overtaken
-      return
+    if answer is :refused(words) {
+      @refusal = words
+    } else {
+      state.change("Restored the backup.", warmup => warmup = restored)
     }
-
-    state.change("Restored the backup.", warmup => warmup = restored)
   }
 
   <section class="panel">
