@@ -3,11 +3,14 @@ import csv
 import json
 import time { Date }
 import ./rules/bookkeeping
-import ./rules/dates { day_after }
+import ./rules/dates { day_after, longest_year }
 import ./log_rows { late_rows, log_rows }
 import ./rules/warmup { Warmup, differ_only_in_histories, is_after_the_log }
 
 pub fn write(warmup: Warmup) -> Text { json.pretty(json.encode(warmup)) }
+
+// Setup takes a first day that's up to a year off, and its time zone may have been a day ahead.
+const furthest_start = longest_year + 1
 
 pub type BadBackup = unreadable | future_day(Date)
 
@@ -31,7 +34,7 @@ pub fn read(text: Str, today: Date) -> Warmup {
     json.try_decode<Warmup>(text) is some(written)
       and differ_only_in_histories(written, result)
       and every i, provider in written.providers {
-        bookkeeping.brings_back(provider.history, result.providers[i].history, today, today)
+        bookkeeping.is_redated(provider.history, result.providers[i].history, today, today)
       }
   }
 
@@ -41,10 +44,8 @@ pub fn read(text: Str, today: Date) -> Warmup {
     fail BadBackup.unreadable
   }
 
-  if time.days_between(today, warmup.started) > 367 { fail BadBackup.unreadable }
-
-  // Today's plan would count complaints that are dated tomorrow, but logging today wouldn't.
-  restored = warmup.redated(today, today)
+  if time.days_between(today, warmup.started) > furthest_start { fail BadBackup.unreadable }
+  restored = warmup.redated_for_restore(today)
 
   // So no complaint is dated after a day that can be planned.
   prove every date: Date {

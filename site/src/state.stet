@@ -15,7 +15,9 @@ import ./wording { weekday_date }
 data Saved { warmup: Warmup? = none }
 Saved is Json
 
-fn Saved.as_of(self, today: Date) -> Warmup { (@warmup else return example(today)).as_of(today) }
+fn Saved.to_show(self, today: Date) -> Warmup {
+  (@warmup else return example(today)).redated_for_wrong_clock(today)
+}
 
 live store =
   storage.slot("warm-up", Saved {}, area: :unsent, on.outside_change: note_outside_save())
@@ -27,7 +29,7 @@ pub var outside_saves = 0
 
 pub var today = local_today()
 
-pub live warmup = @store.value.as_of(@today)
+pub live warmup = @store.value.to_show(@today)
 pub live forecast = forecast_from(@warmup, next_date(@warmup, @today))
 pub live plan = @forecast.days[0]
 
@@ -43,7 +45,7 @@ pub fn change<E>(news: Str, make_change: pure fn(edit Warmup) fails E) fails E {
   read_clock()
   (day, finish) = (@today, @forecast.finish)
   before = @store.change(saved => {
-    var changed = saved.as_of(day)
+    var changed = saved.to_show(day)
     make_change(edit changed)
     replace(edit saved, Saved { warmup: changed })
   })
@@ -80,14 +82,17 @@ pub fn redo_change() {
   if @steps.redo(edit saved) { @store.set(saved) }
 }
 
-// A tab that was frozen may not have heard of another's save, or seen the date change.
+// Call this before acting on `today`, or on the warm-up or the plan, which follow from it. They can
+// be days old for a minute after the computer wakes. `change` calls it, but too late for anything
+// that was worked out beforehand.
+pub fn read_clock() { @today = local_today() }
+
+// Call this in place of `read_clock` before deciding whether what's saved may be written over, as
+// Undo and two_tabs.stet do. A tab that was frozen may not have heard of another's save.
 pub fn catch_up() {
   read_clock()
   @store.read_again()
 }
-
-// `today` can be days old for a minute after the computer wakes, so call this before acting on it.
-pub fn read_clock() { @today = local_today() }
 
 fn note_outside_save() {
   @outside_saves += 1

@@ -4,6 +4,7 @@ import extra/data_table/clipboard_text
 import ./day_draft { Column, DraftLine, blank_draft, draft_of }
 import ./day_line { LineFields, cell_id }
 import ./dialogs { FormDialog }
+import ../rules/dates { longest_year }
 import ../rules/entry { TooManyComplaints }
 import ../rules/plan { plan_for }
 import ../state
@@ -127,7 +128,7 @@ fn first_draft(correcting: Date?) -> List<DraftLine> {
 
 fn date_problem(day: Date) -> Text? {
   if day > state.today { return "That day hasn't come yet." }
-  if time.days_between(day, state.warmup.started) > 366 {
+  if time.days_between(day, state.warmup.started) > longest_year {
     return "That's more than a year before the warm-up began. Check the date."
   }
 

@@ -1,6 +1,7 @@
 // What it takes to begin a warm-up, while it's being typed.
 import time { Date }
 import ../rules/calendar { Weekday, Weekdays }
+import ../rules/dates { longest_year }
 import ../rules/entry { Volume }
 import ../rules/history { History }
 import ../rules/policy { Policy }
@@ -55,7 +56,7 @@ pub data Setup {
 pub fn Setup.begin(self, today: Date, policy: Policy) -> Warmup fails Mistake {
   Addresses { new_address, old_address } = @addresses.checked()
   started = @first_day else fail Mistake { message: "Choose the first day." }
-  if time.days_between(today, started).abs() > 366 {
+  if time.days_between(today, started).abs() > longest_year {
     fail Mistake { message: "The first day has to be within a year of today." }
   }
 

@@ -117,7 +117,7 @@ pub spec fn is_all_before(history: History, date: Date) -> Bool {
 }
 
 // The reports that are dated after `limit` now have `date`, and nothing else changes.
-pub spec fn redates(was: Entry, now: Entry, limit: Date, date: Date) -> Bool {
+pub spec fn is_entry_redated(was: Entry, now: Entry, limit: Date, date: Date) -> Bool {
   now.date == was.date
     and now.allowed == was.allowed
     and now.figures == was.figures
@@ -129,15 +129,9 @@ pub spec fn redates(was: Entry, now: Entry, limit: Date, date: Date) -> Bool {
 }
 
 // Complaints that are dated after `limit` move to today, or to the last logged day if that's later.
-pub spec fn brings_back(before: History, after: History, limit: Date, today: Date) -> Bool {
+pub spec fn is_redated(before: History, after: History, limit: Date, today: Date) -> Bool {
   last = before.entries.last() else return after.entries.is_empty()
   after.entries.size == before.entries.size and every i, was in before.entries {
-    redates(was, after.entries[i], limit, max(today, last.date))
+    is_entry_redated(was, after.entries[i], limit, max(today, last.date))
   }
-}
-
-// It's the complaints that are dated after tomorrow that move.
-pub spec fn is_up_to_date(before: History, after: History, today: Date) -> Bool {
-  tomorrow = today.plus_days(1) else return false
-  brings_back(before, after, tomorrow, today)
 }

@@ -1,5 +1,8 @@
 import time { Date }
 
+// One date is within a year of another if it's at most this many days from it, leap year or not.
+pub const longest_year = 366
+
 pub fn day_after(date: Date) -> Date { shifted(date, 1) }
 
 pub fn shifted(date: Date, days: Int) -> Date {

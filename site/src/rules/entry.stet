@@ -94,7 +94,7 @@ pub fn Entry.as_known_on(self, date: Date) -> Entry {
 
 // Gives `date` to the late complaints that are dated after `limit`.
 pub fn Entry.redated(self, limit: Date, date: Date) -> Entry {
-  claim bookkeeping.redates(self, result, limit, date)
+  claim bookkeeping.is_entry_redated(self, result, limit, date)
 
   late = @late.map(it => if it.arrived > limit { LateReport { ..it, arrived: date } } else { it })
   Entry { ..self, late }

@@ -83,7 +83,7 @@ fn History.arrival(self, today: Date) -> Date { max(today, @entries.last()?.date
 
 // Takes the complaints that are dated after `limit` to have just come.
 pub fn History.redated(self, limit: Date, today: Date) -> History {
-  claim bookkeeping.brings_back(self, result, limit, today)
+  claim bookkeeping.is_redated(self, result, limit, today)
 
   date = @arrival(today)
   History { entries: @entries.map(entry => entry.redated(limit, date)) }

@@ -177,14 +177,15 @@ pub fn Warmup.before(self, date: Date) -> Warmup {
   Warmup { ..self, providers: @providers.map(it => it.before(date)) }
 }
 
-// The warm-up with the dates put right on any complaints that a wrong clock sent into the future.
-// They would hold the volume until then. But if a logged day is in the future too, it may be this
-// clock that's wrong, and a date that's been changed can't be got back.
-pub fn Warmup.as_of(self, today: Date) -> Warmup {
+// Complaints that are dated after tomorrow come of a clock that was ahead, and would hold the
+// volume until then. But if a logged day is in the future too, it may be this clock that's wrong,
+// and a date that's been changed can't be got back.
+pub fn Warmup.redated_for_wrong_clock(self, today: Date) -> Warmup {
   claim if has_a_future_day(self, today) { identical(result, self) }
   claim differ_only_in_histories(self, result)
   claim has_a_future_day(self, today) or every i, provider in @providers {
-    bookkeeping.is_up_to_date(provider.history, result.providers[i].history, today)
+    today.plus_days(1) is some(tomorrow)
+      and bookkeeping.is_redated(provider.history, result.providers[i].history, tomorrow, today)
   }
 
   future = @future_dates(today)
@@ -193,11 +194,15 @@ pub fn Warmup.as_of(self, today: Date) -> Warmup {
   @redated(day_after(today), today)
 }
 
+// A restore also redates the complaints that are dated tomorrow, as a backup from a time zone
+// that's ahead can have. Today's plan would count them, but logging today wouldn't.
+pub fn Warmup.redated_for_restore(self, today: Date) -> Warmup { @redated(today, today) }
+
 // Takes the complaints that are dated after `limit` to have just come.
-pub fn Warmup.redated(self, limit: Date, today: Date) -> Warmup {
+fn Warmup.redated(self, limit: Date, today: Date) -> Warmup {
   claim differ_only_in_histories(self, result)
   claim every i, provider in @providers {
-    bookkeeping.brings_back(provider.history, result.providers[i].history, limit, today)
+    bookkeeping.is_redated(provider.history, result.providers[i].history, limit, today)
   }
 
   providers = @providers.map(it => Provider { ..it, history: it.history.redated(limit, today) })

@@ -52,6 +52,7 @@ view Split() {
 }
 
 fn change_total() {
+  // Opening a form reads the clock too, but by then the plan's date has been chosen.
   state.read_clock()
   dialogs.open(:mailing(state.plan.date))
 }
