@@ -4,7 +4,7 @@ import ./rules/dates { shifted }
 import ./rules/entry { Figures }
 import ./rules/helpers { provider_of, warmup_of }
 import ./page_helpers {
-  allowances, decisions, february, fill_day, fill_late, march, open_with, reasons, split,
+  allowances, decisions, fill_day, fill_late, last_days, march, open_with, reasons, split,
   three_providers, until_yesterday,
 }
 
@@ -115,7 +115,7 @@ test "a day that the browser can't save is reported" {
 test "a year's log for eight providers still works" {
   set_time_limit(2m)
   var warmup = warmup_of(List.filled_by(8, i => provider_of("Provider {i}", 1000)))
-  for day in shifted(february(28), -364).through(february(28)) {
+  for day in last_days(365) {
     for edit provider in warmup.providers {
       provider.history.record(day, 1000, Figures { sent: 1000 })
     }

@@ -1,18 +1,11 @@
 // Late complaints about a day that's no longer judged cut the volume if they alone are clearly
 // over.
 import test_tabs { BrowserTab, css, wait }
-import ./page_helpers { decision, fill_late, fill_line, open_with, reasons, until_yesterday }
-import ./rules/entry { Figures }
-import ./rules/helpers { warmup_of }
+import ./page_helpers { decision, fill_late, fill_line, open_with, reasons, rising_for }
 
 with test_tabs
 
-// These begin on February 23, which is the one day that's no longer judged.
-fn open_six_days() -> BrowserTab {
-  days = [4000, 6000, 9000, 13_500, 20_250, 30_375].map(sent => Figures { sent })
-  open_with(warmup_of([until_yesterday("Gmail", 100_000, days)]))
-}
-
+// The six days begin on February 23, which is the one day that's no longer judged.
 fn complain(tab: BrowserTab, count: Str) {
   fill_late(tab, "Gmail", "Tue, Feb 23", count)
   tab.click("Add complaints")
@@ -25,7 +18,7 @@ fn log_clean(tab: BrowserTab, sent: Str) {
 }
 
 test "a flood of complaints about an older day cuts the volume once" {
-  tab = open_six_days()
+  tab = open_with(rising_for(6))
   fill_late(tab, "Gmail", "Tue, Feb 23", "400")
   expect tab.texts(css(".effect p"))[2] == "Fall The allowance goes from 45,563 to 15,187."
   tab.click("Add complaints")
@@ -46,7 +39,7 @@ test "a flood of complaints about an older day cuts the volume once" {
 }
 
 test "the complaints that come on one date add up, and one can be taken back" {
-  tab = open_six_days()
+  tab = open_with(rising_for(6))
   complain(tab, "6")
   complain(tab, "3")
   expect decision(tab) == "Hold 30,375"
@@ -61,7 +54,7 @@ test "the complaints that come on one date add up, and one can be taken back" {
 }
 
 test "complaints that came on an earlier date aren't part of the batch" {
-  tab = open_six_days()
+  tab = open_with(rising_for(6))
   complain(tab, "9")
   wait(24h + 1m)
   complain(tab, "9")
@@ -71,7 +64,7 @@ test "complaints that came on an earlier date aren't part of the batch" {
 }
 
 test "a flood that comes the next morning doesn't change what yesterday was allowed" {
-  tab = open_six_days()
+  tab = open_with(rising_for(6))
   wait(24h + 1m)
   complain(tab, "30")
   log_clean(tab, "45563")

@@ -1,12 +1,12 @@
 // The page looks at the clock once a minute, so its date is old just after midnight, as it is just
 // after the computer wakes. A test's clock can't jump, so these cross midnight.
 import clock { FakeClock }
-import test_tabs { BrowserTab, css, open_tab, wait }
+import test_tabs { BrowserTab, css, wait }
 import time { Date }
 import ./backup
 import ./page_helpers {
-  april, arrivals, decision, february, fill_late, fill_line, march, open_with, plan_day, rising_for,
-  saved_text,
+  april, arrivals, decision, february, fill_late, fill_line, march, open_with, plan_day, restore,
+  rising_for,
 }
 import ./rules/entry { LateReport }
 import ./rules/warmup { Warmup }
@@ -58,12 +58,12 @@ const errands: List<List<Text>> = [
   ["Settings", "Change Gmail", "Starting volume: 300", "Save provider"],
   ["Settings", "Save a backup"],
   ["Settings", "Download CSV"],
-  ["Settings", "Backup: backup.json", "Replace"],
+  ["Settings", "Restore a backup", "Replace"],
 ]
 
 fn take_step(tab: BrowserTab, step: Str) {
   match step.cut_text(": ") {
-    ("Backup", some(name)) => tab.type(css("input[type=file]"), name)
+    ("Restore a backup", none) => restore(tab, backup.write(with_flood(march(2))))
     (field, some(text)) => tab.type(field, text)
     (target, none) => tab.click(target)
   }
@@ -73,14 +73,6 @@ fn with_flood(arrived: Date) -> Warmup {
   var warmup = rising_for(6)
   warmup.add_late("Gmail", february(23), LateReport { arrived, count: 30 })
   warmup
-}
-
-// The saved flood and the backup's are both dated ahead, so any save shows which date it went by.
-fn open_flooded(browser: Str) -> BrowserTab {
-  tab = open_tab("/", browser: browser)
-  tab.store(:unsent, "warm-up", saved_text(with_flood(april(1))))
-  tab.add_file("backup.json", "application/json", backup.write(with_flood(march(2))).bytes)
-  tab
 }
 
 fn outcome(tab: BrowserTab) -> (Text?, Text?, List<(Text, Text)>, Text) {
@@ -95,9 +87,11 @@ test "whenever midnight comes, a page does the same as one that has already noti
     with Clock = FakeClock { ms: late_on_monday } {
   steps = each(errands)
   midnight = each(0..steps.size)
-  noticed = open_flooded("noticed")
+
+  // The saved flood and the backup's are both dated ahead, so any save shows which date it went by.
+  noticed = open_with(with_flood(april(1)), browser: "noticed")
   wait(30s)
-  tab = open_flooded("tab")
+  tab = open_with(with_flood(april(1)))
   for i, step in steps {
     if i == midnight {
       wait(35s)

@@ -4,8 +4,8 @@ import random
 import test_tabs { BrowserTab, css, wait }
 import time { Date }
 import ./page_helpers {
-  decisions, february, fill_late, fill_line, is_form_open, open_with, saved_text, split,
-  three_providers,
+  choose_in_log, decisions, fill_late, fill_line, is_form_open, march, open_correction, open_with,
+  saved_text, split, three_providers,
 }
 import ./rules/dates { day_after }
 import ./rules/entry { Figures, LateReport, Volume }
@@ -85,11 +85,8 @@ fn save_day(tab: BrowserTab, edit warmup: Warmup, date: Date, lines: [Line]) {
   if is_valid { warmup = changed } else { tab.click("Cancel") }
 }
 
-fn choose_in_log(tab: BrowserTab, provider: Str, date: Date, item: Str) {
-  tab.click("Log")
-  tab.click("Change {if date.month == 2 { "Feb" } else { "Mar" }} {date.day} for {provider}")
-  tab.click(item)
-}
+// As in "Feb 28".
+fn month_and_day(date: Date) -> Text { "{if date.month == 2 { "Feb" } else { "Mar" }} {date.day}" }
 
 fn logged_day(warmup: Warmup, position: Position, ago: DaysAgo) -> (Text, Date)? {
   provider = warmup.providers[position]
@@ -112,7 +109,7 @@ fn take_step(tab: BrowserTab, edit warmup: Warmup, edit date: Date, step: Step) 
     }
     :correct(position, ago, outcome) => {
       (name, day) = logged_day(warmup, position, ago) else return
-      choose_in_log(tab, name, day, "Correct this day")
+      open_correction(tab, name, month_and_day(day))
       save_day(tab, edit warmup, day, [type_line(tab, name, 2000, outcome)])
     }
     :complain(position, ago, count) => {
@@ -125,7 +122,7 @@ fn take_step(tab: BrowserTab, edit warmup: Warmup, edit date: Date, step: Step) 
     }
     :delete(position, ago) => {
       (name, day) = logged_day(warmup, position, ago) else return
-      choose_in_log(tab, name, day, "Delete this day for every provider")
+      choose_in_log(tab, name, month_and_day(day), "Delete this day for every provider")
       warmup.remove_day(day)
     }
     :set_total(total) => {
@@ -152,7 +149,7 @@ fn expect_shown(tab: BrowserTab, plan: Plan) {
 
 test "whatever the team does, the page saves what the rules say and shows their plan" {
   set_time_limit(3m)
-  var warmup = three_providers(), date = day_after(february(28))
+  var warmup = three_providers(), date = march(1)
   tab = open_with(warmup)
   for step in two_weeks(each(0..4)) {
     take_step(tab, edit warmup, edit date, step)

@@ -3,6 +3,7 @@ import json
 import test_tabs { BrowserTab, css, open_tab }
 import time { Date }
 import ./rules/calendar { Break }
+import ./rules/dates { shifted }
 import ./rules/entry { Count, Figures, Volume }
 import ./rules/helpers { warmup_of }
 import ./rules/history { History }
@@ -15,13 +16,18 @@ pub fn march(day: Int) -> Date { Date.of(2027, 3, day) else panic("March has no 
 
 pub fn april(day: Int) -> Date { Date.of(2027, 4, day) else panic("April has no such day") }
 
+pub fn days_ending(last: Date, count: Size) -> List<Date> {
+  List.filled_by(count, i => shifted(last, i + 1 - count))
+}
+
+// The last of them is yesterday.
+pub fn last_days(count: Size) -> List<Date> { days_ending(february(28), count) }
+
 // A provider whose last day in the log is yesterday.
 pub fn until_yesterday(name: Str, daily_total: Volume, days: [Figures]) -> Provider {
   var history = History()
-  for i, figures in days {
-    history.record(february(29 - days.size + i), figures.sent, figures) catch _ {
-      panic("the day is new")
-    }
+  for i, date in last_days(days.size) {
+    history.record(date, days[i].sent, days[i]) catch _ { panic("the day is new") }
   }
 
   Provider { name, daily_total, first_volume: 1000, history }
@@ -45,32 +51,27 @@ pub fn three_providers() -> Warmup {
   ])
 }
 
-// A list of 100,000 that began at 4,000, and rose on each of these days. Only the last had bounces.
-pub fn four_rises(name: Str, dates: [Date; 4], bounced: Count = 0) -> Provider {
+// It began at 4,000, and rose on each of `dates`. Only the last of them had bounces.
+pub fn rising(name: Str, dates: [Date], list: Volume = 100_000, bounced: Count = 0) -> Provider {
   var history = History()
-  for i, sent in [4000, 6000, 9000, 13_500] {
-    history.record(dates[i], sent, Figures {
-      sent,
-      bounced: if i == 3 { bounced } else { 0 },
-    }) catch _ {
-      panic("the day is new")
-    }
+  for i, sent in [4000, 6000, 9000, 13_500, 20_250, 30_375][..dates.size] {
+    figures = Figures { sent, bounced: if i == dates.size - 1 { bounced } else { 0 } }
+    history.record(dates[i], sent, figures) catch _ { panic("the day is new") }
   }
 
-  Provider { name, daily_total: 100_000, first_volume: 4000, history }
+  Provider { name, daily_total: list, first_volume: 4000, history }
 }
 
-// One list of 100,000 that began at 4,000, and has risen on each of the last `days` days.
-pub fn rising_for(days: Size) -> Warmup {
-  clean = [4000, 6000, 9000, 13_500, 20_250, 30_375][..days].map(sent => Figures { sent })
-  warmup_of([Provider { ..until_yesterday("Gmail", 100_000, clean), first_volume: 4000 }])
+// Gmail alone, which has risen on each of the last `days` days.
+pub fn rising_for(days: Size, list: Volume = 100_000, bounced: Count = 0) -> Warmup {
+  warmup_of([rising("Gmail", last_days(days), list: list, bounced: bounced)])
 }
 
 // Mail goes on Tuesdays and Thursdays, and last went on Thursday, February 25.
 pub fn twice_weekly(bounced: Count = 0, breaks: List<Break> = []) -> Warmup {
   dates = [february(16), february(18), february(23), february(25)]
   Warmup {
-    ..warmup_of([four_rises("Gmail", dates, bounced: bounced)]),
+    ..warmup_of([rising("Gmail", dates, bounced: bounced)]),
     weekdays: [:tuesday, :thursday],
     breaks,
   }
@@ -78,8 +79,9 @@ pub fn twice_weekly(bounced: Count = 0, breaks: List<Break> = []) -> Warmup {
 
 pub fn saved_text(warmup: Warmup) -> Text { "\{\"warmup\":{json.encode(warmup)}}" }
 
-pub fn open_with(warmup: Warmup) -> BrowserTab {
-  tab = open_tab("/")
+// Tabs share what's saved unless they name different browsers.
+pub fn open_with(warmup: Warmup, browser: Str = "tab") -> BrowserTab {
+  tab = open_tab("/", browser: browser)
   tab.store(:unsent, "warm-up", saved_text(warmup))
   tab
 }
@@ -117,6 +119,25 @@ pub fn fill_day(tab: BrowserTab, gmail: Str = "6750 0 0 0") {
   fill_line(tab, "Gmail", gmail)
   fill_line(tab, "Yahoo", "1125 0 0 0")
   fill_line(tab, "iCloud", "0")
+}
+
+// Picks from the menu of a row in Log. `day` is as in "Feb 28".
+pub fn choose_in_log(tab: BrowserTab, provider: Str, day: Str, item: Str) {
+  for target in ["Log", "Change {day} for {provider}", item] { tab.click(target) }
+}
+
+pub fn open_correction(tab: BrowserTab, provider: Str, day: Str) {
+  choose_in_log(tab, provider, day, "Correct this day")
+}
+
+// Opens setup with `button` and types a warm-up, without beginning it.
+pub fn fill_setup(tab: BrowserTab, button: Str = "New warm-up", address: Str = "mine@new.example") {
+  tab.click(button)
+  tab.type("New address", address)
+  tab.type("Old address", "hello@old.example")
+  tab.type("Starting volume", "800")
+  tab.type("Gmail", "2,000")
+  tab.type("Others", "500")
 }
 
 pub fn is_form_open(tab: BrowserTab) -> Bool { tab.is_visible(css(".form-dialog")) }

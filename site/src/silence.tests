@@ -2,8 +2,8 @@
 import test_tabs { BrowserTab, css, wait }
 import time { Date }
 import ./page_helpers {
-  allowances, april, completion, decisions, february, fill_line, forecast_days, four_rises, march,
-  open_with, reasons, twice_weekly, until_yesterday,
+  allowances, april, completion, days_ending, decision, decisions, february, fill_line,
+  forecast_days, last_days, march, open_with, reasons, rising, twice_weekly, until_yesterday,
 }
 import ./rules/calendar { Break, every_weekday }
 import ./rules/dates { shifted }
@@ -18,8 +18,6 @@ fn open_with_break(last: Date, bounced: Count = 0) -> BrowserTab {
   breaks: List<Break> = [Break { first: february(26), last }]
   open_with(Warmup { ..twice_weekly(bounced: bounced, breaks: breaks), weekdays: every_weekday })
 }
-
-fn decision(tab: BrowserTab) -> Text { "{decisions(tab)[0]} {allowances(tab)[0]}" }
 
 test "a longer break holds, cuts, and then cuts to the first day's volume" {
   (last, expected) = each(
@@ -91,12 +89,9 @@ test "Calendar marks a silence that only holds, and one whose reason is trouble"
 }
 
 test "Calendar names just the providers that are silent, until each has had mail" {
-  long_ago = [january(28), january(29), january(30), january(31)]
-  var warmup = warmup_of([
-    four_rises("Gmail", long_ago),
-    provider_of("New", 100_000),
-    four_rises("Yahoo", long_ago),
-  ])
+  long_ago = days_ending(january(31), 4)
+  var warmup =
+    warmup_of([rising("Gmail", long_ago), provider_of("New", 100_000), rising("Yahoo", long_ago)])
 
   // This one message goes to Yahoo.
   warmup.set_mailing(march(1), 1)
@@ -119,8 +114,8 @@ test "a silence that cuts deeper than the bounces gives the reason, and they sti
 
 test "each provider has its own gap, which is paid for once" {
   tab = open_with(warmup_of([
-    four_rises("Gmail", [february(25), february(26), february(27), february(28)]),
-    four_rises("Yahoo", [january(28), january(29), january(30), january(31)]),
+    rising("Gmail", last_days(4)),
+    rising("Yahoo", days_ending(january(31), 4)),
   ]))
   expect decisions(tab) == ["Rise", "Fall"] and allowances(tab) == ["20,250", "6,750"]
   expect reasons(tab)[1]
@@ -139,7 +134,7 @@ test "each provider has its own gap, which is paid for once" {
 test "the preview of a provider that's left out again counts its gap to the next sending day" {
   tab = open_with(warmup_of([
     provider_of("New", 9000),
-    four_rises("Yahoo", [february(12), february(13), february(14), february(15)]),
+    rising("Yahoo", days_ending(february(15), 4)),
   ]))
   expect decisions(tab) == ["Start", "Rise"]
   tab.click("Log a day")

@@ -1,25 +1,17 @@
 // A start or a step that would leave 5% of a list or less on the old address takes the whole list.
+// After four days of rising, the next step is to 20,250.
 import test_tabs { BrowserTab, css }
 import ./page_helpers {
-  allowances, completion, decisions, february, fill_late, fill_line, forecast_days, four_rises,
-  march, open_with, plan_day, reasons, split, twice_weekly, until_yesterday,
+  allowances, completion, decisions, february, fill_late, fill_line, forecast_days, last_days,
+  march, open_correction, open_with, plan_day, reasons, rising, rising_for, split, twice_weekly,
+  until_yesterday,
 }
-import ./rules/entry { Count, Figures, Volume }
+import ./rules/entry { Figures }
 import ./rules/helpers { provider_of, warmup_of }
 import ./rules/provider { Provider }
 import ./rules/warmup { Mailing, Warmup }
 
 with test_tabs
-
-// It rose on each of the last four days, and its next step is to 20,250.
-fn rising(name: Str, list: Volume, bounced: Count = 0) -> Provider {
-  dates = [february(25), february(26), february(27), february(28)]
-  Provider { ..four_rises(name, dates, bounced: bounced), daily_total: list }
-}
-
-fn open_rising(list: Volume, bounced: Count = 0) -> BrowserTab {
-  open_with(warmup_of([rising("Gmail", list, bounced: bounced)]))
-}
 
 fn latest_in_log(tab: BrowserTab) -> Text {
   tab.click("Log")
@@ -27,7 +19,7 @@ fn latest_in_log(tab: BrowserTab) -> Text {
 }
 
 test "a step finishes the list, and the day is stored with that allowance" {
-  tab = open_rising(21_000)
+  tab = open_with(rising_for(4, list: 21_000))
   expect decisions(tab) == ["Rise"] and split(tab) == ["21,000", "0", "21,000"]
   expect reasons(tab)
     == ["Every rate is within its limit. 750 messages were added to finish the list."]
@@ -48,7 +40,7 @@ test "a step finishes the list, and the day is stored with that allowance" {
 test "one more subscriber makes it more than a sliver" {
   (list, on_new, on_old, finish) =
     each((21_315, "21,315", "0", "Mon, Mar 1"), (21_316, "20,250", "1,066", "Tue, Mar 2"))
-  tab = open_rising(list)
+  tab = open_with(rising_for(4, list: list))
   expect decisions(tab) == ["Rise"] and split(tab)[..2] == [on_new, on_old]
   expect completion(tab) == finish
   expect reasons(tab)[0].contains(" 1,065 messages were added") == (list == 21_315)
@@ -96,12 +88,15 @@ test "a sliver is of the usual list, and not of a special mailing" {
   (list, total, on_new, on_old) =
     each((100_000, 21_000, "20,250", "750"), (21_000, 30_000, "21,000", "9,000"))
   mailings: List<Mailing> = [Mailing { date: march(1), total }]
-  tab = open_with(Warmup { ..warmup_of([rising("Gmail", list)]), mailings })
+  tab = open_with(Warmup { ..rising_for(4, list: list), mailings })
   expect split(tab)[..2] == [on_new, on_old]
 }
 
 test "each provider goes by its own list, and Copy plan says the same" {
-  tab = open_with(warmup_of([rising("Gmail", 21_000), rising("Yahoo", 100_000)]))
+  tab = open_with(warmup_of([
+    rising("Gmail", last_days(4), list: 21_000),
+    rising("Yahoo", last_days(4)),
+  ]))
   expect allowances(tab) == ["21,000", "20,250"] and split(tab) == ["41,250", "79,750", "121,000"]
   tab.click("Copy plan")
   expect (tab.copied() else "").lines() == [
@@ -112,28 +107,26 @@ test "each provider goes by its own list, and Copy plan says the same" {
 }
 
 test "a provider that's over a limit leaves its sliver until it can rise" {
-  tab = open_rising(14_000, bounced: 280)
+  tab = open_with(rising_for(4, list: 14_000, bounced: 280))
   expect decisions(tab) == ["Hold"] and split(tab) == ["13,500", "500", "14,000"]
   expect not reasons(tab)[0].contains("added")
   expect completion(tab) == "Sat, Mar 6"
 }
 
 test "the preview of late complaints starts from the finished list" {
-  tab = open_rising(21_000)
+  tab = open_with(rising_for(4, list: 21_000))
   fill_late(tab, "Gmail", "Sun, Feb 28", "14")
   expect tab.has_text(css(".effect"), "The allowance goes from 21,000 to 13,500.")
 }
 
 test "a day that was logged with a sliver left keeps its allowance, even if it's corrected" {
-  var gmail = rising("Gmail", 21_000)
+  var gmail = rising("Gmail", last_days(4), list: 21_000)
   gmail.history.record(march(1), 20_250, Figures { sent: 20_250 })
   tab = open_with(warmup_of([gmail]))
   expect decisions(tab) == ["Rise"] and completion(tab) == "Tue, Mar 2"
   expect tab.texts(css(".slip")) == ["1 day behind a flawless run."]
 
-  tab.click("Log")
-  tab.click("Change Mar 1 for Gmail")
-  tab.click("Correct this day")
+  open_correction(tab, "Gmail", "Mar 1")
   expect tab.is_visible("20,250 allowed")
   fill_line(tab, "Gmail", "20000 0 0 0")
   tab.click("Save day")
@@ -141,13 +134,13 @@ test "a day that was logged with a sliver left keeps its allowance, even if it's
 }
 
 test "the page's account of its rules has this one" {
-  tab = open_rising(21_000)
+  tab = open_with(rising_for(4, list: 21_000))
   tab.click("Settings")
   expect tab.has_text(css(".rules"), "would leave 5% or less of a provider's usual list")
 }
 
 test "the hold for complaints that are heading over doesn't finish a list" {
-  var warmup = warmup_of([rising("Gmail", 14_000)])
+  var warmup = rising_for(4, list: 14_000)
   warmup.providers[0].history.record(february(28), 13_500, Figures { sent: 13_500, complaints: 9 })
   tab = open_with(warmup)
   expect decisions(tab) == ["Hold"] and split(tab) == ["13,500", "500", "14,000"]

@@ -3,11 +3,11 @@
 import test_tabs { BrowserTab, css, open_tab, wait }
 import ./backup
 import ./page_helpers {
-  arrivals, decision, february, fill_day, fill_late, fill_line, four_rises, is_form_open, march,
-  open_with, problems, restore, rising_for, saved_text, three_providers,
+  arrivals, decision, february, fill_day, fill_late, fill_line, fill_setup, is_form_open, last_days,
+  march, open_correction, open_with, problems, restore, rising, rising_for, saved_text,
+  three_providers,
 }
 import ./rules/calendar { Break, Weekday }
-import ./rules/dates { day_after }
 import ./rules/entry { Figures, LateReport }
 import ./rules/helpers { provider_of, warmup_of }
 import ./rules/warmup { Line, Mailing, Warmup }
@@ -33,7 +33,7 @@ fn begin(tab: BrowserTab, job: Job) {
   match job {
     :log => fill_day(tab)
     :correct => {
-      for target in ["Log", "Change Feb 27 for Yahoo", "Correct this day"] { tab.click(target) }
+      open_correction(tab, "Yahoo", "Feb 27")
       tab.type("Yahoo Delayed", "7")
     }
     :complain => fill_late(tab, "Gmail", "2027-02-27", "2")
@@ -62,7 +62,7 @@ fn save(tab: BrowserTab) { tab.click(css(".form-dialog button.primary")) }
 
 // What `begin` types, and nothing else.
 fn do_here(edit warmup: Warmup, job: Job) {
-  today = day_after(february(28))
+  today = march(1)
   match job {
     :log => warmup.log_day(today, [
       Line { provider: "Gmail", figures: Figures { sent: 6750 } },
@@ -85,7 +85,7 @@ fn do_here(edit warmup: Warmup, job: Job) {
 // The other tab's work, with the same form but other figures.
 fn done_elsewhere(job: Job, is_example: Bool = false) -> Warmup {
   var warmup = Warmup { ..three_providers(), is_example }
-  today = day_after(february(28))
+  today = march(1)
   bad_day = [Line { provider: "Gmail", figures: Figures { sent: 3000, bounced: 900 } }]
   match job {
     :log => warmup.log_day(today, bad_day)
@@ -103,12 +103,6 @@ fn done_elsewhere(job: Job, is_example: Bool = false) -> Warmup {
   warmup
 }
 
-fn open_alone(browser: Str, warmup: Warmup) -> BrowserTab {
-  tab = open_tab("/", browser: browser)
-  tab.store(:unsent, "warm-up", saved_text(warmup))
-  tab
-}
-
 fn saved(tab: BrowserTab) -> Text? { tab.stored(:unsent, "warm-up") }
 
 // A new address may be another customer's warm-up, which no open form is about.
@@ -123,7 +117,7 @@ test "a form adds its change to another tab's, or is refused if the two clash" {
   if not clashes(mine, theirs) { do_here(edit expected, mine) }
 
   for is_heard in [true, false] {
-    tab = open_alone("{is_heard}", three_providers())
+    tab = open_with(three_providers(), browser: "{is_heard}")
     begin(tab, mine)
     tab.store(:unsent, "warm-up", saved_text(elsewhere), is_heard: is_heard)
     save(tab)
@@ -133,7 +127,7 @@ test "a form adds its change to another tab's, or is refused if the two clash" {
 }
 
 test "a provider isn't removed from a warm-up that has taken this one's place" {
-  tab = open_alone("tab", three_providers())
+  tab = open_with(three_providers())
   begin(tab, :change_provider)
   theirs = saved_text(done_elsewhere(:set_addresses))
   tab.store(:unsent, "warm-up", theirs)
@@ -146,7 +140,7 @@ test "a provider isn't removed from a warm-up that has taken this one's place" {
 test "removing a special mailing doesn't erase the total that another tab has given its day" {
   var warmup = three_providers()
   do_here(edit warmup, :add_mailing)
-  tab = open_alone("tab", warmup)
+  tab = open_with(warmup)
   tab.click("Calendar")
   theirs = saved_text(done_elsewhere(:add_mailing))
   tab.store(:unsent, "warm-up", theirs, is_heard: false)
@@ -156,7 +150,7 @@ test "removing a special mailing doesn't erase the total that another tab has gi
 
 test "no way to undo or redo erases another tab's change" {
   presses = each(["Undo"], ["Undo last change"], ["Undo last change", "Redo"])
-  tab = open_alone("tab", three_providers())
+  tab = open_with(three_providers())
   begin(tab, :complain)
   save(tab)
   for target in presses[..presses.size - 1] { tab.click(target) }
@@ -173,13 +167,6 @@ test "a backup only replaces the example without a question if it's still the ex
   expect tab.is_visible("Replace the log for news@new.example?")
 }
 
-// Types a new warm-up, without beginning it.
-fn fill_setup(tab: BrowserTab, address: Str) {
-  open_and_type(tab, "New warm-up", "New address", address)
-  tab.type("Old address", "hello@old.example")
-  tab.type("Gmail", "2000")
-}
-
 fn address(tab: BrowserTab) -> Text { tab.texts(css("h1"))[0] }
 
 test "Replace doesn't erase a warm-up that another tab began while the question was open" {
@@ -188,9 +175,10 @@ test "Replace doesn't erase a warm-up that another tab began while the question 
   restore(first, text)
   expect first.is_visible("Replace the log for news@new.example?")
 
-  fill_setup(second, "theirs@new.example")
+  fill_setup(second, address: "theirs@new.example")
   for target in ["Begin", "Replace", "Log a day"] { second.click(target) }
-  fill_line(second, "Gmail", "200 0 0 0")
+  fill_line(second, "Gmail", "800 0 0 0")
+  fill_line(second, "Others", "0")
   save(second)
   theirs = saved(second)
   first.click("Replace")
@@ -208,8 +196,8 @@ test "Replace doesn't erase a warm-up that another tab began while the question 
 
 test "Begin doesn't erase a warm-up that another tab began while the form was open" {
   (first, second) = (open_tab("/"), open_tab("/"))
-  fill_setup(first, "mine@new.example")
-  fill_setup(second, "theirs@new.example")
+  fill_setup(first)
+  fill_setup(second, address: "theirs@new.example")
   second.click("Begin")
   theirs = saved(second)
   for _ in 0..2 {
@@ -221,7 +209,7 @@ test "Begin doesn't erase a warm-up that another tab began while the form was op
   }
 
   first.click("Cancel")
-  fill_setup(first, "mine@new.example")
+  fill_setup(first)
   first.click("Begin")
   expect address(second) == "mine@new.example" and not is_form_open(first)
 }
@@ -232,7 +220,7 @@ type Eraser = begin | replace_by_setup | replace_by_backup | remove_provider | t
 // Goes as far as the last click, and returns its target.
 fn prepare(tab: BrowserTab, eraser: Eraser) -> Text {
   match eraser {
-    :begin | :replace_by_setup => fill_setup(tab, "mine@new.example")
+    :begin | :replace_by_setup => fill_setup(tab)
     :replace_by_backup => restore(tab, backup.write(rising_for(6)))
     :remove_provider => for target in ["Settings", "Change Gmail"] { tab.click(target) }
     :take_over_example => {
@@ -289,8 +277,7 @@ test "what another tab saved before setup or a restore was begun doesn't stop it
 }
 
 test "a provider can be removed after another tab adds complaints about a different one" {
-  dates = [february(25), february(26), february(27), february(28)]
-  first = open_with(warmup_of([four_rises("Gmail", dates), four_rises("Yahoo", dates)]))
+  first = open_with(warmup_of([rising("Gmail", last_days(4)), rising("Yahoo", last_days(4))]))
   second = open_tab("/")
   last_click = prepare(first, :remove_provider)
   fill_late(second, "Yahoo", "Sun, Feb 28", "30")

@@ -4,7 +4,8 @@ import test_tabs { BrowserTab, css, open_tab, wait }
 import time { Date }
 import ./backup
 import ./page_helpers {
-  arrivals, decision, decisions, february, open_with, restore, saved_text, split, until_yesterday,
+  arrivals, decision, decisions, february, march, open_with, restore, saved_text, split,
+  until_yesterday,
 }
 import ./rules/calendar { Weekday }
 import ./rules/dates { shifted }
@@ -25,7 +26,7 @@ fn log_with(ahead: [Int]) -> Warmup {
   warmup_of([gmail])
 }
 
-fn from_today(days: Int) -> Date { shifted(february(28), 1 + days) }
+fn from_today(days: Int) -> Date { shifted(march(1), days) }
 
 fn notices(tab: BrowserTab) -> List<Text> { tab.texts(css(".notice")) }
 

@@ -1,7 +1,7 @@
 import test_tabs { BrowserTab, css, open_tab, wait }
 import ../page_helpers {
   allowances, decision, decisions, february, fill_day, fill_late, fill_line, is_form_open, march,
-  open_with, problems, rising_for, saved_text, split, three_providers,
+  open_correction, open_with, problems, rising_for, saved_text, split, three_providers,
 }
 import ../rules/entry { LateReport, Volume }
 import ../rules/warmup { Warmup }
@@ -173,9 +173,7 @@ test "of two tabs that log the same day, the second is stopped, and can't undo t
 test "a correction to nothing sent can't erase complaints that another tab has just added" {
   first = open_with(three_providers())
   second = open_tab("/")
-  first.click("Log")
-  first.click("Change Feb 26 for Gmail")
-  first.click("Correct this day")
+  open_correction(first, "Gmail", "Feb 26")
   fill_line(first, "Gmail", "0 0 0 0")
   fill_late(second, "Gmail", "Fri, Feb 26", "5")
   second.click("Add complaints")
@@ -188,11 +186,7 @@ test "a correction to nothing sent can't erase complaints that another tab has j
 
 test "a correction doesn't put back a figure that another tab has corrected meanwhile" {
   (first, second) = (open_with(three_providers()), open_tab("/"))
-  for tab in [first, second] {
-    tab.click("Log")
-    tab.click("Change Feb 28 for Gmail")
-    tab.click("Correct this day")
-  }
+  for tab in [first, second] { open_correction(tab, "Gmail", "Feb 28") }
 
   second.type("Gmail Bounced", "900")
   second.click("Save day")
@@ -243,15 +237,11 @@ test "Next allowance lines up with the other headings" {
   expect boxes.all(box => box.y == boxes[0].y and box.height == boxes[0].height)
 }
 
-fn open_correction(tab: BrowserTab, day: Str) {
-  for target in ["Log", "Change {day} for Gmail", "Correct this day"] { tab.click(target) }
-}
-
 test "a correction says that the day's late complaints are counted on top" {
   tab = open_with(rising_for(4))
   fill_late(tab, "Gmail", "Sun, Feb 28", "12")
   tab.click("Add complaints")
-  open_correction(tab, "Feb 28")
+  open_correction(tab, "Gmail", "Feb 28")
   expect tab.value("Gmail Complaints") == "0"
   expect tab.texts(css(".line .late"))
     == ["12 late complaints are counted on top of the Complaints typed here."]
@@ -259,7 +249,7 @@ test "a correction says that the day's late complaints are counted on top" {
   tab.click("Allowances")
   expect decision(tab) == "Hold 13,500"
 
-  open_correction(tab, "Feb 27")
+  open_correction(tab, "Gmail", "Feb 27")
   expect is_form_open(tab) and not tab.has_text(css(".form-dialog"), "late complaint")
 }
 
@@ -275,7 +265,7 @@ test "a correction accounts for each of the day's complaints, even those that co
   }
 
   tab = open_with(each(warmup, three_providers()))
-  open_correction(tab, "Feb 28")
+  open_correction(tab, "Gmail", "Feb 28")
   tab.store(:unsent, "warm-up", saved_text(warmup))
   for i, (name, typed) in [("Gmail", "2"), ("Yahoo", "0"), ("iCloud", "1")] {
     late = reports[i].sum(count => Int(count))

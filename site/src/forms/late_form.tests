@@ -3,8 +3,8 @@ import ../rules/dates { shifted }
 import ../rules/entry { Figures, LateReport }
 import ../rules/helpers { warmup_of }
 import ../page_helpers {
-  until_yesterday, allowances, february, fill_late, fill_line, open_with, problems, reasons,
-  saved_text, three_providers,
+  allowances, february, fill_late, fill_line, march, open_with, problems, reasons, three_providers,
+  until_yesterday,
 }
 
 with test_tabs
@@ -43,7 +43,7 @@ test "a few late complaints about an old day hold the volume" {
 
 test "late complaints are news even if a teammate who's a day ahead has logged tomorrow" {
   var gmail = until_yesterday("Gmail", 9000, [Figures { sent: 1000 }; 7])
-  gmail.history.record(shifted(february(28), 2), 1000, Figures { sent: 1000 })
+  gmail.history.record(march(2), 1000, Figures { sent: 1000 })
   tab = open_with(warmup_of([gmail]))
   (count, decision, allowance) = each(("4", "Hold", "1,000"), ("9", "Fall", "500"))
   fill_late(tab, "Gmail", "Mon, Feb 22", count)
@@ -84,7 +84,7 @@ test "complaints that two tabs add at once are all counted" {
 test "complaints that were entered while the clock was a year ahead don't hold the volume until then" {
   (count, finish, held, risen) = each((4, "Thu, Mar 4", 1000, 1500), (9, "Sat, Mar 6", 500, 750))
   var gmail = until_yesterday("Gmail", 2000, [Figures { sent: 1000 }; 7])
-  gmail.history.add_late(february(22), LateReport { arrived: shifted(february(28), 365), count })
+  gmail.history.add_late(february(22), LateReport { arrived: shifted(march(1), 364), count })
   tab = open_with(warmup_of([gmail]))
   expect tab.texts(css(".finish")) == [finish]
 
@@ -107,8 +107,7 @@ type FewComplaints = Int where 1 <= it <= 9
 fn outcome(browser: Str, day: LoggedDay, report: LateReport) -> (Text, Text) {
   var gmail = until_yesterday("Gmail", 9000, [Figures { sent: 1000 }; 7])
   gmail.history.add_late(february(day), report)
-  tab = open_tab("/", browser: browser)
-  tab.store(:unsent, "warm-up", saved_text(warmup_of([gmail])))
+  tab = open_with(warmup_of([gmail]), browser: browser)
   screen = tab.screen()
   tab.click("Settings")
   tab.click("Save a backup")
@@ -120,7 +119,7 @@ test "any complaint that's dated after tomorrow counts as if it came today" (
   day: LoggedDay,
   count: FewComplaints,
 ) {
-  today = shifted(february(28), 1)
+  today = march(1)
   expect outcome("fast clock", day, LateReport { arrived: shifted(today, ahead), count })
     == outcome("right clock", day, LateReport { arrived: today, count })
 }

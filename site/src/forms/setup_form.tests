@@ -1,24 +1,15 @@
 import test_tabs { BrowserTab, css, open_tab }
 import ../page_helpers {
-  allowances, completion, decisions, fill_line, open_with, plan_day, problems, split,
+  allowances, completion, decisions, fill_line, fill_setup, open_with, plan_day, problems, split,
   three_providers,
 }
 import ../rules/calendar { Weekday }
 
 with test_tabs
 
-fn fill_setup(tab: BrowserTab) {
-  tab.type("New address", "hello@new.example")
-  tab.type("Old address", "hello@old.example")
-  tab.type("Starting volume", "800")
-  tab.type("Gmail", "2,000")
-  tab.type("Others", "500")
-}
-
 test "a whole warm-up, from the example to the last day" {
   tab = open_tab("/")
-  tab.click("Start your own")
-  fill_setup(tab)
+  fill_setup(tab, button: "Start your own")
   tab.type("First day", "2027-02-26")
   tab.click("Begin")
   expect not tab.is_visible("Start your own")
@@ -39,8 +30,7 @@ test "a whole warm-up, from the example to the last day" {
 
 test "a warm-up that begins later is planned from its first day" {
   tab = open_tab("/")
-  tab.click("Start your own")
-  fill_setup(tab)
+  fill_setup(tab, button: "Start your own")
   tab.type("First day", "2027-03-08")
   tab.click("Begin")
   expect tab.texts(css(".summary h2"))[0] == "Send in 7 days Mon, Mar 8"
@@ -49,8 +39,7 @@ test "a warm-up that begins later is planned from its first day" {
 
 test "a warm-up begins on its first weekday, and needs one" {
   tab = open_tab("/")
-  tab.click("Start your own")
-  fill_setup(tab)
+  fill_setup(tab, button: "Start your own")
   for weekday in Weekday.all { tab.click(weekday.label) }
   tab.click("Begin")
   expect problems(tab) == ["Choose at least one weekday."]
@@ -62,8 +51,7 @@ test "a warm-up begins on its first weekday, and needs one" {
 
 test "a warm-up needs a provider, and a first day that's near" {
   tab = open_tab("/")
-  tab.click("Start your own")
-  fill_setup(tab)
+  fill_setup(tab, button: "Start your own")
   for (label, text, problem) in [
     ("Gmail", "lots", "Gmail has to be a whole number from 1 to 100,000,000."),
     ("First day", "9999-12-31", "The first day has to be within a year of today."),
@@ -82,7 +70,6 @@ test "a warm-up needs a provider, and a first day that's near" {
 
 test "a real log is only replaced after a question" {
   tab = open_with(three_providers())
-  tab.click("New warm-up")
   fill_setup(tab)
   tab.click("Begin")
   expect tab.is_visible("It has 3 days. To keep them, cancel and save a backup first.")
@@ -107,7 +94,6 @@ test "the team's limits go on to its next warm-up, once the example has become i
       tab.click("Save addresses")
     }
 
-    tab.click("New warm-up")
     fill_setup(tab)
     tab.click("Begin")
     expect tab.texts(css(".rules .stats dd"))[1] == limit
@@ -118,8 +104,7 @@ test "the first day can be up to 366 days from today, either way" {
   (first_day, is_taken) =
     each(("2026-02-27", false), ("2026-02-28", true), ("2028-03-01", true), ("2028-03-02", false))
   tab = open_tab("/")
-  tab.click("Start your own")
-  fill_setup(tab)
+  fill_setup(tab, button: "Start your own")
   tab.type("First day", first_day)
   tab.click("Begin")
   expect tab.is_visible("Start your own") == not is_taken

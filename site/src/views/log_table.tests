@@ -1,6 +1,8 @@
 import test_tabs { BrowserTab, css, wait }
 import ../rules/helpers { provider_of, warmup_of }
-import ../page_helpers { fill_day, fill_late, open_with, reasons, split, three_providers }
+import ../page_helpers {
+  choose_in_log, fill_day, fill_late, open_correction, open_with, reasons, split, three_providers,
+}
 
 with test_tabs
 
@@ -37,8 +39,7 @@ test "a day that went past its allowance is marked" {
 
 test "a day can be deleted, and brought back" {
   tab = open_log()
-  tab.click("Change Feb 28 for Yahoo")
-  tab.click("Delete this day for every provider")
+  choose_in_log(tab, "Yahoo", "Feb 28", "Delete this day for every provider")
   expect rows(tab).size == 5 and split(tab)[0] == "7,000"
   tab.click("Undo")
   expect rows(tab).size == 8 and split(tab)[0] == "8,125"
@@ -48,8 +49,7 @@ test "a correction keeps the day's late complaints" {
   tab = open_log()
   fill_late(tab, "Gmail", "Fri, Feb 26", "3")
   tab.click("Add complaints")
-  tab.click("Change Feb 26 for Gmail")
-  tab.click("Correct this day")
+  open_correction(tab, "Gmail", "Feb 26")
   expect tab.value("Gmail Complaints") == "1" and tab.value("iCloud Sent") == "0"
   tab.type("Gmail Sent", "1900")
   tab.click("Save day")
