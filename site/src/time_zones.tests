@@ -1,8 +1,11 @@
 // A backup may come from a teammate whose date is a day ahead.
 import test_tabs { BrowserTab, css, open_blank_tab, wait }
 import ./page_helpers {
-  arrivals, decision, fill_late, fill_line, forecast_days, restore, rising_for, saved_text,
+  allowances, arrivals, decision, fill_late, fill_line, forecast_days, march, open_with, restore,
+  rising_for, saved_text, until_yesterday,
 }
+import ./rules/entry { Figures }
+import ./rules/helpers { warmup_of }
 
 with test_tabs
 
@@ -46,4 +49,16 @@ test "a flood in a backup from a day ahead cuts the allowance that's stored" {
   expect tab.texts(css(".log tbody tr:first-child > :nth-child(4)")) == ["15,187"]
   tab.click("Allowances")
   expect decision(tab) == "Hold 15,187"
+}
+
+test "late complaints are news even if a teammate who's a day ahead has logged tomorrow" {
+  var gmail = until_yesterday("Gmail", 9000, [Figures { sent: 1000 }; 7])
+  gmail.history.record(march(2), 1000, Figures { sent: 1000 })
+  tab = open_with(warmup_of([gmail]))
+  (count, decision, allowance) = each(("4", "Hold", "1,000"), ("9", "Fall", "500"))
+  fill_late(tab, "Gmail", "Mon, Feb 22", count)
+  expect tab.texts(css(".effect p"))[2]
+    == "{decision} The allowance goes from 1,500 to {allowance}."
+  tab.click("Add complaints")
+  expect allowances(tab) == [allowance]
 }

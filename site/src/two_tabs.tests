@@ -3,9 +3,9 @@
 import test_tabs { BrowserTab, css, open_tab, wait }
 import ./backup
 import ./page_helpers {
-  arrivals, decision, february, fill_day, fill_late, fill_line, fill_setup, is_form_open, last_days,
-  march, open_correction, open_with, problems, restore, rising, rising_for, saved_text,
-  three_providers,
+  allowances, arrivals, decision, february, fill_day, fill_late, fill_line, fill_setup,
+  is_form_open, last_days, march, open_correction, open_with, problems, reasons, restore, rising,
+  rising_for, saved_text, three_providers,
 }
 import ./rules/calendar { Break, Weekday }
 import ./rules/entry { Figures, LateReport }
@@ -338,4 +338,79 @@ test "a total isn't saved over a day's second special mailing, as an edited back
   tab.store(:unsent, "warm-up", theirs)
   save(tab)
   expect saved(tab) == theirs and problems(tab).size == 1
+}
+
+test "of two tabs that log the same day, the second is stopped, and can't undo the first" {
+  first = open_with(three_providers())
+  second = open_tab("/")
+  fill_day(first)
+  fill_day(second, gmail: "6750 0 999 0")
+  second.click("Save day")
+  first.click("Save day")
+  expect problems(first) == ["Mon, Mar 1 is already logged. Correct that day"]
+
+  first.click("Correct that day")
+  first.click("Discard")
+  first.type("Gmail Bounced", "9")
+  first.click("Save day")
+  expect allowances(second)[0] == "10,000"
+  expect second.is_disabled("Undo last change") and not second.is_visible("Undo")
+}
+
+test "a correction to nothing sent can't erase complaints that another tab has just added" {
+  first = open_with(three_providers())
+  second = open_tab("/")
+  open_correction(first, "Gmail", "Feb 26")
+  fill_line(first, "Gmail", "0 0 0 0")
+  fill_late(second, "Gmail", "Fri, Feb 26", "5")
+  second.click("Add complaints")
+
+  first.click("Save day")
+  expect problems(first)
+    == ["With its late complaints, this day has more complaints than messages."]
+  expect allowances(second)[0] == "1,000"
+}
+
+test "a correction doesn't put back a figure that another tab has corrected meanwhile" {
+  (first, second) = (open_with(three_providers()), open_tab("/"))
+  for tab in [first, second] { open_correction(tab, "Gmail", "Feb 28") }
+
+  second.type("Gmail Bounced", "900")
+  second.click("Save day")
+  first.type("Yahoo Delayed", "1")
+  first.click("Save day")
+  second.click("Allowances")
+  expect allowances(second)[0] == "2,250"
+  expect first.value("Yahoo Delayed") == "1"
+}
+
+test "Undo doesn't erase what another tab saved while this one was frozen" {
+  tab = open_with(three_providers())
+  fill_day(tab)
+  tab.click("Save day")
+  theirs = (tab.stored(:unsent, "warm-up") else "").replace(`"bounced":90`, `"bounced":900`)
+  tab.store(:unsent, "warm-up", theirs, is_heard: false)
+  tab.click("Undo last change")
+  expect tab.stored(:unsent, "warm-up") == theirs
+}
+
+test "complaints that two tabs add at once are all counted" {
+  first = open_with(three_providers())
+  second = open_tab("/")
+  fill_late(first, "Gmail", "Fri, Feb 26", "2")
+  fill_late(second, "Gmail", "Fri, Feb 26", "3")
+  first.click("Add complaints")
+  second.click("Add complaints")
+  expect reasons(first)[0].starts_with("Feb 26 had 6 complaints")
+}
+
+test "figures for a provider that another tab has removed aren't given to the next one" {
+  first = open_with(three_providers())
+  second = open_tab("/")
+  fill_day(second)
+  first.click(prepare(first, :remove_provider))
+  second.click("Save day")
+  expect problems(second)
+    == ["A provider was renamed or removed meanwhile. Close this and open it again."]
+  expect allowances(second) == ["1,125", "250"]
 }

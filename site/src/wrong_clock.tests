@@ -1,11 +1,12 @@
-// A day that was logged while the clock was ahead stays in the log, and the page says so.
+// A day that was logged while the clock was ahead stays in the log, and the page says so. A
+// complaint from such a clock is redated, unless the log has one of those days.
 import clock { FakeClock }
 import test_tabs { BrowserTab, css, open_tab, wait }
 import time { Date }
 import ./backup
 import ./page_helpers {
-  arrivals, decision, decisions, february, march, open_with, restore, saved_text, split,
-  until_yesterday,
+  allowances, arrivals, decision, decisions, february, fill_line, march, open_with, restore,
+  saved_text, split, until_yesterday,
 }
 import ./rules/calendar { Weekday }
 import ./rules/dates { shifted }
@@ -160,4 +161,46 @@ test "a day in the future at any provider keeps every complaint's date, shown an
   expect arrivals(tab) == ["Arrived {["Mar", "Apr"][arrived.month - 3]} {arrived.day}"]
   untick_sunday(tab)
   expect tab.stored(:unsent, "warm-up") == saved_text(expected)
+}
+
+test "complaints that were entered while the clock was a year ahead don't hold the volume until then" {
+  (count, finish, held, risen) = each((4, "Thu, Mar 4", 1000, 1500), (9, "Sat, Mar 6", 500, 750))
+  var gmail = until_yesterday("Gmail", 2000, [Figures { sent: 1000 }; 7])
+  gmail.history.add_late(february(22), LateReport { arrived: from_today(364), count })
+  tab = open_with(warmup_of([gmail]))
+  expect tab.texts(css(".finish")) == [finish]
+
+  for _ in 0..2 {
+    expect allowances(tab) == [held.with_commas()]
+    tab.click("Log a day")
+    fill_line(tab, "Gmail", "{held} 0 0 0")
+    tab.click("Save day")
+    wait(24h + 1m)
+  }
+
+  expect allowances(tab) == [risen.with_commas()]
+}
+
+type Ahead = Int where 2 <= it <= 800
+type LoggedDay = Int where 22 <= it <= 28
+type FewComplaints = Int where 1 <= it <= 9
+
+// What the page shows, and the backup that it saves, for a log with one late report.
+fn outcome(browser: Str, day: LoggedDay, report: LateReport) -> (Text, Text) {
+  var gmail = until_yesterday("Gmail", 9000, [Figures { sent: 1000 }; 7])
+  gmail.history.add_late(february(day), report)
+  tab = open_with(warmup_of([gmail]), browser: browser)
+  screen = tab.screen()
+  tab.click("Settings")
+  tab.click("Save a backup")
+  (screen, tab.downloads()[0].text())
+}
+
+test "any complaint that's dated after tomorrow counts as if it came today" (
+  ahead: Ahead,
+  day: LoggedDay,
+  count: FewComplaints,
+) {
+  expect outcome("fast clock", day, LateReport { arrived: from_today(ahead), count })
+    == outcome("right clock", day, LateReport { arrived: march(1), count })
 }

@@ -1,7 +1,5 @@
 import test_tabs { BrowserTab, css, open_tab }
-import ../page_helpers {
-  allowances, decisions, fill_day, open_with, problems, split, three_providers,
-}
+import ../page_helpers { allowances, decisions, open_with, problems, split, three_providers }
 
 with test_tabs
 
@@ -53,18 +51,6 @@ test "providers can be removed, all but the last" {
 
   expect problems(tab) == ["A warm-up needs at least one provider."]
   expect split(tab) == ["250", "750", "1,000"]
-}
-
-test "figures for a provider that another tab has removed aren't given to the next one" {
-  first = open_settings()
-  second = open_tab("/")
-  fill_day(second)
-  first.click("Change Gmail")
-  first.click("Remove it and its log")
-  second.click("Save day")
-  expect problems(second)
-    == ["A provider was renamed or removed meanwhile. Close this and open it again."]
-  expect allowances(second) == ["1,125", "250"]
 }
 
 test "the addresses can be changed, but have to differ" {
