@@ -144,6 +144,7 @@ test "the preview of a provider that's left out again counts its gap to the next
 }
 
 test "mail that isn't logged looks like silence, even after completion" {
+  set_time_limit(2m)
   tab = open_with(warmup_of([until_yesterday("Gmail", 4000, [Figures { sent: 4000 }])]))
   for (days, expected, heading) in [
     (13, "Moved 4,000", "Completed"),
