@@ -1,5 +1,4 @@
 import test_tabs { BrowserTab, css, open_blank_tab, open_tab, wait }
-import ./rules/calendar { Break }
 import ./rules/dates { shifted }
 import ./rules/entry { Figures }
 import ./rules/helpers { provider_of, warmup_of }
@@ -7,6 +6,7 @@ import ./page_helpers {
   allowances, decisions, fill_day, fill_late, last_days, march, open_with, reasons, split,
   three_providers, until_yesterday,
 }
+import ./rules/warmup { Break }
 
 with test_tabs
 

@@ -3,10 +3,9 @@ import test_tabs { BrowserTab, css }
 import ./page_helpers {
   allowances, decisions, february, fill_late, fill_line, open_with, plan_day, reasons,
 }
-import ./rules/calendar { Weekdays }
 import ./rules/entry { Figures, LateReport }
 import ./rules/helpers { provider_of, warmup_of }
-import ./rules/warmup { Warmup }
+import ./rules/warmup { Warmup, Weekdays }
 
 with test_tabs
 

@@ -2,13 +2,12 @@
 import json
 import test_tabs { BrowserTab, css, open_tab }
 import time { Date }
-import ./rules/calendar { Break }
 import ./rules/dates { shifted }
 import ./rules/entry { Count, Figures, Volume }
 import ./rules/helpers { warmup_of }
 import ./rules/history { History }
 import ./rules/provider { Provider }
-import ./rules/warmup { Warmup }
+import ./rules/warmup { Break, Warmup }
 
 pub fn february(day: Int) -> Date { Date.of(2027, 2, day) else panic("February has no such day") }
 

@@ -3,8 +3,7 @@ import test_tabs { css, wait }
 import ./page_helpers {
   completion, decisions, february, fill_line, open_with, plan_day, reasons, split, twice_weekly,
 }
-import ./rules/calendar { Break, Weekday }
-import ./rules/warmup { Warmup }
+import ./rules/warmup { Break, Warmup, Weekday }
 
 with test_tabs
 

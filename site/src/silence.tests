@@ -5,11 +5,10 @@ import ./page_helpers {
   allowances, april, completion, days_ending, decision, decisions, february, fill_line,
   forecast_days, last_days, march, open_with, reasons, rising, twice_weekly, until_yesterday,
 }
-import ./rules/calendar { Break, every_weekday }
 import ./rules/dates { shifted }
 import ./rules/entry { Count, Figures }
 import ./rules/helpers { january, provider_of, warmup_of }
-import ./rules/warmup { Warmup }
+import ./rules/warmup { Break, Warmup, every_weekday }
 
 with test_tabs
 

@@ -7,10 +7,9 @@ import ./page_helpers {
   is_form_open, last_days, march, open_correction, open_with, problems, reasons, restore, rising,
   rising_for, saved_text, three_providers,
 }
-import ./rules/calendar { Break, Weekday }
 import ./rules/entry { Figures, LateReport }
 import ./rules/helpers { provider_of, warmup_of }
-import ./rules/warmup { Line, Mailing, Warmup }
+import ./rules/warmup { Break, Line, Mailing, Warmup, Weekday }
 
 with test_tabs
 

@@ -2,7 +2,6 @@
 import locale
 import time { Date }
 import ./rules/allowance { Allowance, Finding }
-import ./rules/calendar { Break }
 import ./rules/entry { Signal, max_messages }
 import ./rules/flood { Flood }
 import ./rules/plan { Plan }
@@ -11,7 +10,7 @@ import ./rules/provider { Verdict }
 import ./rules/rates { Sample }
 import ./rules/silence { Silence }
 import ./rules/standing { Standing, sample_of }
-import ./rules/warmup { Refusal, Warmup }
+import ./rules/warmup { Break, Refusal, Warmup }
 
 pub fn short_date(date: Date) -> Text { locale.date(date, :month_and_day) }
 

@@ -8,12 +8,11 @@ import ./page_helpers {
   allowances, arrivals, decision, decisions, february, fill_line, march, open_with, restore,
   saved_text, split, until_yesterday,
 }
-import ./rules/calendar { Weekday }
 import ./rules/dates { shifted }
 import ./rules/entry { Figures, LateReport }
 import ./rules/helpers { provider_of, warmup_of }
 import ./rules/provider { Provider }
-import ./rules/warmup { Line, Warmup }
+import ./rules/warmup { Line, Warmup, Weekday }
 
 with test_tabs
 

@@ -1,7 +1,7 @@
 // Adds a stretch of days on which the usual mail doesn't go.
 import time { Date }
-import ../rules/calendar { Break, longest_break }
 import ./dialogs { FormDialog }
+import ../rules/warmup { Break, longest_break }
 import ../state
 import ../wording { break_dates, days }
 

@@ -1,13 +1,12 @@
 // What it takes to begin a warm-up, while it's being typed.
 import time { Date }
-import ../rules/calendar { Weekday, Weekdays }
 import ../rules/dates { longest_year }
 import ../rules/entry { Volume }
 import ../rules/history { History }
 import ../rules/policy { Policy }
 import ../rules/provider { Provider }
 import ./typed
-import ../rules/warmup { Warmup }
+import ../rules/warmup { Warmup, Weekday, Weekdays }
 import ../wording { not_a_volume }
 
 pub data Mistake { message: Text }

@@ -3,7 +3,7 @@ import ../page_helpers {
   allowances, completion, decisions, fill_line, fill_setup, open_with, plan_day, problems, split,
   three_providers,
 }
-import ../rules/calendar { Weekday }
+import ../rules/warmup { Weekday }
 
 with test_tabs
 

@@ -1,5 +1,5 @@
-import ../rules/calendar { Weekday }
 import ./dialogs { FormDialog }
+import ../rules/warmup { Weekday }
 import ./setup { Ticks, ticked_weekdays }
 import ../state
 

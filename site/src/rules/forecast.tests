@@ -1,8 +1,8 @@
-import ./calendar { Break, Weekdays }
 import ./dates { shifted }
 import ./entry { LateReport, max_messages }
 import ./helpers { january, provider_of, warmup_of }
 import ./policy { Policy }
+import ./warmup { Break, Weekdays }
 
 fn volumes(forecast: Forecast) -> List<Int> { forecast.days.map(plan => plan.on_new) }
 

@@ -3,10 +3,9 @@ import fields
 import locale
 import time { Date }
 import extra/data_table
-import ../rules/calendar { Break, Weekday }
 import ../forms/dialogs
 import ../state
-import ../rules/warmup { Mailing }
+import ../rules/warmup { Break, Mailing, Weekday }
 import ../wording { break_dates, calendar_date, days, who_is_silent }
 
 pub view CalendarTab() {

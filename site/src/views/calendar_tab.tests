@@ -3,13 +3,12 @@ import ../page_helpers {
   april, completion, decisions, february, forecast_days, march, open_with, plan_day, problems,
   rising_for, saved_text, split, twice_weekly, until_yesterday,
 }
-import ../rules/calendar { Break, every_weekday }
 import ../rules/dates { year_after }
 import ../rules/entry { Figures }
 import ../rules/helpers { provider_of, warmup_of }
 import ../rules/policy { Policy }
 import ../rules/provider { Provider }
-import ../rules/warmup { Warmup }
+import ../rules/warmup { Break, Warmup, every_weekday }
 
 with test_tabs
 

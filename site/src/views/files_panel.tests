@@ -4,8 +4,7 @@ import ../page_helpers {
   decision, fill_day, fill_late, march, open_with, plan_day, reasons, restore, rising_for,
   saved_text, split, three_providers, twice_weekly,
 }
-import ../rules/calendar { Break }
-import ../rules/warmup { Warmup }
+import ../rules/warmup { Break, Warmup }
 
 with test_tabs
 
