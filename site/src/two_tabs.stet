@@ -58,9 +58,7 @@ fn is_overtaken(stake: Stake, was: Warmup, now: Warmup, has_other_saved: Bool) -
     }
     :addresses => now.old_address != was.old_address
     :weekdays => now.weekdays != was.weekdays
-    :mailing(date) => {
-      now.mailings.filter(it => it.date == date) != was.mailings.filter(it => it.date == date)
-    }
+    :mailing(date) => not now.has_same_mailings_on(date, was)
 
     // For a log, it takes both a save and a difference. The save may have been about something
     // else. And a log can differ with no save, since the example's days move on with the date, as

@@ -10,7 +10,7 @@ const sharing = "shared among the providers in their usual proportions, for this
   + "doesn't raise any allowance, and it goes whatever the weekdays and breaks say."
 
 fn saved_total(date: Date) -> Text {
-  mailing = state.warmup.mailings.first_where(it => it.date == date) else return ""
+  mailing = state.warmup.mailing_on(date) else return ""
   "{mailing.total}"
 }
 
@@ -86,7 +86,7 @@ pub view NewMailingForm() {
         "Messages in all" <input inputmode="numeric" autocomplete="off" value={edit @total}/>
       </label>
     </div>
-    if state.warmup.mailings.first_where(it => it.date == @date) is some(mailing) {
+    if @date is some(day) and state.warmup.mailing_on(day) is some(mailing) {
       <p class="alert warning">
         "This replaces that day's special mailing of {mailing.total.with_commas()}."
       </p>

@@ -21,10 +21,10 @@ pub fn History.new() -> History { History {} }
 
 pub fn History.on(self, date: Date) -> Entry? { @entries.first_where(entry => entry.date == date) }
 
-// The last `days` sending days, oldest first.
+// The last `days` days with logged mail, oldest first.
 pub fn History.latest(self, days: Size) -> [Entry] { @entries[max(0, @entries.size - days)..] }
 
-// The last allowance, or the largest volume of the last `days` sending days if that's less. A hold
+// The last allowance, or the largest volume of the last `days` logged days if that's less. A hold
 // keeps this, a rise builds on it, and a cut is never above it.
 pub fn History.level_reached(self, days: Size) -> Volume {
   require days >= 1 and not @entries.is_empty()

@@ -16,7 +16,7 @@ pub data Policy {
   delay_limit: Limit = 5.00,
   rise_percent: RisePercent = 50,
   cut_percent: CutPercent = 50,
-  // How many of a provider's latest sending days have a say in its next allowance.
+  // How many of a provider's latest logged days have a say in its next allowance.
   judged_days: JudgedDays = 5,
   // The share of a day's complaints that are still to come when it's logged.
   late_percent: LatePercent = 40,

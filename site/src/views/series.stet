@@ -1,4 +1,4 @@
-// What the charts draw. Each bar is one sending day.
+// What the charts draw. Each bar is one day that's logged or planned.
 import time { Date }
 import ../rules/entry { Entry, Signal }
 import ../rules/forecast { Forecast }

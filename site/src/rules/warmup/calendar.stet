@@ -34,6 +34,15 @@ pub fn Break.has(self, date: Date) -> Bool { @first <= date <= @last }
 // A special mailing has its own total, and goes whatever the weekdays and breaks say.
 pub data Mailing { date: Date, total: Volume }
 
+pub fn Warmup.mailing_on(self, date: Date) -> Mailing? {
+  @mailings.first_where(it => it.date == date)
+}
+
+// The page gives a date one special mailing at most, but a backup that was edited can have more.
+pub fn Warmup.has_same_mailings_on(self, date: Date, other: Warmup) -> Bool {
+  @mailings.filter(it => it.date == date) == other.mailings.filter(it => it.date == date)
+}
+
 pub fn Warmup.total_on(self, date: Date) -> Int {
   claim if every mailing in @mailings { mailing.date != date } {
     result == @providers.sum(it => Int(it.daily_total))
@@ -41,7 +50,7 @@ pub fn Warmup.total_on(self, date: Date) -> Int {
     any mailing in @mailings { mailing.date == date and mailing.total == result }
   }
 
-  mailing = @mailings.first_where(it => it.date == date) else return @usual_total()
+  mailing = @mailing_on(date) else return @usual_total()
   mailing.total
 }
 
@@ -55,7 +64,7 @@ pub fn Warmup.first_sending_day(self, from: Date) -> Date {
   claim is_first_sending_day(self, from, 0, result)
 
   var date = from
-  while not (@usually_sends_on(date) or @mailings.any(it => it.date == date)) {
+  while not @usually_sends_on(date) and @mailing_on(date) is none {
     invariant date >= from and every other: Date {
       if from <= other < date { not is_sending_day(self, other) }
     }
