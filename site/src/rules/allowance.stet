@@ -80,38 +80,30 @@ pub fn decide(
     or is_a_cut(result.volume, history, policy)
     or promises.is_left_by_silence(history, first_volume, date, policy, result.volume)
 
-  usual = usual_allowance(history, first_volume, daily_total, date, policy)
-  silence = silence_on(history, first_volume, date, policy) else return usual
+  by_rates = allowance_before_silence(history, first_volume, daily_total, date, policy)
+  silence = silence_on(history, first_volume, date, policy) else return by_rates
 
   // The lower wins, so cuts don't stack. On a tie, trouble gives the reason.
-  if usual.volume <= silence.ceiling and usual.reason.is_trouble() { return usual }
-  Allowance { volume: min(usual.volume, silence.ceiling), reason: :silent(silence) }
+  if by_rates.volume <= silence.ceiling and by_rates.reason.is_trouble() { return by_rates }
+  Allowance { volume: min(by_rates.volume, silence.ceiling), reason: :silent(silence) }
 }
 
 // The allowance that the rates call for, before any silence.
-fn usual_allowance(
+fn allowance_before_silence(
   history: History,
   first_volume: Volume,
   daily_total: Volume,
   date: Date,
   policy: Policy,
 ) -> Allowance {
-  claim result.volume <= daily_total
-  claim decision_table.is_usual(history, first_volume, daily_total, date, policy, result.volume)
+  claim decision_table.is_before_silence(
+    history, first_volume, daily_total, date, policy, result.volume,
+  )
   claim result.reason.says_all_is_well() == is_untroubled(history, date, policy)
   claim (result.reason is :whole_list)
     == (is_untroubled(history, date, policy) and result.volume == daily_total)
   claim result.added == decision_table.added_to(history, first_volume, daily_total, date, policy)
-  claim promises.never_rises_when_over(history, policy, result.volume)
-  claim promises.heeds_every_late_complaint(history, policy, result.volume)
-  claim promises.never_leaps(history, policy, daily_total, result.volume)
-  claim promises.falls_when_far_over(history, policy, result.volume)
-  claim promises.falls_when_flooded(history, policy, result.volume)
-  claim promises.never_falls_when_within(history, policy, daily_total, result.volume)
-  claim promises.never_collapses(history, policy, daily_total, result.volume)
-  claim promises.rises_when_within(history, policy, daily_total, result.volume)
-  claim promises.starts_gently(history, first_volume, daily_total, result.volume)
-  claim promises.leaves_no_sliver(history, daily_total, result.volume)
+  claim promises.keeps_all_before_silence(history, first_volume, daily_total, policy, result.volume)
 
   // Only a cut takes away what was earned, and then it takes no more than its own share.
   claim promises.keeps_what_was_earned(history, policy, daily_total, result.volume)
@@ -174,6 +166,9 @@ fn has_bad_news(entry: Entry, latest: Date, policy: Policy) -> Bool {
     and sample_of(entry, :complaints).is_over(policy.complaint_limit)
 }
 
+// With no cut, any volume may go. So a promise that the volume falls is only kept by a real cut.
+spec fn most_left_by(cut: Allowance?) -> Int { cut?.volume else max_messages }
+
 // The cut that the judged days call for, or a flood's if that's deeper.
 fn deepest_cut_of_all(history: History, policy: Policy) -> Allowance? {
   require not history.entries.is_empty()
@@ -186,9 +181,9 @@ fn deepest_cut_of_all(history: History, policy: Policy) -> Allowance? {
       and heeds_every_cut(cut.volume, history, policy)
   }
 
-  // `usual_allowance` proves its promises from these.
-  claim if result is some(cut) { promises.never_collapses(history, policy, 0, cut.volume) }
-  claim promises.falls_when_flooded(history, policy, result?.volume else max_messages)
+  // `allowance_before_silence` proves its promises from these.
+  claim if result is some(cut) { promises.is_within_one_cut(history, policy, cut.volume) }
+  claim promises.falls_when_flooded(history, policy, most_left_by(result))
   claim if result is not none {
     (any entry in judged { promises.exceeds(entry, policy, 1, 0) })
       or any i, entry in history.entries {
@@ -200,7 +195,7 @@ fn deepest_cut_of_all(history: History, policy: Policy) -> Allowance? {
 
   claim every entry in judged {
     if promises.exceeds(entry, policy, 2, 2) {
-      result is some(cut) and cut.volume <= cut_from(entry, policy)
+      result is some(cut) and cut.volume <= cut_for_day(entry, policy)
     }
   }
 
@@ -218,7 +213,7 @@ fn deepest_cut_of_all(history: History, policy: Policy) -> Allowance? {
     }
   }
 
-  proof flood.cuts_answer_floods(history, policy, deepest?.volume else max_messages)
+  proof flood.cuts_answer_floods(history, policy, most_left_by(deepest))
   deepest
 }
 
@@ -234,12 +229,12 @@ fn deepest_cut(judged: [Entry], policy: Policy) -> Allowance? {
   claim if result is some(cut) { is_deepest_cut(cut.volume, judged, policy) }
   claim every entry in judged {
     if promises.exceeds(entry, policy, 2, 2) {
-      result is some(cut) and cut.volume <= cut_from(entry, policy)
+      result is some(cut) and cut.volume <= cut_for_day(entry, policy)
     }
   }
 
   var deepest = smallest_clear_breach(judged, policy).map(finding => {
-    Allowance { volume: cut_from(finding.entry, policy), reason: :clearly_over(finding) }
+    Allowance { volume: cut_for_day(finding.entry, policy), reason: :clearly_over(finding) }
   })
 
   // This step and the one after the loop make the proof quicker.
@@ -285,7 +280,7 @@ fn cut_together(judged: [Entry], signal: Signal, policy: Policy) -> Allowance? {
   entry = enough.min_by(day => day.level()) else panic("the largest day takes in all the others")
   prove judged.has(entry) and is_over_together_at(volume_of(entry), judged, signal, policy)
   reason = Reason.over_together(Finding { entry, signal }, together)
-  Allowance { volume: cut_from(entry, policy), reason }
+  Allowance { volume: cut_for_day(entry, policy), reason }
 }
 
 // Whether the days of at most this volume are clearly over by themselves.
@@ -334,7 +329,7 @@ fn clear_breach(entry: Entry, policy: Policy) -> Finding? {
   Finding { entry, signal }
 }
 
-fn cut_from(entry: Entry, policy: Policy) -> Volume {
+fn cut_for_day(entry: Entry, policy: Policy) -> Volume {
   claim result == cut_of(entry, policy)
 
   policy.cut_from(entry.level())

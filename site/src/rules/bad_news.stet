@@ -99,7 +99,7 @@ proof fn cuts_stay(before: [Entry], after: [Entry], policy: Policy) {
       are_clearly_over_together(after, signal, policy)
     }
   } by {
-    stays_over_together(0, before, after, signal, policy)
+    stays_over_together(before, after, signal, policy)
   }
 
   prove every day in before {
@@ -109,9 +109,9 @@ proof fn cuts_stay(before: [Entry], after: [Entry], policy: Policy) {
       }
     }
   } by {
-    stays_over_together(volume_of(day), before, after, :complaints, policy)
-    stays_over_together(volume_of(day), before, after, :bounced, policy)
-    stays_over_together(volume_of(day), before, after, :delayed, policy)
+    stays_over_together_at(volume_of(day), before, after, :complaints, policy)
+    stays_over_together_at(volume_of(day), before, after, :bounced, policy)
+    stays_over_together_at(volume_of(day), before, after, :delayed, policy)
   }
 }
 
@@ -120,7 +120,16 @@ proof fn stays_clear(before: Entry, after: Entry, policy: Policy) {
   claim if is_a_clear_day(before, policy) { is_a_clear_day(after, policy) }
 }
 
-proof fn stays_over_together(
+proof fn stays_over_together(before: [Entry], after: [Entry], signal: Signal, policy: Policy) {
+  require are_as_bad(before, after)
+  claim if are_clearly_over_together(before, signal, policy) {
+    are_clearly_over_together(after, signal, policy)
+  }
+
+  totals_grow(before, after, signal)
+}
+
+proof fn stays_over_together_at(
   volume: Int,
   before: [Entry],
   after: [Entry],
@@ -128,15 +137,12 @@ proof fn stays_over_together(
   policy: Policy,
 ) {
   require are_as_bad(before, after)
-  claim if are_clearly_over_together(before, signal, policy) {
-    are_clearly_over_together(after, signal, policy)
-  }
-
   claim if is_over_together_at(volume, before, signal, policy) {
     is_over_together_at(volume, after, signal, policy)
   }
 
-  totals_grow(volume, before, after, signal)
+  stays_over_together(before, after, signal, policy)
+  totals_grow_up_to(volume, before, after, signal)
 }
 
 spec fn add_up_as_badly(before: [Entry], after: [Entry], signal: Signal) -> Bool {
@@ -144,13 +150,21 @@ spec fn add_up_as_badly(before: [Entry], after: [Entry], signal: Signal) -> Bool
     and after.sum(day => Int(day.figures.sent)) == before.sum(day => Int(day.figures.sent))
 }
 
-proof fn totals_grow(volume: Int, before: [Entry], after: [Entry], signal: Signal) {
+proof fn totals_grow(before: [Entry], after: [Entry], signal: Signal) {
   require are_as_bad(before, after)
   claim add_up_as_badly(before, after, signal)
+
+  if before.size > 0 {
+    totals_grow(before[..before.size - 1], after[..after.size - 1], signal)
+  }
+}
+
+proof fn totals_grow_up_to(volume: Int, before: [Entry], after: [Entry], signal: Signal) {
+  require are_as_bad(before, after)
   claim add_up_as_badly(up_to(volume, before), up_to(volume, after), signal)
 
   if before.size > 0 {
-    totals_grow(volume, before[..before.size - 1], after[..after.size - 1], signal)
+    totals_grow_up_to(volume, before[..before.size - 1], after[..after.size - 1], signal)
   }
 }
 
@@ -220,6 +234,6 @@ proof fn rises_match(before: [Entry], after: [Entry], last: Entry, policy: Polic
   claim risen(after, level, policy) == risen(before, level, policy)
   claim risen(before, level, policy) >= level
 
-  totals_grow(0, before, after, :complaints)
+  totals_grow(before, after, :complaints)
   prove after.map(day => volume_of(day)) == before.map(day => volume_of(day))
 }

@@ -224,7 +224,7 @@ pub spec fn finished(volume: Int, daily_total: Int) -> Int {
   if volume * 20 >= daily_total * 19 { daily_total } else { volume }
 }
 
-// How far finishing the list takes the usual allowance past the starting volume or the step.
+// How far finishing the list takes the allowance past the starting volume or the step.
 pub spec fn added_to(
   history: History,
   first_volume: Int,
@@ -241,7 +241,7 @@ pub spec fn added_to(
 }
 
 // The first row that fits decides.
-pub spec fn is_usual(
+pub spec fn is_before_silence(
   history: History,
   first_volume: Int,
   daily_total: Int,
@@ -288,8 +288,8 @@ pub spec fn ceiling_of(history: History, first_volume: Int, date: Date, policy: 
   max(cut_for_gap(level, gap_of(history, date), policy), min(first_volume, level))
 }
 
-// A silent provider has the lower of its ceiling and its usual allowance, which is never below the
-// level reached unless it's cut.
+// A silent provider has the lower of its ceiling and its allowance before silence, which is never
+// below the level reached unless it's cut.
 pub spec fn is_followed(
   history: History,
   first_volume: Int,
@@ -299,7 +299,7 @@ pub spec fn is_followed(
   volume: Int,
 ) -> Bool {
   if not is_silent(history, date, policy) {
-    return is_usual(history, first_volume, daily_total, date, policy, volume)
+    return is_before_silence(history, first_volume, daily_total, date, policy, volume)
   }
 
   most = min(ceiling_of(history, first_volume, date, policy), daily_total)

@@ -165,7 +165,11 @@ pub spec fn never_collapses(
   daily_total: Int,
   volume: Int,
 ) -> Bool {
-  history.entries.is_empty() or volume == daily_total or any i, entry in history.entries {
+  history.entries.is_empty() or volume == daily_total or is_within_one_cut(history, policy, volume)
+}
+
+pub spec fn is_within_one_cut(history: History, policy: Policy, volume: Int) -> Bool {
+  any i, entry in history.entries {
     is_judged(history, policy, i)
       and (volume + 1) * 100 > min(entry.figures.sent, entry.allowed) * (100 - policy.cut_percent)
   }
@@ -235,6 +239,23 @@ pub spec fn is_never_too_high(
     and never_leaps(history, policy, daily_total, volume)
     and falls_when_far_over(history, policy, volume)
     and falls_when_flooded(history, policy, volume)
+}
+
+// The allowance that the rates call for keeps every promise, with none of a silence's exceptions.
+pub spec fn keeps_all_before_silence(
+  history: History,
+  first_volume: Int,
+  daily_total: Int,
+  policy: Policy,
+  volume: Int,
+) -> Bool {
+  volume <= daily_total
+    and is_never_too_high(history, policy, daily_total, volume)
+    and starts_gently(history, first_volume, daily_total, volume)
+    and leaves_no_sliver(history, daily_total, volume)
+    and never_falls_when_within(history, policy, daily_total, volume)
+    and never_collapses(history, policy, daily_total, volume)
+    and rises_when_within(history, policy, daily_total, volume)
 }
 
 pub spec fn keeps_all(

@@ -19,7 +19,6 @@ pub fn arrived_percent(entry: Entry, date: time.Date, policy: Policy) -> Int {
 }
 
 pub fn standing(entry: Entry, signal: Signal, date: time.Date, policy: Policy) -> Standing {
-  claim (result is :over | :clearly_over) == sample_of(entry, signal).is_over(policy.limit(signal))
   claim if entry.count(signal) == 0 { result == :within }
   claim (result == :clearly_over) == is_clearly_over(entry, signal, policy)
   claim (result is :over | :clearly_over) == is_over(entry, signal, policy)
