@@ -64,20 +64,20 @@ pub fn explain(allowance: Allowance, verdict: Verdict, policy: Policy) -> Text {
       "The last allowance wasn't used. The most used lately is {most_used.with_commas()}."
     }
     :heading_over(finding) => {
-      "{evidence(finding)}. With more still to come, that's heading over {limit(finding, policy)}."
+      "{evidence(finding)}. With more still to come, that's heading over {limit(finding.signal, policy)}."
     }
     :maybe_chance(finding) => {
-      "{evidence(finding)}. That's over {limit(finding, policy)}, but could be chance."
+      "{evidence(finding)}. That's over {limit(finding.signal, policy)}, but could be chance."
     }
     :old_day_over(finding) => {
-      "{evidence(finding)}. That's an old day, but it's over {limit(finding, policy)} and the news is fresh."
+      "{evidence(finding)}. That's an old day, but it's over {limit(finding.signal, policy)} and the news is fresh."
     }
     :clearly_over(finding) => {
-      "{evidence(finding)}. That's clearly over {limit(finding, policy)}.{cut(finding, verdict, policy)}"
+      "{evidence(finding)}. That's clearly over {limit(finding.signal, policy)}.{cut(finding, verdict, policy)}"
     }
     :over_together(finding, sample) => {
       "The last few days together had {tally(sample, finding.signal)}. That's clearly over "
-        + "{limit(finding, policy)}.{cut(finding, verdict, policy)}"
+        + "{limit(finding.signal, policy)}.{cut(finding, verdict, policy)}"
     }
     :flooded(flood) => explain_flood(flood, verdict, policy)
     :silent(silence) => explain_silence(silence, verdict, policy)
@@ -98,14 +98,14 @@ fn explain_silence(silence: Silence, verdict: Verdict, policy: Policy) -> Text {
 fn explain_flood(flood: Flood, verdict: Verdict, policy: Policy) -> Text {
   (batch, from) = (flood.batch, flood.from.with_commas())
   effect = if verdict == :fall {
-    "drops to {100 - policy.cut_percent}% of {from}"
+    "drops to {policy.kept_percent()}% of {from}"
   } else {
     "has already been cut from {from}"
   }
 
   "{short_date(flood.entry.date)} has just had {batch.count.with_commas()} late complaints in "
     + "{batch.sent.with_commas()} ({batch.rate()}%). That's an old day, but those alone are clearly "
-    + "over the {policy.complaint_limit}% limit. The volume {effect}."
+    + "over {limit(:complaints, policy)}. The volume {effect}."
 }
 
 pub table standing_text(standing: Standing) -> Str {
@@ -161,9 +161,9 @@ pub fn tally(sample: Sample, signal: Signal) -> Text {
   "{counted(sample.count, signal)} in {sample.sent.with_commas()} ({sample.rate()}%)"
 }
 
-fn limit(finding: Finding, policy: Policy) -> Text { "the {policy.limit(finding.signal)}% limit" }
+fn limit(signal: Signal, policy: Policy) -> Text { "the {policy.limit(signal)}% limit" }
 
 fn cut(finding: Finding, verdict: Verdict, policy: Policy) -> Text {
   if verdict != :fall { return " The volume has already been cut." }
-  " The volume drops to {100 - policy.cut_percent}% of {finding.entry.level().with_commas()}."
+  " The volume drops to {policy.kept_percent()}% of {finding.entry.level().with_commas()}."
 }

@@ -34,7 +34,8 @@ pub fn Policy.limit(self, signal: Signal) -> Limit {
   }
 }
 
+// The share of a volume that a cut leaves.
+pub fn Policy.kept_percent(self) -> Int { 100 - @cut_percent }
+
 // At least one message goes, or there would be no way to earn trust back.
-pub fn Policy.cut_from(self, volume: Volume) -> Volume {
-  max(1, volume * (100 - @cut_percent) / 100)
-}
+pub fn Policy.cut_from(self, volume: Volume) -> Volume { max(1, volume * @kept_percent() / 100) }

@@ -4,6 +4,7 @@ import locale
 import time { Date }
 import extra/data_table
 import ../forms/dialogs
+import ./removable_row { RemovableRow }
 import ../state
 import ../rules/warmup { Break, Mailing, Weekday }
 import ../wording { break_dates, calendar_date, days, who_is_silent }
@@ -49,7 +50,7 @@ view Breaks() {
     <ul class="list" tabindex="-1">
       for i, it in @breaks key i {
         dates = break_dates(it, state.today)
-        <Item
+        <RemovableRow
           title={dates}
           detail={days(time.days_between(it.first, it.last) + 1)}
           name="the break of {dates}"
@@ -76,7 +77,7 @@ view Mailings() {
     <ul class="list" tabindex="-1">
       for i, it in @mailings key i {
         (date, total) = (calendar_date(it.date, state.today), it.total.with_commas())
-        <Item
+        <RemovableRow
           title={date}
           detail="{total} in all"
           name="the special mailing of {total} on {date}"
@@ -89,21 +90,6 @@ view Mailings() {
 
 fn remove_mailing(removed: Mailing, news: Str) {
   state.change(news, warmup => warmup.remove_mailing(removed))
-}
-
-// `on.remove` is given the words to announce.
-view Item(title: Str, detail: Str, name: Str, on.remove: Text) {
-  <li>
-    <div>{title} <small>{detail}</small></div>
-    // The second click of a double click would land on the row that has moved up.
-    <button
-      class="ghost small"
-      aria-label="Remove {name}"
-      on.click={if event.click_count <= 1 { on.remove("Removed {name}.") }}
-    >
-      "Remove"
-    </button>
-  </li>
 }
 
 // `silence` names the providers that are silent that day, if any are.

@@ -39,9 +39,9 @@ pub view RulesPanel() {
       <dt><VerdictBadge verdict={:fall}/></dt>
       <dd>
         "A rate is clearly over its limit, on one day or on those days together. The volume drops "
-        "to {100 - policy.cut_percent}% of the bad day's, and holds until that day is no longer judged. "
+        "to {policy.kept_percent()}% of the bad day's, and holds until that day is no longer judged. "
         "Or the late complaints that came on one date about an older day are clearly over by "
-        "themselves. The volume then drops once, to {100 - policy.cut_percent}% of the last allowance before they came."
+        "themselves. The volume then drops once, to {policy.kept_percent()}% of the last allowance before they came."
       </dd>
     </dl>
     <p>
@@ -52,7 +52,7 @@ pub view RulesPanel() {
     <p>
       "The longest gap is {policy.longest_gap} days. A provider that has gone longer without logged "
       "mail is silent, and holds. Beyond {2 * policy.longest_gap} days its volume drops to "
-      "{100 - policy.cut_percent}%, and again for each {policy.longest_gap} more, as far as its "
+      "{policy.kept_percent()}%, and again for each {policy.longest_gap} more, as far as its "
       "starting volume. If trouble calls for a cut too, only the deeper is made."
     </p>
   </section>
