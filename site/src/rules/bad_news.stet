@@ -109,6 +109,7 @@ proof fn cuts_stay(before: [Entry], after: [Entry], policy: Policy) {
       }
     }
   } by {
+    // The same lemma serves for each of the three signals.
     stays_over_together_at(volume_of(day), before, after, :complaints, policy)
     stays_over_together_at(volume_of(day), before, after, :bounced, policy)
     stays_over_together_at(volume_of(day), before, after, :delayed, policy)
@@ -235,5 +236,4 @@ proof fn rises_match(before: [Entry], after: [Entry], last: Entry, policy: Polic
   claim risen(before, level, policy) >= level
 
   totals_grow(before, after, :complaints)
-  prove after.map(day => volume_of(day)) == before.map(day => volume_of(day))
 }

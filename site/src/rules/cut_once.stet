@@ -83,6 +83,8 @@ proof fn flood_was_heeded(
   } else {
     // The day was still judged that morning, and so was cut from its own volume.
     prove came_on(entry, day.date) <= count_of(entry, :complaints)
+
+    // If one date's complaints are clearly over, so are all of the day's.
     stays_beyond_chance(
       came_on(entry, day.date),
       count_of(entry, :complaints),

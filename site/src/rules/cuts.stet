@@ -50,9 +50,9 @@ pub fn deepest_cut_of_all(history: History, policy: Policy) -> Allowance? {
   var deepest = deepest_cut(history.latest(policy.judged_days), policy)
   if worst_flood(history, policy) is some(worst) {
     volume = policy.cut_from(worst.from)
+    spec eve = history.entries[history.entries.size - 2]
 
     // A flood is cut from one of the last two days, and both are judged.
-    spec eve = history.entries[history.entries.size - 2]
     prove worst.from == last.allowed or worst.from == eve.allowed
     prove (volume + 1) * 100 > min(last.level(), eve.level()) * (100 - policy.cut_percent)
     if not (deepest is some(cut) and cut.volume <= volume) {
